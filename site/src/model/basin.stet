@@ -1,0 +1,111 @@
+// The basin is a row of columns, each with a bed and some water on it. Heights are in millimeters,
+// and a unit of water is a millimeter of depth in one column.
+//
+// Columns are counted from the west. Gap `g` is on the west side of column `g`, so the first and
+// the last gap are the basin's end walls.
+
+pub const column_count = 240
+
+pub type Column = Int where 0 <= it < column_count
+pub type Gap = Int where 0 <= it <= column_count
+
+pub type Basin { pub readonly beds: List<Int>, pub readonly depths: List<Int> }
+  claim @beds.size == column_count and @depths.size == column_count
+  claim every depth in @depths { depth >= 0 }
+
+// Fills every column whose bed is below `level` up to that level.
+pub fn Basin.new(beds: [Int], level: Int) -> Basin {
+  require beds.size == column_count
+  claim result.beds == beds
+  claim every column in 0..column_count { result.surface(column) == max(level, beds[column]) }
+
+  Basin { beds, depths: beds.map(bed => max(level - bed, 0)) }
+}
+
+// The top of a column's water, or its bed if it's dry.
+pub fn Basin.surface(self, column: Column) -> Int { @beds[column] + @depths[column] }
+
+// How much of a column's water stands high enough to cross to its neighbor.
+pub fn Basin.spill(self, from: Column, to: Column) -> Int {
+  (@surface(from) - @beds[to]).clamp(0, @depths[from])
+}
+
+// Whether a gap is an end wall, or a bank that the water on neither side overtops.
+pub fn Basin.is_bank(self, gap: Gap) -> Bool {
+  if gap == 0 or gap == column_count { return true }
+  max(@surface(gap - 1), @surface(gap)) <= max(@beds[gap - 1], @beds[gap])
+}
+
+// Moves up to `wanted[gap]` units across each gap, eastward if that's positive, and returns what
+// was moved. The claims hold whatever is asked for, so the physics that asks needs no proof.
+pub fn Basin.flow(edit self, wanted: [Int]) -> List<Int> {
+  require wanted.size == column_count + 1
+  claim @beds == old @beds
+  claim @depths.sum() == old @depths.sum()
+  claim result.size == column_count + 1
+  claim every column in 0..column_count {
+    @depths[column] == (old @depths)[column] + result[column] - result[column + 1]
+  }
+
+  claim keeps_pools(old self, self)
+
+  moves = @allowed_moves(wanted)
+  @depths = after_moves(@depths, moves)
+  moves
+}
+
+// Whatever lay between two banks has neither gained nor lost a unit.
+pub spec fn keeps_pools(before: Basin, after: Basin) -> Bool {
+  every east in 0..=column_count {
+    every west in 0..east {
+      if before.is_bank(west) and before.is_bank(east) {
+        after.depths[west..east].sum() == before.depths[west..east].sum()
+      }
+    }
+  }
+}
+
+fn Basin.allowed_moves(self, wanted: [Int]) -> List<Int> {
+  require wanted.size == column_count + 1
+  claim result.size == column_count + 1
+  claim every gap in 0..=column_count {
+    if @is_bank(gap) { result[gap] == 0 }
+  }
+
+  claim every column in 0..column_count {
+    max(-result[column], 0) + max(result[column + 1], 0) <= @depths[column]
+  }
+
+  var moves: List<Int> = [0]
+  for gap in 1..column_count {
+    // What a column has just sent west can't go east as well.
+    sent_west = max(-moves[gap - 1], 0)
+    most_east = max(@spill(gap - 1, gap) - sent_west, 0)
+    moves.push(wanted[gap].clamp(-@spill(gap, gap - 1), most_east))
+  }
+
+  moves.push(0)
+  moves
+}
+
+fn after_moves(depths: [Int], moves: [Int]) -> List<Int> {
+  require moves.size == depths.size + 1
+  claim result.size == depths.size
+  claim every i in 0..depths.size { result[i] == depths[i] + moves[i] - moves[i + 1] }
+  claim every gap in 0..=depths.size {
+    result[..gap].sum() == depths[..gap].sum() + moves[0] - moves[gap]
+  }
+
+  var after = List<Int>()
+  for column, depth in depths { after.push(depth + moves[column] - moves[column + 1]) }
+
+  after
+}
+
+// Each column's water rides up or down on its new bed, and is left to run off by itself.
+pub fn Basin.reshape(edit self, beds: [Int]) {
+  require beds.size == column_count
+  claim @beds == beds and @depths == old @depths
+
+  @beds = beds
+}
