@@ -38,7 +38,7 @@ pub fn Basin.is_bank(self, gap: Gap) -> Bool {
 
 // Moves up to `wanted[gap]` units across each gap, eastward if that's positive, and returns what
 // was moved. The claims hold whatever is asked for, so the physics that asks needs no proof.
-pub fn Basin.flow(edit self, wanted: [Int]) -> List<Int> {
+pub fn Basin.flow(edit self, wanted: [Int]) -> ignorable List<Int> {
   require wanted.size == column_count + 1
   claim @beds == old @beds
   claim @depths.sum() == old @depths.sum()

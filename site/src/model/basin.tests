@@ -9,28 +9,28 @@ fn across(gap: Gap, units: Int) -> List<Int> {
 
 test "water crosses a gap in either direction" {
   var basin = banked(0, 100)
-  _ = basin.flow(across(1, 30))
+  basin.flow(across(1, 30))
   expect basin.depths[..3] == [70, 130, 100]
-  _ = basin.flow(across(2, -45))
+  basin.flow(across(2, -45))
   expect basin.depths[..3] == [70, 175, 55]
 }
 
 test "a column that's asked for water on both sides gives no more than it has" {
   var basin = banked(0, 100), wanted = across(1, -80)
   wanted[2] = 80
-  _ = basin.flow(wanted)
+  basin.flow(wanted)
   expect basin.depths[..3] == [180, 0, 120]
 }
 
 test "nothing crosses an end wall, or a bank that the water only just reaches" {
   var basin = banked(100, 100)
-  _ = basin.flow(across(each(0, 10, 11, column_count), each(-50, 50)))
+  basin.flow(across(each(0, 10, 11, column_count), each(-50, 50)))
   expect basin == banked(100, 100)
 }
 
 test "only the water above a bank spills over it" {
   var basin = banked(90, 100)
-  _ = basin.flow(across(10, 50))
+  basin.flow(across(10, 50))
   expect basin.depths[9..12] == [90, 20, 100]
 }
 
