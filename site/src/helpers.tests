@@ -1,0 +1,31 @@
+// Steps and questions for the page's tests. Places are in the harbor's meters.
+import test_tabs { BrowserTab, TestColor, css, open_tab, wait }
+
+// A small window and few frames keep the tests quick. The harbor takes the same steps at any rate.
+pub fn open_harbor() -> BrowserTab {
+  tab = open_tab("/")
+  tab.resize(960, 700)
+  tab.set_frame_rate(5)
+  wait(400ms)
+  tab
+}
+
+pub fn pixel_of(tab: BrowserTab, x: F64, y: F64) -> (F64, F64) {
+  box = tab.bounding_box(css("canvas"))
+  (x * box.width / 48.0, box.height - y * box.width / 48.0)
+}
+
+pub fn color_at(tab: BrowserTab, x: F64, y: F64) -> TestColor {
+  (left, top) = pixel_of(tab, x, y)
+  tab.color_at(css("canvas"), left, top)
+}
+
+pub fn shows_water(tab: BrowserTab, x: F64, y: F64) -> Bool {
+  color = color_at(tab, x, y)
+  color.b > color.r + 50
+}
+
+pub fn shows_mud(tab: BrowserTab, x: F64, y: F64) -> Bool {
+  color = color_at(tab, x, y)
+  color.r > color.g + 15 and color.g > color.b
+}

@@ -1,0 +1,32 @@
+// Everything that moves, and the one step that moves it.
+import ./basin { Basin, keeps_pools }
+import ./currents { Currents }
+import ./layouts { Layout }
+import ./units { step_seconds }
+
+// The wind runs from -1, a gale toward the west, to 1, a gale toward the east.
+pub type Harbor {
+  pub readonly basin: Basin,
+  pub readonly currents: Currents = Currents(),
+  pub readonly wind: F64 = 0.0,
+  pub readonly steps: Int = 0,
+}
+
+pub fn Harbor.new(layout: Layout) -> Harbor { Harbor { basin: layout.basin() } }
+
+pub fn Harbor.seconds(self) -> F64 { F64(@steps) * step_seconds }
+
+pub fn Harbor.step(edit self, wanted_wind: F64) {
+  claim @basin.beds == old @basin.beds and @basin.depths.sum() == old @basin.depths.sum()
+  claim keeps_pools(old @basin, @basin)
+
+  @wind = next_wind(@wind, wanted_wind)
+  @currents.step(edit @basin, @wind)
+  @steps += 1
+}
+
+// The wind gets up faster than it dies, so that a quick swipe still makes a good gust.
+fn next_wind(wind: F64, wanted: F64) -> F64 {
+  most = step_seconds * (if wanted == 0.0 { 0.9 } else { 4.0 })
+  wanted.clamp(wind - most, wind + most)
+}

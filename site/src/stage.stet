@@ -1,0 +1,36 @@
+// The canvas, and the loop that moves and paints the harbor.
+import browser
+import ./paint/pen { Pen }
+import ./paint/scene
+import ./world
+
+// A hidden tab gets no frames, so a longer gap than this many seconds isn't made up.
+const longest_frame = 0.25
+
+fn animate(canvas: HTMLCanvasElement) {
+  var last_frame = await Window.next_frame()
+  loop {
+    fit(canvas)
+    if Pen.on(canvas) is some(pen) { scene.paint(pen, world.harbor) }
+    now = await Window.next_frame()
+    world.advance(min((now - last_frame) / 1000.0, longest_frame), 0.0)
+    last_frame = now
+  }
+}
+
+// Gives the canvas a pixel for each of the screen's, up to twice as many as its CSS size.
+fn fit(canvas: HTMLCanvasElement) {
+  sharpness = min(window.device_pixel_ratio, 2.0)
+  width = (F64(canvas.client_width) * sharpness).round().to_int_clamped(1)
+  height = (F64(canvas.client_height) * sharpness).round().to_int_clamped(1)
+  if canvas.width != width { canvas.width = width }
+  if canvas.height != height { canvas.height = height }
+}
+
+pub view Stage() {
+  <canvas
+    role="img"
+    aria-label="The harbor, from the side"
+    on.mount={await animate(element)}
+  ></canvas>
+}
