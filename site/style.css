@@ -41,3 +41,27 @@ h1 {
   font-style: italic;
   font-weight: 600;
 }
+
+.toolbar {
+  display: flex;
+  flex-wrap: wrap;
+  align-items: center;
+  justify-content: space-between;
+  gap: 0.6rem 1.5rem;
+  padding: 0.7rem 1.25rem;
+  border-bottom: 1px solid #e0d5bd;
+  --gap: 0.5rem;
+}
+
+.toolbar [aria-pressed="true"] {
+  color: white;
+  background: var(--ink);
+}
+
+.wind {
+  width: 11rem;
+  font-weight: 600;
+  font-variant-numeric: tabular-nums;
+  text-align: center;
+  white-space: nowrap;
+}

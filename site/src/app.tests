@@ -9,6 +9,6 @@ test "the page opens on level water, six meters up, over the old harbor's mud" {
     expect shows_water(tab, x, 5.7) and not shows_water(tab, x, 6.3)
   }
 
-  expect shows_mud(tab, 26.5, 1.0) and shows_water(tab, 26.5, 1.5)
-  expect shows_mud(tab, 11.8, 5.5)
+  expect shows_mud(tab, 27.0, 1.8) and shows_water(tab, 27.0, 2.3)
+  expect shows_mud(tab, 10.0, 6.3)
 }

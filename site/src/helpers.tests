@@ -29,3 +29,17 @@ pub fn shows_mud(tab: BrowserTab, x: F64, y: F64) -> Bool {
   color = color_at(tab, x, y)
   color.r > color.g + 15 and color.g > color.b
 }
+
+pub fn point_at(tab: BrowserTab, x: F64, y: F64) {
+  (left, top) = pixel_of(tab, x, y)
+  tab.point_at(css("canvas"), left, top)
+}
+
+// Drags through the sky, and keeps holding.
+pub fn drag_sky(tab: BrowserTab, from: F64, to: F64) {
+  point_at(tab, from, 14.0)
+  tab.pointer_down()
+  point_at(tab, to, 14.0)
+}
+
+pub fn wind_shown(tab: BrowserTab) -> Text { tab.texts(css(".wind")).join("") }

@@ -1,5 +1,6 @@
 // The canvas, and the loop that moves and paints the harbor.
 import browser
+import ./controls
 import ./paint/pen { Pen }
 import ./paint/scene
 import ./world
@@ -13,7 +14,7 @@ fn animate(canvas: HTMLCanvasElement) {
     fit(canvas)
     if Pen.on(canvas) is some(pen) { scene.paint(pen, world.harbor) }
     now = await Window.next_frame()
-    world.advance(min((now - last_frame) / 1000.0, longest_frame), 0.0)
+    world.advance(min((now - last_frame) / 1000.0, longest_frame), controls.wanted_wind())
     last_frame = now
   }
 }
@@ -32,5 +33,9 @@ pub view Stage() {
     role="img"
     aria-label="The harbor, from the side"
     on.mount={await animate(element)}
+    on.pointerdown={controls.press(event)}
+    on.pointermove={controls.move(event)}
+    on.pointerup={controls.release(event)}
+    on.pointercancel={controls.release(event)}
   ></canvas>
 }

@@ -7,8 +7,12 @@ import ./units { column_at, column_width, gravity, meters, ramp, step_seconds }
 const gale_push = 0.66
 const top_speed = 5.0
 const viscosity = 0.45
-const steady_drag = 0.035
-const bed_drag = 0.02
+const open_drag = 0.025
+const bed_drag = 0.006
+
+// Water that's thinner than this many millimeters runs as if it were this deep. Otherwise the last
+// of it would trickle over a bank for minutes.
+const least_sheet = 300
 
 // The wind needs a stretch of open water to get hold of. It has no hold on one that's shorter than
 // `sheltered_length`, so a pool lies level in any gale. Water shallower than `open_depth` ends a
@@ -16,6 +20,7 @@ const bed_drag = 0.02
 const sheltered_length = 10.0
 const exposed_length = 16.0
 const open_depth = 0.12
+const sheltered_drag = 0.7
 
 // The speeds are in m/s, and eastward if they're positive.
 pub type Currents { speeds: List<F64> }
@@ -31,23 +36,25 @@ pub fn Currents.step(edit self, edit basin: Basin, wind: F64) {
   claim keeps_pools(old basin, basin)
 
   exposures = wind_exposures(basin)
-  speeds = List.filled_by(column_count + 1, gap => @next_speed(basin, gap, wind * exposures[gap]))
+  speeds = List.filled_by(column_count + 1, gap => @next_speed(basin, gap, wind, exposures[gap]))
   basin.flow(List.filled_by(column_count + 1, gap => units_carried(basin, gap, speeds[gap])))
   @speeds = speeds
 }
 
-fn Currents.next_speed(self, basin: Basin, gap: Int, wind: F64) -> F64 {
+fn Currents.next_speed(self, basin: Basin, gap: Int, wind: F64, exposure: F64) -> F64 {
   if basin.is_bank(gap) { return 0.0 }
   west = @speeds[gap - 1]
   speed = @speeds[gap]
   east = @speeds[gap + 1]
   depth = depth_over(basin, gap)
 
-  blown = gale_push * wind * ramp(depth, 0.0, 0.4)
+  blown = gale_push * wind * exposure
   carried = -speed * (if speed > 0.0 { speed - west } else { east - speed }) / column_width
   smoothed = viscosity * (west - 2.0 * speed + east) / (column_width * column_width)
   push = blown + carried + smoothed - gravity * surface_slope(basin, gap)
-  drag = steady_drag + bed_drag * speed.abs() / max(depth, 0.02)
+  is_sheltered = exposure == 0.0 and depth >= open_depth
+  drag = (if is_sheltered { sheltered_drag } else { open_drag })
+    + bed_drag * speed.abs() / max(depth, 0.02)
 
   // Dividing by the drag can slow the water but never turn it round, however thin it is.
   ((speed + push * step_seconds) / (1.0 + drag * step_seconds)).clamp(-top_speed, top_speed)
@@ -63,11 +70,11 @@ fn depth_over(basin: Basin, gap: Int) -> F64 {
   meters(max(basin.spill(gap - 1, gap), basin.spill(gap, gap - 1)))
 }
 
-// This rounds up, or the last film of water would never run off a bank.
 fn units_carried(basin: Basin, gap: Int, speed: F64) -> Int {
   if speed.abs() < 0.004 { return 0 }
   spill = if speed > 0.0 { basin.spill(gap - 1, gap) } else { basin.spill(gap, gap - 1) }
-  count = (F64(spill) * speed.abs() * step_seconds / column_width).ceil().to_int_clamped()
+  count = (F64(max(spill, least_sheet)) * speed.abs() * step_seconds / column_width).ceil()
+    .to_int_clamped()
   if speed > 0.0 { count } else { -count }
 }
 

@@ -22,10 +22,34 @@ test "the wind gets up, and dies right away" {
   expect harbor.wind == 0.0
 }
 
-test "a gale bares the old harbor's bank, and the pool behind it stays full" {
+test "a gale bares the old harbor's shore, and the slosh back tops up its pool" {
   var harbor = Harbor(:old_harbor)
-  blow(edit harbor, 1.0, 12)
-  expect harbor.basin.depths[column_at(11.8)] == 0
+  blow(edit harbor, 1.0, 6)
+  expect harbor.basin.depths[column_at(13.0)] == 0
+  expect pools.find(harbor.basin).map(pool => pool.level) == [6000]
+
+  blow(edit harbor, 0.0, 30)
   [pool] = pools.find(harbor.basin) else panic("there should be one pool")
-  expect 5600 < pool.level <= 5750
+  brim = harbor.basin.beds[column_at(8.0)..column_at(12.0)].max() else 0
+  expect brim - 100 < pool.level <= brim
+}
+
+test "the old harbor is still rocking after a minute, and comes to rest in the end" {
+  var harbor = Harbor(:old_harbor)
+  blow(edit harbor, 1.0, 6)
+  blow(edit harbor, 0.0, 60)
+  expect range_over_a_swing(edit harbor) > 250
+  blow(edit harbor, 0.0, 300)
+  expect range_over_a_swing(edit harbor) < 20
+}
+
+fn range_over_a_swing(edit harbor: Harbor) -> Int {
+  var levels = List<Int>()
+  for _ in 0..12 {
+    blow(edit harbor, 0.0, 1)
+    levels.push(harbor.basin.surface(column_at(38.0)))
+  }
+
+  levels.sort()
+  levels[11] - levels[0]
 }

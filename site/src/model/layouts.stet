@@ -1,7 +1,6 @@
 // The harbors that one can start from. They share their quays, and differ in the mud between them.
-import math { pi }
 import ./basin { Basin, column_count }
-import ./units { column_middle, column_width, millimeters, mix, ramp }
+import ./units { column_middle, column_width, harbor_width, millimeters, mix, ramp }
 
 pub const still_level = 6.0
 pub const quay_height = 8.4
@@ -15,26 +14,27 @@ pub table Layout | title: Str {
   deep_dock      | "Deep Dock"
 }
 
-// The mud's crests and hollows, as (x, height), from one quay to the other.
-fn Layout.soundings(self) -> List<(F64, F64)> {
-  match self {
-    :old_harbor => [
-      (4.0, 5.3), (7.2, 4.5), (11.8, 5.75), (17.0, 4.3), (26.5, 1.2), (37.0, 4.9), (44.0, 6.3),
-    ]
-    :bar => [(4.0, 5.6), (15.0, 2.2), (22.4, 6.15), (29.5, 2.0), (44.0, 5.8)]
-    :saltings => [
-      (4.0, 6.3), (7.6, 5.4), (11.8, 6.5), (16.6, 4.2), (21.6, 5.5), (30.0, 1.4), (44.0, 2.4),
-    ]
-    :deep_dock => [(4.0, 1.5), (44.0, 1.5)]
-  }
+// The height of the mud every two meters, from one quay to the other. A bottom that's close to a
+// parabola rocks the longest, since no wave breaks on it.
+table soundings(layout: Layout) -> List<F64> {
+  :old_harbor => [
+    5.5, 5.2, 5.3, 6.85, 5.7, 4.7, 3.9, 3.2, 2.7, 2.3, 2.1,
+    2.0, 2.0, 2.2, 2.5, 2.9, 3.5, 4.2, 5.0, 5.9, 6.9,
+  ]
+  :bar        => [
+    6.4, 5.0, 3.9, 3.1, 2.6, 2.4, 2.6, 3.3, 4.7, 6.6, 5.2,
+    3.5, 2.5, 2.1, 2.0, 2.3, 2.9, 3.6, 4.5, 5.5, 6.6,
+  ]
+  :saltings   => [
+    5.6, 5.2, 5.2, 6.0, 5.2, 4.4, 4.3, 4.6, 5.7, 4.9, 4.1,
+    3.8, 3.6, 3.0, 2.2, 1.6, 1.4, 1.4, 1.6, 2.0, 2.6,
+  ]
+  :deep_dock  => List.filled(21, 1.5)
 }
 
 pub fn Layout.basin(self) -> Basin {
-  soundings = @soundings()
-  beds = List.filled_by(column_count, column => {
-    quay_top(column) else millimeters(mud_height(soundings, column_middle(column)))
-  })
-
+  heights = soundings(self)
+  beds = List.filled_by(column_count, column => quay_top(column) else mud_top(heights, column))
   Basin(beds, millimeters(still_level))
 }
 
@@ -46,8 +46,14 @@ fn quay_top(column: Int) -> Int? {
   if from_edge < 0 { none } else { millimeters(quay_height) + 8 * from_edge }
 }
 
-fn mud_height(soundings: [(F64, F64)], x: F64) -> F64 {
-  next = soundings.partition_point(sounding => sounding.0 < x)
-  (west, east) = (soundings[next - 1], soundings[next])
-  mix(west.1, east.1, (1.0 - (pi * ramp(x, west.0, east.0)).cos()) / 2.0)
+// An average over the nearby columns rounds off the corners between the soundings.
+fn mud_top(heights: [F64], column: Int) -> Int {
+  var total = 0.0
+  for near in column - 4..=column + 4 {
+    place = ramp(column_middle(near), quay_width, harbor_width - quay_width) * F64(heights.size - 1)
+    west = place.floor().to_int_clamped(0, heights.size - 2)
+    total += mix(heights[west], heights[west + 1], place - F64(west))
+  }
+
+  millimeters(total / 9.0)
 }

@@ -1,0 +1,76 @@
+// What the person's hands are doing: the drag, the held keys and the steady wind.
+import ./model/gust { Gust }
+import ./model/units { Point, harbor_width }
+
+pub table Heading | wind: F64 | arrow_key: Str {
+  west            | -1.0      | "ArrowLeft"
+  east            | 1.0       | "ArrowRight"
+}
+
+pub type Gesture = idle | blowing(Gust)
+
+pub var gesture = Gesture.idle
+pub var steady_wind: Heading? = none
+
+// Only the pointer that began a gesture can move it or end it.
+var dragging_pointer: Int? = none
+var held_keys = Set<Text>()
+
+// A drag overrules the keys, and the keys overrule the steady wind.
+pub fn wanted_wind() -> F64 {
+  if @gesture is :blowing(gust) { return gust.wind() }
+  held = Heading.all.filter(heading => @held_keys.has(heading.arrow_key))
+  if held.is_empty() { @steady_wind?.wind else 0.0 } else { held.sum(heading => heading.wind) }
+}
+
+pub fn toggle_steady_wind(heading: Heading) {
+  @steady_wind = if @steady_wind == heading { none } else { heading }
+}
+
+pub fn press(event: PointerEvent) {
+  if event.button != 0 or @dragging_pointer is not none { return }
+  @dragging_pointer = event.id
+
+  // Letting go of the sky always brings a calm.
+  @steady_wind = none
+  @gesture = :blowing(Gust(place_of(event)))
+}
+
+pub fn move(event: PointerEvent) {
+  if @dragging_pointer != event.id { return }
+  if edit @gesture is :blowing(gust) { gust.pull_to(place_of(event)) }
+}
+
+pub fn release(event: PointerEvent) {
+  if @dragging_pointer == event.id { end_gesture() }
+}
+
+fn end_gesture() {
+  @gesture = :idle
+  @dragging_pointer = none
+}
+
+fn place_of(event: PointerEvent) -> Point {
+  scale = harbor_width / event.width
+  Point(event.x * scale, (event.height - event.y) * scale)
+}
+
+pub fn press_key(event: KeyEvent) {
+  if event.ctrl or event.meta or event.alt or event.in_text_field { return }
+  if Heading.all.any(heading => heading.arrow_key == event.code) {
+    event.prevent_default()
+    @steady_wind = none
+    @held_keys.add(event.code)
+  }
+}
+
+pub fn release_key(event: KeyEvent) { @held_keys.swap_remove(event.code) }
+
+// A key or a button that's let go in another window is never reported.
+task let_go_on_blur {
+  loop {
+    await Window.wait_for(["blur"])
+    @held_keys = Set<Text>()
+    end_gesture()
+  }
+}
