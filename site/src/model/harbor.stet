@@ -1,6 +1,9 @@
 // Everything that moves, and the one step that moves it.
 import ./basin { Basin, keeps_pools }
+import ./boat { Boat }
 import ./currents { Currents }
+import ./fleet { Vessel }
+import ./footing
 import ./layouts { Layout }
 import ./units { step_seconds }
 
@@ -10,9 +13,15 @@ pub type Harbor {
   pub readonly currents: Currents = Currents(),
   pub readonly wind: F64 = 0.0,
   pub readonly steps: Int = 0,
+  pub readonly boats: List<Boat>,
 }
+  // A boat rests on the mud whenever the water is too shallow for its hull, and otherwise floats.
+  claim every boat in @boats { footing.is_right(boat.footing, @basin) }
 
-pub fn Harbor.new(layout: Layout) -> Harbor { Harbor { basin: layout.basin() } }
+pub fn Harbor.new(layout: Layout) -> Harbor {
+  basin = layout.basin()
+  Harbor { basin, boats: Vessel.all.map(vessel => Boat(vessel, basin)) }
+}
 
 pub fn Harbor.seconds(self) -> F64 { F64(@steps) * step_seconds }
 
@@ -22,6 +31,7 @@ pub fn Harbor.step(edit self, wanted_wind: F64) {
 
   @wind = next_wind(@wind, wanted_wind)
   @currents.step(edit @basin, @wind)
+  for edit boat in @boats { boat.step(@basin, @currents.speed_at(boat.place().x), @wind) }
   @steps += 1
 }
 

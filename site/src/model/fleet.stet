@@ -1,0 +1,49 @@
+// The four boats' shapes and berths.
+import ./units { Point, mix }
+
+// A boat lies halfway between its two mooring rings. `facing` is 1 if its bow is to the east, and
+// -1 if it's to the west. `windage` is how hard a gale pushes it, in m/s².
+pub table Vessel | title: Str | west_ring: F64 | east_ring: F64 | facing: F64 | windage: F64 {
+  dinghy         | "Pip"      | 4.0            | 9.8            | 1.0         | 1.6
+  sloop          | "Curlew"   | 10.2           | 20.6           | -1.0        | 1.0
+  trawler        | "Marigold" | 21.0           | 32.8           | 1.0         | 0.8
+  launch         | "Dunlin"   | 33.2           | 44.0           | -1.0        | 1.2
+}
+
+pub fn Vessel.berth(self) -> F64 { (@west_ring + @east_ring) / 2.0 }
+
+// The hull from the top of the stern, along the keel, to the top of the bow. It's in meters from
+// the middle of the waterline, with the bow to the east. The picture and the mud use the same one.
+pub table outline(vessel: Vessel) -> List<(F64, F64)> {
+  :dinghy  => [(-1.3, 0.45), (-1.2, -0.1), (-0.7, -0.28), (0.2, -0.32), (0.8, -0.2), (1.15, 0.1), (1.35, 0.6)]
+  :sloop   => [
+    (-2.7, 0.65), (-2.45, 0.1), (-1.5, -0.35), (-1.25, -1.3), (-0.6, -1.3), (0.2, -0.7),
+    (1.3, -0.42), (2.1, 0.05), (2.75, 0.9),
+  ]
+  :trawler => [
+    (-3.5, 1.0), (-3.35, 0.0), (-2.7, -0.6), (-2.4, -1.45), (-0.8, -1.4), (1.8, -1.0),
+    (2.7, -0.6), (3.2, 0.3), (3.55, 1.65),
+  ]
+  :launch  => [
+    (-2.3, 0.65), (-2.2, -0.15), (-1.5, -0.4), (-1.3, -0.8), (-0.4, -0.75), (1.1, -0.45),
+    (1.9, 0.05), (2.35, 0.95),
+  ]
+}
+
+// The outline as it faces in the harbor, with points so close that no column can poke between two.
+pub fn Vessel.hull(self) -> List<Point> {
+  corners = outline(self).map(((x, y)) => Point(x * @facing, y))
+  var points: List<Point> = [corners[0]]
+  for i in 1..corners.size {
+    (from, to) = (corners[i - 1], corners[i])
+    pieces = (from.distance_to(to) / 0.15).ceil().to_int_clamped()
+    for piece in 1..=pieces {
+      share = F64(piece) / F64(pieces)
+      points.push(Point(mix(from.x, to.x, share), mix(from.y, to.y, share)))
+    }
+  }
+
+  // The first point is always the west end.
+  if @facing < 0.0 { points.reverse() }
+  points
+}

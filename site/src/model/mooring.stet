@@ -1,0 +1,57 @@
+// A rope from a ring to a boat's cleat, which hangs slack until the boat reaches its end.
+import ./units { Point, step_seconds }
+
+pub const ring_height = 8.0
+
+const spare_rope = 0.55
+const stiffness = 70.0
+const damping = 4.0
+
+// A line snatches if the boat is going this fast, in m/s, when it comes taut.
+const snatch_speed = 0.6
+
+pub type Line {
+  pub readonly ring: Point,
+  pub readonly length: F64,
+  least_reach: F64,
+  pub readonly is_taut: Bool = false,
+  pub readonly seconds_since_snatch: F64? = none,
+}
+
+pub fn Line.new(ring_x: F64, cleat: Point) -> Line {
+  ring = Point(ring_x, ring_height)
+  Line {
+    ring,
+    length: ring.distance_to(cleat) + spare_rope,
+    least_reach: (ring.x - cleat.x).abs() + 0.2,
+  }
+}
+
+// Returns the line's eastward pull on a boat that's moving at `speed`, in m/s².
+pub fn Line.step(edit self, cleat: Point, speed: F64) -> F64 {
+  if edit @seconds_since_snatch is some(seconds) { seconds += step_seconds }
+  away = (cleat.x - @ring.x).sign()
+  stretch = (cleat.x - @ring.x).abs() - @reach(cleat.y)
+  if stretch > 0.0 and not @is_taut and speed * away > snatch_speed { @seconds_since_snatch = 0.0 }
+  @is_taut = stretch > 0.0
+  if @is_taut {
+    -away * max(stiffness * stretch + damping * speed * away, 0.0)
+  } else {
+    0.0
+  }
+}
+
+// How far sideways the line lets a cleat go. It gives when the boat is very low, so that no boat is
+// left hanging from its lines above the mud.
+fn Line.reach(self, cleat_height: F64) -> F64 {
+  drop = @ring.y - cleat_height
+  max(@length * @length - drop * drop, @least_reach * @least_reach).sqrt()
+}
+
+test "a line only pulls once it's taut, and only snatches at a boat that's moving fast" {
+  (speed, snatches) = each((0.2, false), (1.5, true))
+  var line = Line(10.0, Point(13.0, ring_height))
+  expect line.step(Point(13.5, ring_height), speed) == 0.0
+  expect line.step(Point(13.6, ring_height), speed) < 0.0
+  expect (line.seconds_since_snatch is not none) == snatches
+}
