@@ -65,3 +65,48 @@ h1 {
   text-align: center;
   white-space: nowrap;
 }
+
+.panels {
+  display: grid;
+  grid-template-columns: minmax(0, 5fr) minmax(15rem, 2.4fr) minmax(0, 5fr);
+  gap: 1.25rem 2.25rem;
+  padding: 0.9rem 1.25rem 1rem;
+}
+
+.panels h2 {
+  margin: 0 0 0.4rem;
+  font-size: 1.15rem;
+}
+
+.panels ul {
+  margin: 0;
+  padding: 0;
+  list-style: none;
+}
+
+.fleet li {
+  display: flex;
+  align-items: center;
+  gap: 0.55rem;
+  margin: 0;
+  padding-block: 0.5rem;
+  border-top: 1px solid #e6dcc6;
+  white-space: nowrap;
+}
+
+/* A little hull, in the boat's own color. */
+.fleet li::before {
+  content: "";
+  width: 1.3rem;
+  height: 0.6rem;
+  border: 1px solid rgb(0 0 0 / 0.3);
+  border-radius: 0 0 0.9rem 0.5rem;
+  background: var(--hull);
+}
+
+.fleet .dinghy { --hull: #e2553d; }
+.fleet .sloop { --hull: #fffaf0; }
+.fleet .trawler { --hull: #f2b02e; }
+.fleet .launch { --hull: #23705a; }
+.fleet .state { margin-inline-start: auto; color: #14657f; }
+.fleet .aground { color: #8a4a14; font-weight: 600; }

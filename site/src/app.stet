@@ -1,4 +1,5 @@
 import ./controls
+import ./fleet_list { FleetList }
 import ./stage { Stage }
 import ./toolbar { Toolbar }
 
@@ -12,5 +13,8 @@ view Page() {
       </header>
     </div>
     <Toolbar/>
+    <div class="panels">
+      <FleetList/>
+    </div>
   </main>
 }

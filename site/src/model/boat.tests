@@ -19,7 +19,7 @@ test "in still water a boat lies level in its berth, on slack lines" {
 test "the sloop dries out on her keel, tips onto her bow, and rights herself when she refloats" {
   var boat = Boat(:sloop, filled_to(6000))
   lie(edit boat, filled_to(0), 5)
-  expect boat.footing.is_aground and boat.tilt > 0.3
+  expect boat.footing.is_aground and boat.tilt < -0.3
   expect boat.footing.hull.map(point => boat.footing.y + point.y).min() == 4000
 
   lie(edit boat, filled_to(6000), 8)

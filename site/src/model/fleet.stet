@@ -5,7 +5,7 @@ import ./units { Point, mix }
 // -1 if it's to the west. `windage` is how hard a gale pushes it, in m/s².
 pub table Vessel | title: Str | west_ring: F64 | east_ring: F64 | facing: F64 | windage: F64 {
   dinghy         | "Pip"      | 4.0            | 9.8            | 1.0         | 1.6
-  sloop          | "Curlew"   | 10.2           | 20.6           | -1.0        | 1.0
+  sloop          | "Curlew"   | 10.2           | 20.6           | 1.0         | 1.0
   trawler        | "Marigold" | 21.0           | 32.8           | 1.0         | 0.8
   launch         | "Dunlin"   | 33.2           | 44.0           | -1.0        | 1.2
 }

@@ -60,6 +60,19 @@ pub fn Pen.line(self, color: Str, width: F64, corners: [Corner]) {
   @context.stroke()
 }
 
+// Browsers round very small fonts, so this writes in a larger one and scales it down.
+pub fn Pen.write(self, color: Str, text: Str, middle: Point, height: F64) {
+  @context.save()
+  @context.translate(middle.x, middle.y)
+  @context.scale(height / 20.0, -height / 20.0)
+  @context.font = "600 20px system-ui, sans-serif"
+  @context.text_align = :center
+  @context.text_baseline = :middle
+  @context.fill_style = color
+  @context.fill_text(text, 0, 0)
+  @context.restore()
+}
+
 // Whatever `draw` paints shows only inside the outline.
 pub fn Pen.inside(self, outline: [Corner], draw: fn()) {
   @context.save()

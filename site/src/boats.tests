@@ -1,0 +1,26 @@
+import test_tabs { css, wait }
+import ./helpers { color_at, open_harbor }
+
+with test_tabs
+
+test "a gale grounds the upwind boat, and the slosh back floats her again" {
+  tab = open_harbor()
+  expect tab.texts(css(".fleet li"))
+    == ["Pip afloat", "Curlew afloat", "Marigold afloat", "Dunlin afloat"]
+  tab.click("Blow west")
+  wait(5s)
+  expect tab.texts(css(".fleet li:has(.aground) span:first-child")) == ["Dunlin"]
+  expect tab.has_text(css(".fleet .launch"), "aground, tilted")
+  tab.click("Blow west")
+  wait(6s)
+  expect not tab.has_text(css(".fleet .launch"), "aground")
+}
+
+test "the trawler is drawn on her waterline, and moves downwind until her line holds her" {
+  tab = open_harbor()
+  expect color_at(tab, 23.9, 6.35).b < 70 and color_at(tab, 30.35, 6.8).b > 70
+  tab.click("Blow east")
+  wait(3s)
+  expect tab.texts(css(".fleet .trawler")) == ["Marigold tugging at her line"]
+  expect color_at(tab, 23.9, 6.35).b > 70 and color_at(tab, 30.35, 6.8).b < 70
+}
