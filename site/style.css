@@ -24,9 +24,12 @@ main {
   display: block;
   width: 100%;
   height: clamp(min(36vw, 690px), 100svh - 17rem, 75vw);
+  cursor: ew-resize;
   touch-action: none;
   user-select: none;
 }
+
+.stage canvas.digging { cursor: crosshair; }
 
 .stage header {
   position: absolute;

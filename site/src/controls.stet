@@ -1,16 +1,21 @@
 // What the person's hands are doing: the drag, the held keys and the steady wind.
 import ./model/gust { Gust }
-import ./model/units { Point, harbor_width }
+import ./model/units { Point, column_at, harbor_width, meters }
+import ./model/layouts { Layout, is_quay }
+import ./world
 
 pub table Heading | wind: F64 | arrow_key: Str {
   west            | -1.0      | "ArrowLeft"
   east            | 1.0       | "ArrowRight"
 }
 
-pub type Gesture = idle | blowing(Gust)
+pub type Gesture = idle | blowing(Gust) | digging(Point)
 
 pub var gesture = Gesture.idle
 pub var steady_wind: Heading? = none
+
+// Where the spade is shown, if it is.
+pub var spade: Point? = none
 
 // Only the pointer that began a gesture can move it or end it.
 var dragging_pointer: Int? = none
@@ -31,14 +36,51 @@ pub fn press(event: PointerEvent) {
   if event.button != 0 or @dragging_pointer is not none { return }
   @dragging_pointer = event.id
 
-  // Letting go of the sky always brings a calm.
-  @steady_wind = none
-  @gesture = :blowing(Gust(place_of(event)))
+  place = place_of(event)
+  if can_dig(place) {
+    @gesture = :digging(place)
+    @spade = place
+    world.begin_stroke(place)
+  } else {
+    // Letting go of the sky always brings a calm.
+    @steady_wind = none
+    @gesture = :blowing(Gust(place))
+  }
 }
 
 pub fn move(event: PointerEvent) {
-  if @dragging_pointer != event.id { return }
-  if edit @gesture is :blowing(gust) { gust.pull_to(place_of(event)) }
+  if @dragging_pointer is some(id) and id != event.id { return }
+  place = place_of(event)
+  match edit @gesture {
+    :idle => @spade = if can_dig(place) and not event.touch { place } else { none }
+    :blowing(gust) => gust.pull_to(place)
+    :digging(last) => {
+      world.continue_stroke(last, place)
+      last = place
+      @spade = place
+    }
+  }
+}
+
+// Everything between the quays and under the air belongs to the spade.
+fn can_dig(place: Point) -> Bool {
+  column = column_at(place.x)
+  not is_quay(column) and place.y <= meters(world.harbor.basin.surface(column)) + 0.2
+}
+
+pub fn put_spade_away() { @spade = none }
+
+// These end any drag, which would otherwise go on digging with no step for Undo to take back.
+pub fn undo() {
+  end_gesture()
+  world.undo_stroke()
+}
+
+pub fn start_over(layout: Layout) {
+  end_gesture()
+  @steady_wind = none
+  @spade = none
+  world.start_over(layout)
 }
 
 pub fn release(event: PointerEvent) {

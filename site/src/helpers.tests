@@ -43,3 +43,13 @@ pub fn drag_sky(tab: BrowserTab, from: F64, to: F64) {
 }
 
 pub fn wind_shown(tab: BrowserTab) -> Text { tab.texts(css(".wind")).join("") }
+
+pub fn drag(tab: BrowserTab, from: (F64, F64), to: (F64, F64)) {
+  point_at(tab, from.0, from.1)
+  tab.pointer_down()
+  point_at(tab, to.0, to.1)
+  tab.pointer_up()
+
+  // This takes the spade out of the picture.
+  point_at(tab, 1.0, 15.0)
+}

@@ -1,6 +1,8 @@
 // The canvas, and the loop that moves and paints the harbor.
 import browser
 import ./controls
+import ./model/units { meters }
+import ./paint/marks
 import ./paint/pen { Pen }
 import ./paint/scene
 import ./world
@@ -12,11 +14,18 @@ fn animate(canvas: HTMLCanvasElement) {
   var last_frame = await Window.next_frame()
   loop {
     fit(canvas)
-    if Pen.on(canvas) is some(pen) { scene.paint(pen, world.harbor) }
+    if Pen.on(canvas) is some(pen) { paint_frame(pen) }
     now = await Window.next_frame()
     world.advance(min((now - last_frame) / 1000.0, longest_frame), controls.wanted_wind())
     last_frame = now
   }
+}
+
+fn paint_frame(pen: Pen) {
+  scene.paint(pen, world.harbor)
+  for pool in world.cut_off_pools { marks.paint_pool_tag(pen, world.harbor.basin, pool) }
+  if controls.spade is some(tip) { marks.paint_spade(pen, world.plan, tip) }
+  if controls.gesture is :blowing(gust) { marks.paint_gust(pen, gust) }
 }
 
 // Gives the canvas a pixel for each of the screen's, up to twice as many as its CSS size.
@@ -29,13 +38,18 @@ fn fit(canvas: HTMLCanvasElement) {
 }
 
 pub view Stage() {
+  live pool_levels =
+    world.cut_off_pools.map(pool => " A pool stands at {meters(pool.level).to_fixed(2)} m.")
+
   <canvas
     role="img"
-    aria-label="The harbor, from the side"
+    aria-label="The harbor, from the side.{@pool_levels.join("")}"
+    class.digging={controls.spade is not none}
     on.mount={await animate(element)}
     on.pointerdown={controls.press(event)}
     on.pointermove={controls.move(event)}
     on.pointerup={controls.release(event)}
     on.pointercancel={controls.release(event)}
+    on.pointerleave={controls.put_spade_away()}
   ></canvas>
 }

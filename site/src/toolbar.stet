@@ -1,6 +1,7 @@
 import icons { Icon }
 import ./controls { Heading }
 import ./model/gust
+import ./model/layouts { Layout }
 import ./world
 
 pub view Toolbar() {
@@ -9,6 +10,24 @@ pub view Toolbar() {
       <WindButton heading={:west}><Icon name={icons.arrow_left}/>"Blow west"</WindButton>
       <p class="wind">{gust.describe(world.harbor.wind)}</p>
       <WindButton heading={:east}>"Blow east"<Icon name={icons.arrow_right}/></WindButton>
+    </div>
+    <div class="segmented" role="group" aria-label="Harbor">
+      for layout in Layout.all {
+        <button
+          aria-pressed={world.layout == layout}
+          on.click={if layout != world.layout { controls.start_over(layout) }}
+        >
+          {layout.title}
+        </button>
+      }
+    </div>
+    <div class="row">
+      <button class="ghost" disabled={not world.history.can_undo()} on.click={controls.undo()}>
+        <Icon name={icons.undo_2}/>"Undo"
+      </button>
+      <button class="ghost" on.click={controls.start_over(world.layout)}>
+        <Icon name={icons.refresh_cw}/>"Reset"
+      </button>
     </div>
   </div>
 }

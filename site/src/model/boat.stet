@@ -58,6 +58,12 @@ pub fn Boat.step(edit self, basin: Basin, current: F64, wind: F64) {
   on_mud = @weight_on_mud(basin)
   @pitch(basin, on_mud, wind)
   @drift(basin, on_mud, current, wind)
+  @resettle(basin)
+}
+
+pub fn Boat.resettle(edit self, basin: Basin) {
+  claim is_right(@footing, basin)
+
   @footing = settle(basin, millimeters(@x), tilted(@hull, @tilt))
 }
 

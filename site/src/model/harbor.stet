@@ -7,6 +7,9 @@ import ./footing
 import ./layouts { Layout }
 import ./units { step_seconds }
 
+// The mud rises or falls by at most this many millimeters in a step.
+const mud_step = 30
+
 // The wind runs from -1, a gale toward the west, to 1, a gale toward the east.
 pub type Harbor {
   pub readonly basin: Basin,
@@ -33,6 +36,17 @@ pub fn Harbor.step(edit self, wanted_wind: F64) {
   @currents.step(edit @basin, @wind)
   for edit boat in @boats { boat.step(@basin, @currents.speed_at(boat.place().x), @wind) }
   @steps += 1
+}
+
+// Moves the mud a step toward `plan`. Moving it all at once would throw the water into the air.
+pub fn Harbor.shift_mud(edit self, plan: [Int]) {
+  claim @basin.depths == old @basin.depths
+
+  beds = @basin.beds
+  if beds == plan { return }
+  shifted = List.filled_by(beds.size, i => plan[i].clamp(beds[i] - mud_step, beds[i] + mud_step))
+  @basin.reshape(shifted)
+  for edit boat in @boats { boat.resettle(@basin) }
 }
 
 // The wind gets up faster than it dies, so that a quick swipe still makes a good gust.

@@ -1,6 +1,7 @@
 import ./layouts { quay_columns }
 import ./pools
-import ./units { column_at, steps_per_second }
+import ./spade
+import ./units { Point, column_at, steps_per_second }
 
 fn blow(edit harbor: Harbor, wind: F64, seconds: Int) {
   for _ in 0..seconds * steps_per_second { harbor.step(wind) }
@@ -52,4 +53,29 @@ fn range_over_a_swing(edit harbor: Harbor) -> Int {
 
   levels.sort()
   levels[11] - levels[0]
+}
+
+// A place to dig, and then a wind to blow for a second.
+data Turn { x: u8, y: u8, wind: i8 }
+
+test "no digging or blowing makes the water run wild, or lifts a boat onto a quay" (
+  layout: Layout,
+  turns: [Turn; 6],
+) {
+  var harbor = Harbor(layout), plan = layout.basin().beds, last = Point(24.0, 3.0)
+  for turn in turns {
+    tip = Point(F64(turn.x) / 5.0, F64(turn.y) / 30.0)
+    spade.stroke(edit plan, last, tip)
+    last = tip
+    for _ in 0..steps_per_second {
+      harbor.shift_mud(plan)
+      harbor.step(F64(turn.wind) / 128.0)
+    }
+
+    // The picture is never less than 17 m high.
+    for column in 0..240 { expect harbor.basin.surface(column) < 17_000 }
+    for boat in harbor.boats {
+      expect boat.footing.hull.all(point => 4100 <= boat.footing.x + point.x <= 43_900)
+    }
+  }
 }

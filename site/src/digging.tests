@@ -1,0 +1,57 @@
+import test_tabs { BrowserTab, css, wait }
+import ./helpers { drag, open_harbor, point_at, shows_mud, shows_water, wind_shown }
+
+with test_tabs
+
+fn pools_shown(tab: BrowserTab) -> Text {
+  tab.name_of(css("canvas")).replace("The harbor, from the side.", "").trim()
+}
+
+test "dragging the mud up raises a bank and makes no wind, and one Undo takes it away" {
+  tab = open_harbor()
+  expect tab.is_disabled("Undo")
+  drag(tab, (22.0, 1.5), (22.0, 5.0))
+  wait(2s)
+  expect shows_mud(tab, 22.0, 4.8) and shows_water(tab, 22.0, 5.25) and wind_shown(tab) == "Calm"
+  tab.click("Undo")
+  wait(2s)
+  expect shows_mud(tab, 22.0, 2.1) and shows_water(tab, 22.0, 4.8) and tab.is_disabled("Undo")
+}
+
+test "only a press in the water or the mud digs" {
+  tab = open_harbor()
+  point_at(tab, 22.0, 4.0)
+  drag(tab, (22.0, 14.0), (22.0, 1.0))
+  drag(tab, (2.0, 4.0), (22.0, 1.0))
+  expect tab.is_disabled("Undo")
+}
+
+test "the pool keeps its level through a gale that empties the shore beside it" {
+  tab = open_harbor()
+  tab.click("Blow east")
+  always(() => pools_shown(tab) == "A pool stands at 6.00 m.", () => wait(5s))
+  expect shows_water(tab, 4.5, 5.7) and not shows_water(tab, 4.5, 6.2)
+  expect not shows_water(tab, 12.6, 5.7)
+}
+
+test "digging through its bank joins the pool to the harbor" {
+  tab = open_harbor()
+  drag(tab, (8.0, 5.0), (12.0, 5.0))
+  wait(3s)
+  expect pools_shown(tab) == "" and shows_water(tab, 10.8, 5.3)
+}
+
+test "another harbor starts calm, and Reset brings its own bottom back" {
+  tab = open_harbor()
+  tab.click("Blow east")
+  tab.click("Deep Dock")
+  drag(tab, (10.8, 1.0), (10.8, 4.0))
+
+  // Choosing the harbor that's already chosen loses nothing.
+  tab.click("Deep Dock")
+  wait(1s)
+  expect wind_shown(tab) == "Calm" and shows_water(tab, 5.0, 3.0) and shows_mud(tab, 10.8, 3.8)
+  tab.click("Reset")
+  wait(400ms)
+  expect shows_water(tab, 10.8, 3.8) and tab.is_disabled("Undo")
+}

@@ -1,0 +1,32 @@
+// Shapes a plan of the bottom, which the mud then moves to meet. Heights are in millimeters.
+import ./layouts { is_quay }
+import ./units { Point, column_middle, column_width, millimeters, mix }
+
+const lowest_mud = 0.5
+const highest_mud = 7.5
+const steepest_slope = 1.7
+const tip_radius = 0.7
+
+// Heaps the mud up or digs it out until its surface passes through `tip`. The quays are stone.
+pub fn shaped(plan: [Int], tip: Point) -> List<Int> {
+  claim result.size == plan.size
+  claim every column in 0..plan.size {
+    if is_quay(column) { result[column] == plan[column] }
+  }
+
+  height = tip.y.clamp(lowest_mud, highest_mud)
+  List.filled_by(plan.size, column => {
+    if is_quay(column) { return plan[column] }
+    leeway = steepest_slope * ((column_middle(column) - tip.x).hypot(tip_radius) - tip_radius)
+    plan[column].clamp(millimeters(height - leeway), millimeters(height + leeway))
+  })
+}
+
+// A quick drag reports only a few places, so this fills in the ones between.
+pub fn stroke(edit plan: List<Int>, from: Point, to: Point) {
+  pieces = (from.distance_to(to) / column_width).ceil().to_int_clamped(1)
+  for piece in 1..=pieces {
+    share = F64(piece) / F64(pieces)
+    plan = shaped(plan, Point(mix(from.x, to.x, share), mix(from.y, to.y, share)))
+  }
+}
