@@ -1,5 +1,5 @@
 import test_tabs { css, wait }
-import ./helpers { drag_sky, open_harbor, shows_water, wind_shown }
+import ./helpers { color_at, drag_sky, open_harbor, shows_water, wind_shown }
 
 with test_tabs
 
@@ -72,4 +72,12 @@ test "leaving the window lets go of the keys and the drag" {
   tab.show()
   wait(2s)
   expect wind_shown(tab) == "Calm"
+}
+
+test "the lighthouse's pennant streams downwind" {
+  (button, downwind, upwind) = each(("Blow east", 46.6, 46.0), ("Blow west", 46.0, 46.6))
+  tab = open_harbor()
+  tab.click(button)
+  wait(1s)
+  expect color_at(tab, downwind, 15.9).b < 120 and color_at(tab, upwind, 15.9).b > 120
 }

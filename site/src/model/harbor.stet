@@ -15,6 +15,8 @@ pub type Harbor {
   pub readonly basin: Basin,
   pub readonly currents: Currents = Currents(),
   pub readonly wind: F64 = 0.0,
+  // The wind added up over time, by which the clouds have drifted.
+  pub readonly wind_run: F64 = 0.0,
   pub readonly steps: Int = 0,
   pub readonly boats: List<Boat>,
 }
@@ -33,6 +35,7 @@ pub fn Harbor.step(edit self, wanted_wind: F64) {
   claim keeps_pools(old @basin, @basin)
 
   @wind = next_wind(@wind, wanted_wind)
+  @wind_run += @wind * step_seconds
   @currents.step(edit @basin, @wind)
   for edit boat in @boats { boat.step(@basin, @currents.speed_at(boat.place().x), @wind) }
   @steps += 1
