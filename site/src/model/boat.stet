@@ -1,7 +1,7 @@
 // A moored boat. The forces here only drift it and tilt it. Its height is always left to `settle`.
 import ./basin { Basin }
 import ./fleet { Vessel }
-import ./footing { Footing, Offset, height_on_mud, is_right, settle, surface_at }
+import ./footing { Footing, Offset, bed_at, height_on_mud, is_right, settle, surface_at }
 import ./mooring { Line }
 import ./units { Point, gravity, meters, millimeters, mix, ramp, step_seconds }
 
@@ -75,9 +75,21 @@ fn Boat.weight_on_mud(self, basin: Basin) -> F64 {
 // Afloat, a boat lies along the water. Aground, it topples whichever way lets it sit lower.
 fn Boat.pitch(edit self, basin: Basin, on_mud: F64, wind: F64) {
   righting = 22.0 * (@water_slope(basin).atan() - 0.03 * wind - @tilt)
-  toppling = if on_mud > 0.0 { -5.0 * @rise_per_radian(basin) } else { 0.0 }
+  toppling = if on_mud > 0.0 { @lift_of_ends(basin) - 5.0 * @rise_per_radian(basin) } else { 0.0 }
   @spin += (mix(righting, toppling, on_mud) - mix(2.5, 9.0, on_mud) * @spin) * step_seconds
   @tilt = (@tilt + @spin * step_seconds).clamp(-steepest_tilt, steepest_tilt)
+}
+
+// An end that topples into the water is held up by it.
+fn Boat.lift_of_ends(self, basin: Basin) -> F64 {
+  (west, east) = cleats(@footing)
+  30.0 * (immersion(basin, east, @hull[@hull.size - 1].y) - immersion(basin, west, @hull[0].y))
+}
+
+fn immersion(basin: Basin, cleat: Point, freeboard: F64) -> F64 {
+  x = millimeters(cleat.x)
+  waterline = max(millimeters(cleat.y - freeboard), bed_at(basin, x))
+  meters(max(surface_at(basin, x) - waterline, 0))
 }
 
 fn Boat.drift(edit self, basin: Basin, on_mud: F64, current: F64, wind: F64) {

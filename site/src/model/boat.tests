@@ -41,3 +41,11 @@ test "a current carries a boat off until the upstream line snatches and holds it
   expect boat.east_line.seconds_since_snatch is none
   expect 0.5 < boat.x - boat.vessel.berth() < 1.0
 }
+
+test "a boat that grounds by the stern on a steep bank doesn't dive under the water" {
+  slope = List.filled_by(column_count, column => max(4900 - 110 * (column - 72), 0))
+  var boat = Boat(:sloop, filled_to(6000))
+  lie(edit boat, Basin(slope, 5400), 6)
+  (_, bow) = cleats(boat.footing)
+  expect boat.footing.is_aground and boat.tilt < -0.15 and bow.y > 5.9
+}
