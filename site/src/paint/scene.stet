@@ -2,6 +2,7 @@
 import ../model/harbor { Harbor }
 import ./boats
 import ./ground
+import ./life
 import ./moorings
 import ./pen { Pen }
 import ./quayside
@@ -21,7 +22,11 @@ pub fn paint(pen: Pen, harbor: Harbor) {
   }
 
   sky.paint_streaks(pen, harbor)
+  life.paint_weed(pen, harbor)
+  life.paint_crabs(pen, harbor)
   water.paint_water(pen, harbor)
+  life.paint_specks(pen, harbor.basin)
+  life.paint_fish(pen, harbor)
   ground.paint_mud(pen, harbor.basin)
   ground.paint_quays(pen)
 }
