@@ -5,10 +5,10 @@
 :root {
   --font-heading: "Iowan Old Style", "Palatino Linotype", Palatino, Georgia, serif;
   --ink: #17394b;
+  --faded-ink: #5a6a70;
   --paper: #f8f2e5;
+  background: var(--paper);
 }
-
-body { background: var(--paper); }
 
 main {
   max-width: 1920px;
@@ -40,6 +40,7 @@ main {
 }
 
 h1 {
+  margin: 0;
   font-size: clamp(1.4rem, 3vw, 2.6rem);
   font-style: italic;
   font-weight: 600;
@@ -78,8 +79,19 @@ h1 {
 
 .panels h2 {
   margin: 0 0 0.4rem;
-  font-size: 1.15rem;
+  font-family: var(--font-heading);
+  font-size: 1.25rem;
 }
+
+.panels header {
+  display: flex;
+  flex-wrap: wrap;
+  align-items: baseline;
+  justify-content: space-between;
+  column-gap: 1rem;
+}
+
+.panels p { margin: 0; }
 
 .panels ul {
   margin: 0;
@@ -87,14 +99,13 @@ h1 {
   list-style: none;
 }
 
-.fleet li {
+.panels li {
   display: flex;
   align-items: center;
   gap: 0.55rem;
   margin: 0;
   padding-block: 0.5rem;
   border-top: 1px solid #e6dcc6;
-  white-space: nowrap;
 }
 
 /* A little hull, in the boat's own color. */
@@ -113,3 +124,44 @@ h1 {
 .fleet .launch { --hull: #23705a; }
 .fleet .state { margin-inline-start: auto; color: #14657f; }
 .fleet .aground { color: #8a4a14; font-weight: 600; }
+
+.chart {
+  display: flex;
+  gap: 0.5rem;
+  height: 8.2rem;
+}
+
+.chart svg { flex: 1; min-width: 0; height: 100%; }
+.chart .scale { display: grid; align-items: center; }
+.chart .scale, .legend { color: var(--faded-ink); font-size: 0.75rem; }
+
+.chart path {
+  fill: none;
+  stroke: currentColor;
+  stroke-width: 2;
+  stroke-linejoin: round;
+  vector-effect: non-scaling-stroke;
+}
+
+.chart .rule { color: #e0d5bd; stroke-width: 1; }
+.legend { display: flex; justify-content: space-between; padding-inline-start: 1.8rem; }
+.west { color: #b34a2e; font-weight: 600; }
+.east { color: #14657f; font-weight: 600; }
+
+.hint {
+  margin: 0.2rem 0 0;
+  font-size: clamp(0.85rem, 1.35vw, 1.2rem);
+  text-wrap: balance;
+}
+
+.feats {
+  display: grid;
+  grid-auto-flow: column;
+  grid-auto-columns: 1fr;
+  grid-template-rows: repeat(4, auto);
+  column-gap: 1rem;
+}
+
+.feats svg { flex: none; color: #a3977c; }
+.feats .done, .feats .done svg { color: #1f6b52; }
+.toasts { --toasts-inset: 1rem 1rem auto auto; }

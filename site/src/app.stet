@@ -1,6 +1,10 @@
+import widgets/toasts
+import widgets/tooltips
 import ./controls
 import ./fleet_list { FleetList }
+import ./logbook { Hint, Logbook }
 import ./stage { Stage }
+import ./tide_chart { TideChart }
 import ./toolbar { Toolbar }
 
 view Page() {
@@ -9,12 +13,16 @@ view Page() {
       <Stage/>
       <header>
         <h1>"Wind in the Harbor"</h1>
-        <p>"Drag across the sky, and hold. Then let go."</p>
+        <Hint/>
       </header>
     </div>
     <Toolbar/>
     <div class="panels">
+      <TideChart/>
       <FleetList/>
+      <Logbook/>
     </div>
+    <toasts.ToastList/>
+    <tooltips.Tooltips/>
   </main>
 }

@@ -1,6 +1,7 @@
 // The canvas, and the loop that moves and paints the harbor.
 import browser
 import ./controls
+import ./logbook
 import ./model/units { meters }
 import ./paint/marks
 import ./paint/pen { Pen }
@@ -17,6 +18,7 @@ fn animate(canvas: HTMLCanvasElement) {
     if Pen.on(canvas) is some(pen) { paint_frame(pen) }
     now = await Window.next_frame()
     world.advance(min((now - last_frame) / 1000.0, longest_frame), controls.wanted_wind())
+    logbook.tick_off_feats()
     last_frame = now
   }
 }

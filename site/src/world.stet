@@ -1,5 +1,6 @@
 // The harbor that's on the page, its clock, and the plan of its bottom.
 import extra/undo
+import ./model/gauge { Gauge, steps_per_reading }
 import ./model/harbor { Harbor }
 import ./model/layouts { Layout }
 import ./model/pools { Pool, find }
@@ -8,6 +9,7 @@ import ./model/units { Point, step_seconds }
 
 pub var layout = Layout.old_harbor
 pub var harbor = Harbor(@layout)
+pub var gauge = Gauge(@harbor.basin)
 pub live cut_off_pools: List<Pool> = find(@harbor.basin)
 
 // The spade and Undo change the plan at once, and the mud follows at its own pace.
@@ -20,6 +22,7 @@ var spare_seconds = 0.0
 pub fn start_over(chosen: Layout) {
   @layout = chosen
   @harbor = Harbor(chosen)
+  @gauge = Gauge(@harbor.basin)
   @plan = chosen.basin().beds
   @history.clear()
 }
@@ -30,6 +33,7 @@ pub fn advance(seconds: F64, wind: F64) {
     @spare_seconds -= step_seconds
     @harbor.shift_mud(@plan)
     @harbor.step(wind)
+    if @harbor.steps % steps_per_reading == 0 { @gauge.record(@harbor) }
   }
 }
 

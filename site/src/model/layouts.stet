@@ -22,8 +22,8 @@ table soundings(layout: Layout) -> List<F64> {
     2.0, 2.0, 2.2, 2.5, 2.9, 3.5, 4.2, 5.0, 5.9, 6.9,
   ]
   :bar        => [
-    6.4, 5.0, 3.9, 3.1, 2.6, 2.4, 2.6, 3.3, 4.7, 6.6, 5.2,
-    3.5, 2.5, 2.1, 2.0, 2.3, 2.9, 3.6, 4.5, 5.5, 6.6,
+    6.4, 5.0, 3.7, 2.9, 2.5, 2.6, 3.2, 4.6, 6.3, 5.7, 3.8,
+    2.8, 2.3, 2.0, 2.0, 2.3, 2.9, 3.6, 4.5, 5.5, 6.6,
   ]
   :saltings   => [
     5.6, 5.2, 5.2, 6.0, 5.2, 4.4, 4.3, 4.6, 5.7, 4.9, 4.1,

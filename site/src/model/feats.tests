@@ -1,0 +1,76 @@
+// Each feat can be done by following its hint.
+import ./gauge { Gauge, readings_per_second, steps_per_reading }
+import ./layouts { Layout }
+import ./spade
+import ./units { Point }
+
+data Play { harbor: Harbor, gauge: Gauge, plan: List<Int>, done: Set<Feat> = Set() }
+
+fn Play.new(layout: Layout) -> Play {
+  Play { harbor: Harbor(layout), gauge: Gauge(layout.basin()), plan: layout.basin().beds }
+}
+
+fn Play.blow(edit self, wind: F64, seconds: Int) {
+  for _ in 0..seconds * readings_per_second {
+    for _ in 0..steps_per_reading {
+      @harbor.shift_mud(@plan)
+      @harbor.step(wind)
+    }
+
+    @gauge.record(@harbor)
+    for feat in Feat.all {
+      if is_met(feat, @harbor, @gauge.rhythm.period) { @done.add(feat) }
+    }
+  }
+}
+
+fn Play.dig(edit self, from: F64, to: F64, height: F64) {
+  spade.stroke(edit @plan, Point(from, height), Point(to, height))
+  @blow(0.0, 2)
+}
+
+test "no harbor gives a feat away" {
+  var play = Play(each(Layout.all))
+  play.blow(0.0, 2)
+  expect play.done.is_empty()
+}
+
+test "one good gale grounds a boat, perches the pool and sets the harbor rocking" {
+  var play = Play(:old_harbor)
+  play.blow(each(-1.0, 1.0), 6)
+  play.blow(0.0, 40)
+  expect play.done == Set.of([Feat.ground, Feat.time, Feat.perch])
+}
+
+test "blowing in time with the water floods a quay" {
+  var play = Play(each(Layout.old_harbor, Layout.deep_dock))
+  for wind in [1.0, -1.0, 1.0, -1.0] { play.blow(wind, 6) }
+  expect play.done.has(:flood)
+}
+
+test "each new bank traps a pool" {
+  var play = Play(:old_harbor)
+  play.dig(21.0, 21.0, 7.5)
+  play.blow(0.0, 5)
+  expect not play.done.has(:trap)
+  play.dig(33.0, 33.0, 7.5)
+  play.blow(0.0, 40)
+  expect play.done.has(:trap)
+}
+
+test "heaps of mud strand the boats" {
+  var play = Play(:old_harbor)
+  for berth in [15.4, 26.9] { play.dig(berth, berth, 6.5) }
+  expect not play.done.has(:strand)
+  play.dig(38.6, 38.6, 7.0)
+  expect play.done.has(:strand)
+}
+
+test "a dam hurries the rhythm, and a shoal slows it" {
+  (from, to, height, feat) = each((24.0, 24.0, 7.5, Feat.quicken), (22.0, 30.0, 6.0, Feat.slow))
+  var play = Play(:old_harbor)
+  play.dig(from, to, height)
+  play.blow(0.5, 4)
+  play.blow(0.0, 50)
+  expect [Feat.quicken, Feat.slow].filter(other => play.done.has(other)) == [feat]
+}

@@ -1,0 +1,54 @@
+// The tide gauge records the water's level in two berths, and times the rhythm.
+import ./basin { Basin }
+import ./fleet { Vessel }
+import ./harbor { Harbor }
+import ./rhythm { Rhythm }
+import ./units { column_at, column_middle, steps_per_second }
+
+pub const readings_per_second = 10
+pub const steps_per_reading = steps_per_second / readings_per_second
+pub const most_readings = 60 * readings_per_second
+
+// The levels are in millimeters, and are none where the berth is dry.
+pub data Reading { west: Int?, east: Int? }
+
+pub type Gauge {
+  pub readonly readings: List<Reading>,
+  pub readonly rhythm: Rhythm,
+  timed_beds: List<Int>,
+}
+
+// A new harbor has been still for as long as the chart goes back.
+pub fn Gauge.new(basin: Basin) -> Gauge {
+  Gauge {
+    readings: List.filled(most_readings, reading_of(basin)),
+    rhythm: Rhythm(center_of_mass(basin)),
+    timed_beds: basin.beds,
+  }
+}
+
+pub fn Gauge.record(edit self, harbor: Harbor) {
+  _ = @readings.remove(0)
+  @readings.push(reading_of(harbor.basin))
+  @rhythm.observe(center_of_mass(harbor.basin), harbor.seconds())
+  if harbor.wind != 0.0 { @rhythm.interrupt(harbor.seconds()) }
+  if harbor.basin.beds != @timed_beds {
+    @timed_beds = harbor.basin.beds
+    @rhythm.forget(harbor.seconds())
+  }
+}
+
+fn reading_of(basin: Basin) -> Reading {
+  Reading { west: level_under(basin, :sloop), east: level_under(basin, :launch) }
+}
+
+fn level_under(basin: Basin, vessel: Vessel) -> Int? {
+  column = column_at(vessel.berth())
+  if basin.depths[column] < 20 { none } else { basin.surface(column) }
+}
+
+fn center_of_mass(basin: Basin) -> F64 {
+  var moment = 0.0
+  for column, depth in basin.depths { moment += F64(depth) * column_middle(column) }
+  moment / F64(basin.depths.sum())
+}

@@ -1,0 +1,45 @@
+import test_tabs { BrowserTab, css, wait }
+import ./helpers { drag, drag_sky, open_harbor }
+import ./model/harbor { Harbor }
+
+with test_tabs
+
+// Where a line of the chart ends, in centimeters.
+fn latest(tab: BrowserTab, line: Str) -> Int {
+  path = tab.attribute(css("path.{line}"), "d") else panic("the line has no path")
+  path.cut_last('-').1?.to_int() else panic("the path has another form")
+}
+
+test "in a wind toward the east, the chart falls under Curlew and rises under Dunlin" {
+  tab = open_harbor()
+  expect latest(tab, "west") == 600 and latest(tab, "east") == 600
+  tab.click("Blow east")
+  wait(5s)
+
+  var harbor = Harbor(:old_harbor)
+  for _ in 0..5 * 120 { harbor.step(1.0) }
+  expect latest(tab, "west") < 500 and latest(tab, "east") > 700
+
+  // The page can be a frame behind, which makes a few centimeters' difference.
+  expect (latest(tab, "west") - harbor.basin.surface(77) / 10).abs() <= 3
+  expect (latest(tab, "east") - harbor.basin.surface(193) / 10).abs() <= 3
+  tab.click("Reset")
+  expect latest(tab, "west") == 600 and latest(tab, "east") == 600
+}
+
+test "the deep dock's rhythm is Merian's, and is forgotten when its bottom changes" {
+  untimed: List<Text> = ["Let it rock freely to time its rhythm"]
+  tab = open_harbor()
+  tab.click("Deep Dock")
+  drag_sky(tab, 20.0, 22.0)
+  wait(3s)
+  tab.pointer_up()
+  expect tab.texts(css(".rhythm")) == untimed
+  wait(16s)
+
+  // 2 × 40 m / √(9.81 m/s² × 4.5 m) is 12.04 s.
+  expect tab.texts(css(".rhythm")) == ["Rhythm: 12.0 s there and back"]
+  drag(tab, (22.0, 1.0), (22.0, 3.0))
+  wait(400ms)
+  expect tab.texts(css(".rhythm")) == untimed
+}
