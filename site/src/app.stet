@@ -1,5 +1,6 @@
 import widgets/toasts
 import widgets/tooltips
+import ./commands
 import ./controls
 import ./fleet_list { FleetList }
 import ./logbook { Hint, Logbook }
@@ -8,7 +9,7 @@ import ./tide_chart { TideChart }
 import ./toolbar { Toolbar }
 
 view Page() {
-  <main class="light" on.keydown={controls.press_key(event)} on.keyup={controls.release_key(event)}>
+  <main class="light" on.keydown={commands.press_key(event)} on.keyup={controls.release_key(event)}>
     <div class="stage">
       <Stage/>
       <header>

@@ -1,7 +1,8 @@
 // What the person's hands are doing: the drag, the held keys and the steady wind.
+import ./model/basin { column_count }
 import ./model/gust { Gust }
-import ./model/units { Point, column_at, harbor_width, meters }
-import ./model/layouts { Layout, is_quay }
+import ./model/layouts { Layout, is_quay, quay_columns }
+import ./model/units { Point, column_at, column_middle, harbor_width, meters }
 import ./world
 
 pub table Heading | wind: F64 | arrow_key: Str {
@@ -29,7 +30,13 @@ pub fn wanted_wind() -> F64 {
 }
 
 pub fn toggle_steady_wind(heading: Heading) {
-  @steady_wind = if @steady_wind == heading { none } else { heading }
+  take_the_wind(if @steady_wind == heading { none } else { heading })
+}
+
+// A drag or a key turns the steady wind off, so that letting go always brings a calm.
+fn take_the_wind(steady: Heading?) {
+  @steady_wind = steady
+  world.set_paused(false)
 }
 
 pub fn press(event: PointerEvent) {
@@ -42,8 +49,7 @@ pub fn press(event: PointerEvent) {
     @spade = place
     world.begin_stroke(place)
   } else {
-    // Letting go of the sky always brings a calm.
-    @steady_wind = none
+    take_the_wind(none)
     @gesture = :blowing(Gust(place))
   }
 }
@@ -69,6 +75,19 @@ fn can_dig(place: Point) -> Bool {
 }
 
 pub fn put_spade_away() { @spade = none }
+
+// The keys keep the spade on the surface of the mud.
+pub fn walk_spade(distance: F64) {
+  x = (@spade?.x else harbor_width / 2.0 + 0.1) + distance
+  column = column_at(x).clamp(quay_columns, column_count - 1 - quay_columns)
+  @spade = Point(column_middle(column), meters(world.plan[column]))
+}
+
+pub fn lift_mud(height: F64) {
+  walk_spade(0.0)
+  if @spade is some(tip) { world.begin_stroke(Point(tip.x, tip.y + height)) }
+  walk_spade(0.0)
+}
 
 // These end any drag, which would otherwise go on digging with no step for Undo to take back.
 pub fn undo() {
@@ -101,7 +120,7 @@ pub fn press_key(event: KeyEvent) {
   if event.ctrl or event.meta or event.alt or event.in_text_field { return }
   if Heading.all.any(heading => heading.arrow_key == event.code) {
     event.prevent_default()
-    @steady_wind = none
+    take_the_wind(none)
     @held_keys.add(event.code)
   }
 }
@@ -112,7 +131,11 @@ pub fn release_key(event: KeyEvent) { @held_keys.swap_remove(event.code) }
 task let_go_on_blur {
   loop {
     await Window.wait_for(["blur"])
-    @held_keys = Set<Text>()
-    end_gesture()
+    let_go()
   }
+}
+
+pub fn let_go() {
+  @held_keys = Set<Text>()
+  end_gesture()
 }

@@ -41,7 +41,7 @@ test "digging through its bank joins the pool to the harbor" {
   expect pools_shown(tab) == "" and shows_water(tab, 10.8, 5.3)
 }
 
-test "another harbor starts calm, and Reset brings its own bottom back" {
+test "another harbor starts calm, and Reset brings its own bottom back until that's undone" {
   tab = open_harbor()
   tab.click("Blow east")
   tab.click("Deep Dock")
@@ -53,5 +53,10 @@ test "another harbor starts calm, and Reset brings its own bottom back" {
   expect wind_shown(tab) == "Calm" and shows_water(tab, 5.0, 3.0) and shows_mud(tab, 10.8, 3.8)
   tab.click("Reset")
   wait(400ms)
-  expect shows_water(tab, 10.8, 3.8) and tab.is_disabled("Undo")
+  expect shows_water(tab, 10.8, 3.8)
+  tab.click("Undo")
+  wait(1s)
+  expect shows_mud(tab, 10.8, 3.8)
+  tab.click("The Bar")
+  expect tab.is_disabled("Undo")
 }

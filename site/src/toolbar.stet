@@ -1,4 +1,5 @@
 import icons { Icon }
+import ./commands { Help }
 import ./controls { Heading }
 import ./model/gust
 import ./model/layouts { Layout }
@@ -28,6 +29,16 @@ pub view Toolbar() {
       <button class="ghost" on.click={controls.start_over(world.layout)}>
         <Icon name={icons.refresh_cw}/>"Reset"
       </button>
+      <button
+        class="ghost icon"
+        aria-label="Pause"
+        data-tip="Pause"
+        aria-pressed={world.is_paused}
+        on.click={world.set_paused(not world.is_paused)}
+      >
+        <Icon name={icons.pause}/>
+      </button>
+      <Help/>
     </div>
   </div>
 }

@@ -15,19 +15,28 @@ pub live cut_off_pools: List<Pool> = find(@harbor.basin)
 // The spade and Undo change the plan at once, and the mud follows at its own pace.
 pub var plan = @layout.basin().beds
 pub var history = undo.History<List<Int>>.new(max_steps: 200)
+var before_stroke: List<Int>? = none
+
+// Anything that changes the harbor ends a pause, or it would seem to have done nothing.
+pub var is_paused = false
 
 // The time that has passed and is too short for another step.
 var spare_seconds = 0.0
 
+pub fn set_paused(pauses: Bool) { @is_paused = pauses }
+
+// Undo can bring back the bottom from before a reset, but not that of another harbor.
 pub fn start_over(chosen: Layout) {
+  @history.change(edit @plan, it => it = chosen.basin().beds)
+  if chosen != @layout { @history.clear() }
   @layout = chosen
   @harbor = Harbor(chosen)
   @gauge = Gauge(@harbor.basin)
-  @plan = chosen.basin().beds
-  @history.clear()
+  @is_paused = false
 }
 
 pub fn advance(seconds: F64, wind: F64) {
+  if @is_paused { return }
   @spare_seconds += seconds
   while @spare_seconds >= step_seconds {
     @spare_seconds -= step_seconds
@@ -37,12 +46,21 @@ pub fn advance(seconds: F64, wind: F64) {
   }
 }
 
-// Undo takes back everything from here to the next stroke.
 pub fn begin_stroke(at: Point) {
-  @history.record(@plan)
+  @is_paused = false
+  @before_stroke = @plan
   continue_stroke(at, at)
 }
 
-pub fn continue_stroke(from: Point, to: Point) { spade.stroke(edit @plan, from, to) }
+// A stroke is one step for Undo, from the moment that it changes anything.
+pub fn continue_stroke(from: Point, to: Point) {
+  spade.stroke(edit @plan, from, to)
+  if @before_stroke is some(before) and before != @plan {
+    @history.record(before)
+    @before_stroke = none
+  }
+}
 
-pub fn undo_stroke() { @history.undo(edit @plan) }
+pub fn undo_stroke() {
+  if @history.undo(edit @plan) { @is_paused = false }
+}

@@ -1,0 +1,60 @@
+// The keyboard's shortcuts, and the help that lists them.
+import icons { Icon }
+import widgets/dialog
+import widgets/shortcuts { Command }
+import ./controls
+import ./world
+
+type Action = spade_west | spade_east | heap | dig | undo | pause | help
+
+const commands: List<Command<Action>> = [
+  Command { id: Action.spade_west, label: "Move the spade west", keys: "a" },
+  Command { id: Action.spade_east, label: "Move the spade east", keys: "d" },
+  Command { id: Action.heap, label: "Heap the mud up", keys: "w" },
+  Command { id: Action.dig, label: "Dig the mud out", keys: "s" },
+  Command { id: Action.undo, label: "Undo a change to the mud", keys: "mod+z" },
+  Command { id: Action.pause, label: "Pause or resume", keys: "p" },
+  Command { id: Action.help, label: "Show this help", keys: "?" },
+]
+
+var listener = shortcuts.Listener()
+var shows_help = false
+
+pub fn press_key(event: KeyEvent) {
+  chosen = @listener.press(event, commands) else return controls.press_key(event)
+  match chosen {
+    :spade_west => controls.walk_spade(-0.8)
+    :spade_east => controls.walk_spade(0.8)
+    :heap => controls.lift_mud(0.5)
+    :dig => controls.lift_mud(-0.5)
+    :undo => controls.undo()
+    :pause => world.set_paused(not world.is_paused)
+    :help => open_help()
+  }
+}
+
+fn open_help() {
+  controls.let_go()
+  @shows_help = true
+}
+
+pub view Help() {
+  <button class="ghost icon" aria-label="Help" data-tip="Help" on.click={open_help()}>
+    <Icon name={icons.circle_question_mark}/>
+  </button>
+  if @shows_help {
+    <dialog.Dialog aria-label="How to play" on.close={@shows_help = false}>
+      <h2>"How to play"</h2>
+      <p>
+        <strong>"Drag the sky"</strong>
+        " to blow, or hold ← or →. A longer drag blows harder, and the wind lasts until you let go."
+      </p>
+      <p>
+        <strong>"Drag the mud"</strong>
+        ", or press in the water, and the bottom comes to meet the spade."
+      </p>
+      <shortcuts.Sheet commands={commands}/>
+      <footer><button class="primary" on.click={@shows_help = false}>"Close"</button></footer>
+    </dialog.Dialog>
+  }
+}
