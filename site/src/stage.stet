@@ -5,7 +5,7 @@ import ./logbook
 import ./model/units { meters }
 import ./paint/marks
 import ./paint/pen { Pen }
-import ./paint/scene
+import ./paint/scene { Scenery }
 import ./world
 
 // A hidden tab gets no frames, so a longer gap than this many seconds isn't made up.
@@ -13,9 +13,11 @@ const longest_frame = 0.25
 
 fn animate(canvas: HTMLCanvasElement) {
   var last_frame = await Window.next_frame()
+  var scenery = Scenery(canvas.width)
   loop {
     fit(canvas)
-    if Pen.on(canvas) is some(pen) { paint_frame(pen) }
+    if scenery.width != canvas.width { scenery = Scenery(canvas.width) }
+    if Pen.on(canvas) is some(pen) { paint_frame(pen, scenery) }
     now = await Window.next_frame()
     world.advance(min((now - last_frame) / 1000.0, longest_frame), controls.wanted_wind())
     logbook.tick_off_feats()
@@ -23,8 +25,8 @@ fn animate(canvas: HTMLCanvasElement) {
   }
 }
 
-fn paint_frame(pen: Pen) {
-  scene.paint(pen, world.harbor)
+fn paint_frame(pen: Pen, scenery: Scenery) {
+  scene.paint(pen, scenery, world.harbor)
   for pool in world.cut_off_pools { marks.paint_pool_tag(pen, world.harbor.basin, pool) }
   if controls.spade is some(tip) { marks.paint_spade(pen, world.plan, tip) }
   if controls.gesture is :blowing(gust) { marks.paint_gust(pen, gust) }

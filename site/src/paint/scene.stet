@@ -2,6 +2,7 @@
 import ../model/harbor { Harbor }
 import ./boats
 import ./ground
+import ./layer { Layer }
 import ./life
 import ./moorings
 import ./pen { Pen }
@@ -10,9 +11,16 @@ import ./sky
 import ./town
 import ./water
 
-pub fn paint(pen: Pen, harbor: Harbor) {
+// The parts that stay still, for a canvas that's `width` pixels wide.
+pub type Scenery { pub readonly width: Int, town: Layer, quays: Layer }
+
+pub fn Scenery.new(width: Int) -> Scenery {
+  Scenery { width, town: Layer(width, 14.0, town.paint_town), quays: Layer(width, 9.0, ground.paint_quays) }
+}
+
+pub fn paint(pen: Pen, scenery: Scenery, harbor: Harbor) {
   sky.paint_sky(pen, harbor)
-  town.paint_town(pen)
+  scenery.town.stamp(pen)
   sky.paint_gulls(pen, harbor)
   quayside.paint_quayside(pen, harbor)
   moorings.paint_posts(pen)
@@ -28,5 +36,5 @@ pub fn paint(pen: Pen, harbor: Harbor) {
   life.paint_specks(pen, harbor.basin)
   life.paint_fish(pen, harbor)
   ground.paint_mud(pen, harbor.basin)
-  ground.paint_quays(pen)
+  scenery.quays.stamp(pen)
 }
