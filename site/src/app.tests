@@ -1,5 +1,5 @@
-import test_tabs
-import ./helpers { open_harbor, shows_mud, shows_water }
+import test_tabs { css, wait }
+import ./helpers { open_harbor, shows_mud, shows_water, wind_shown }
 
 with test_tabs
 
@@ -11,4 +11,17 @@ test "the page opens on level water, six meters up, over the old harbor's mud" {
 
   expect shows_mud(tab, 27.0, 1.8) and shows_water(tab, 27.0, 2.3)
   expect shows_mud(tab, 10.0, 6.3)
+}
+
+test "the sound is off until it's asked for, and the harbor keeps going while it plays" {
+  tab = open_harbor()
+  expect tab.attribute("Sound", "aria-pressed") == "false"
+  tab.click("Sound")
+  tab.click("Blow east")
+  wait(3s)
+  tab.click("Blow east")
+  wait(2s)
+  expect tab.attribute("Sound", "aria-pressed") == "true" and wind_shown(tab) == "Calm"
+  tab.click("Sound")
+  expect tab.attribute("Sound", "aria-pressed") == "false"
 }

@@ -6,6 +6,7 @@ import ./model/units { meters }
 import ./paint/marks
 import ./paint/pen { Pen }
 import ./paint/scene { Scenery }
+import ./sound
 import ./world
 
 // A hidden tab gets no frames, so a longer gap than this many seconds isn't made up.
@@ -19,7 +20,9 @@ fn animate(canvas: HTMLCanvasElement) {
     if scenery.width != canvas.width { scenery = Scenery(canvas.width) }
     if Pen.on(canvas) is some(pen) { paint_frame(pen, scenery) }
     now = await Window.next_frame()
-    world.advance(min((now - last_frame) / 1000.0, longest_frame), controls.wanted_wind())
+    seconds = min((now - last_frame) / 1000.0, longest_frame)
+    world.advance(seconds, controls.wanted_wind())
+    sound.play(seconds)
     logbook.tick_off_feats()
     last_frame = now
   }

@@ -3,6 +3,7 @@ import ./commands { Help }
 import ./controls { Heading }
 import ./model/gust
 import ./model/layouts { Layout }
+import ./sound { SoundButton }
 import ./world
 
 pub view Toolbar() {
@@ -38,6 +39,7 @@ pub view Toolbar() {
       >
         <Icon name={icons.pause}/>
       </button>
+      <SoundButton/>
       <Help/>
     </div>
   </div>

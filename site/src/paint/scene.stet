@@ -15,7 +15,11 @@ import ./water
 pub type Scenery { pub readonly width: Int, town: Layer, quays: Layer }
 
 pub fn Scenery.new(width: Int) -> Scenery {
-  Scenery { width, town: Layer(width, 14.0, town.paint_town), quays: Layer(width, 9.0, ground.paint_quays) }
+  Scenery {
+    width,
+    town: Layer(width, 14.0, town.paint_town),
+    quays: Layer(width, 9.0, ground.paint_quays),
+  }
 }
 
 pub fn paint(pen: Pen, scenery: Scenery, harbor: Harbor) {
