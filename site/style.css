@@ -165,3 +165,33 @@ h1 {
 .feats svg { flex: none; color: #a3977c; }
 .feats .done, .feats .done svg { color: #1f6b52; }
 .toasts { --toasts-inset: 1rem 1rem auto auto; }
+
+.turn-sideways { display: none; }
+
+@media (max-width: 70rem) {
+  .panels { grid-template-columns: minmax(0, 3fr) minmax(15rem, 2fr); }
+  .panels > :last-child { grid-column: 1 / -1; }
+  .toolbar { justify-content: center; }
+}
+
+@media (max-width: 40rem) {
+  .panels { grid-template-columns: minmax(0, 1fr); padding-inline: 1rem; }
+  .feats { display: block; }
+  .toolbar { padding-inline: 0.5rem; --gap: 0.25rem; }
+  .toolbar button { padding-inline: 0.5rem; font-size: 0.85rem; }
+  .wind { width: 5.5rem; font-size: 0.8rem; line-height: 1.2; white-space: normal; }
+  .toasts { --toasts-inset: auto 1rem 1rem auto; }
+}
+
+@media (max-width: 40rem) and (orientation: portrait) {
+  .turn-sideways {
+    display: block;
+    margin: 0.5rem 0 0;
+    color: var(--faded-ink);
+    font-size: 0.8rem;
+    text-align: center;
+  }
+}
+
+dialog h2 { font-family: var(--font-heading); font-size: 1.4rem; }
+dialog p { color: inherit; }

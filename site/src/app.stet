@@ -17,6 +17,7 @@ view Page() {
         <Hint/>
       </header>
     </div>
+    <p class="turn-sideways">"Turn your phone sideways for a bigger harbor."</p>
     <Toolbar/>
     <div class="panels">
       <TideChart/>

@@ -25,3 +25,12 @@ test "the sound is off until it's asked for, and the harbor keeps going while it
   tab.click("Sound")
   expect tab.attribute("Sound", "aria-pressed") == "false"
 }
+
+test "the page fits a phone, and the harbor is painted again at the new size" {
+  tab = open_harbor()
+  (width, height) = each((340, 700), (844, 390))
+  tab.resize(width, height, pixel_ratio: 2.0)
+  wait(400ms)
+  expect not tab.overflows_horizontally(css("html"))
+  expect shows_water(tab, 22.0, 5.5) and not shows_water(tab, 22.0, 6.5)
+}

@@ -26,7 +26,7 @@ pub view Hint() {
     if @remaining.first() is some(feat) {
       {hint(feat)}
     } else {
-      "Your logbook is full. The harbor is yours."
+      "Your logbook is full. Drag the sky or the mud as you please."
     }
   </p>
 }

@@ -2,7 +2,7 @@
 // centimeter.
 import ./world
 
-const marked_meters = [8, 7, 6, 5, 4]
+const marked_meters = [9, 8, 7, 6, 5, 4, 3]
 
 pub view TideChart() {
   live west = path_through(world.gauge.readings.map(reading => reading.west))
@@ -24,7 +24,7 @@ pub view TideChart() {
         for height in marked_meters { <span>"{height} m"</span> }
       </div>
       <svg
-        viewBox="0 -850 600 500"
+        viewBox="0 -950 600 700"
         preserveAspectRatio="none"
         role="img"
         aria-label="The water's level in two berths over the last minute"
