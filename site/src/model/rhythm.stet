@@ -26,7 +26,11 @@ fn Rhythm.turn(edit self) {
   @heading = -@heading
   if @furthest_at <= @free_since { return }
   @turns.push(@furthest_at)
-  if @turns.size == 3 { @period = @furthest_at - @turns.remove(0) }
+  [first, second, third] = @turns else return
+
+  // Choppy water turns at odd moments, so a swing only counts if its two halves are much alike.
+  if 0.42 <= (second - first) / (third - first) <= 0.58 { @period = third - first }
+  @turns = [second, third]
 }
 
 // A swing that the wind had a hand in isn't the basin's own, so it isn't timed.
@@ -42,13 +46,22 @@ pub fn Rhythm.forget(edit self, now: F64) {
 
 test "a swing is timed from three turns in a row, and a tremble isn't a turn" {
   var rhythm = Rhythm(0.0)
-  for second, center in [0.0, 1.0, 0.995, 2.0, 1.0, -2.0, 0.0, 1.0, 2.0] {
+  for second, center in [0.0, 1.0, 0.995, 2.0, 1.0, 0.0, -2.0, 0.0, 1.0, 2.0] {
     rhythm.observe(center, F64(second))
   }
 
   expect rhythm.period is none
   is_interrupted = each(false, true)
-  if is_interrupted { rhythm.interrupt(8.5) }
-  rhythm.observe(1.0, 9.0)
-  expect rhythm.period == (if is_interrupted { none } else { 5.0 })
+  if is_interrupted { rhythm.interrupt(9.5) }
+  rhythm.observe(1.0, 10.0)
+  expect rhythm.period == (if is_interrupted { none } else { 6.0 })
+}
+
+test "a lopsided swing isn't a rhythm" {
+  var rhythm = Rhythm(0.0)
+  for second, center in [0.0, 2.0, -2.0, -1.0, 0.0, 1.0, 2.0, 0.0] {
+    rhythm.observe(center, F64(second))
+  }
+
+  expect rhythm.period is none
 }
