@@ -47,11 +47,22 @@ pub fn Basin.flow(edit self, wanted: [Int]) -> ignorable List<Int> {
     @depths[column] == (old @depths)[column] + result[column] - result[column + 1]
   }
 
+  claim every gap in 1..column_count { is_granted(old self, gap, wanted, result[gap]) }
   claim keeps_pools(old self, self)
 
   moves = @allowed_moves(wanted)
   @depths = after_moves(@depths, moves)
   moves
+}
+
+// A move is never more than was asked for, and is made in full if the water is there, unless its
+// column has to give on both sides.
+spec fn is_granted(basin: Basin, gap: Int, wanted: [Int], moved: Int) -> Bool {
+  require 0 < gap < column_count and wanted.size == column_count + 1
+
+  is_there = -basin.spill(gap, gap - 1) <= wanted[gap] <= basin.spill(gap - 1, gap)
+  if is_there and (wanted[gap] <= 0 or wanted[gap - 1] >= 0) { return moved == wanted[gap] }
+  min(wanted[gap], 0) <= moved <= max(wanted[gap], 0)
 }
 
 // Whatever lay between two banks has neither gained nor lost a unit.
@@ -68,6 +79,7 @@ pub spec fn keeps_pools(before: Basin, after: Basin) -> Bool {
 fn Basin.allowed_moves(self, wanted: [Int]) -> List<Int> {
   require wanted.size == column_count + 1
   claim result.size == column_count + 1
+  claim every gap in 1..column_count { is_granted(self, gap, wanted, result[gap]) }
   claim every gap in 0..=column_count {
     if @is_bank(gap) { result[gap] == 0 }
   }
