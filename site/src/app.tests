@@ -34,3 +34,8 @@ test "the page fits a phone, and the harbor is painted again at the new size" {
   expect not tab.overflows_horizontally(css("html"))
   expect shows_water(tab, 22.0, 5.5) and not shows_water(tab, 22.0, 6.5)
 }
+
+test "random use doesn't break the page" {
+  set_time_limit(3m)
+  open_harbor().run_random_steps(25)
+}

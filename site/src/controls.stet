@@ -40,7 +40,8 @@ fn take_the_wind(steady: Heading?) {
 }
 
 pub fn press(event: PointerEvent) {
-  if event.button != 0 or @dragging_pointer is not none { return }
+  // On a Mac, a click with Ctrl opens a menu, and its release is never reported.
+  if event.button != 0 or event.ctrl or @dragging_pointer is not none { return }
   @dragging_pointer = event.id
 
   place = place_of(event)

@@ -60,3 +60,12 @@ test "another harbor starts calm, and Reset brings its own bottom back until tha
   tab.click("The Bar")
   expect tab.is_disabled("Undo")
 }
+
+test "a click that opens a menu doesn't dig" {
+  tab = open_harbor()
+  point_at(tab, 22.0, 4.0)
+  tab.right_click(css("canvas"))
+  tab.key_down("ctrl")
+  drag(tab, (22.0, 4.0), (23.0, 4.0))
+  expect tab.is_disabled("Undo")
+}
