@@ -1,5 +1,6 @@
 import test_tabs { css, wait }
 import ./helpers { color_at, open_harbor }
+import ./model/harbor { Harbor }
 
 with test_tabs
 
@@ -23,4 +24,22 @@ test "the trawler is drawn on her waterline, and moves downwind until her line h
   wait(3s)
   expect tab.texts(css(".fleet .trawler")) == ["Marigold tugging at her line"]
   expect color_at(tab, 23.9, 6.35).b > 70 and color_at(tab, 30.35, 6.8).b < 70
+}
+
+test "the grounded sloop is drawn bow down, at the angle that the list gives" {
+  tab = open_harbor()
+  tab.click("Blow east")
+  wait(5s)
+  state = tab.texts(css(".fleet .sloop .state")).join("")
+  degrees = state.strip_prefix("aground, tilted ")?.strip_suffix("°")?.to_float()
+    else panic("she isn't aground")
+
+  var harbor = Harbor(:old_harbor)
+  for _ in 0..5 * 120 { harbor.step(1.0) }
+  middle = harbor.boats[1].place()
+
+  // The peak of her red mainsail is 4.4 m above the middle of her waterline.
+  lean = degrees.to_radians()
+  sail = color_at(tab, middle.x + 4.4 * lean.sin(), middle.y + 4.4 * lean.cos())
+  expect degrees > 10.0 and sail.r > sail.b + 80
 }

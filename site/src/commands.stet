@@ -47,7 +47,7 @@ pub view Help() {
       <h2>"How to play"</h2>
       <p>
         <strong>"Drag the sky"</strong>
-        " to blow, or hold ← or →. A longer drag blows harder, and the wind lasts until you let go."
+        " to blow, or hold ← or →. A longer drag blows harder. Let go, and the wind drops."
       </p>
       <p>
         <strong>"Drag the mud"</strong>

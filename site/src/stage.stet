@@ -2,7 +2,6 @@
 import browser
 import ./controls
 import ./logbook
-import ./model/units { meters }
 import ./paint/marks
 import ./paint/pen { Pen }
 import ./paint/scene { Scenery }
@@ -45,8 +44,7 @@ fn fit(canvas: HTMLCanvasElement) {
 }
 
 pub view Stage() {
-  live pool_levels =
-    world.cut_off_pools.map(pool => " A pool stands at {meters(pool.level).to_fixed(2)} m.")
+  live pool_levels = world.cut_off_pools.map(pool => " A pool stands at {pool.level_text()}.")
 
   <canvas
     role="img"

@@ -74,3 +74,9 @@ test "a dam hurries the rhythm, and a shoal slows it" {
   play.blow(0.0, 50)
   expect [Feat.quicken, Feat.slow].filter(other => play.done.has(other)) == [feat]
 }
+
+test "the tide isn't timed while the wind blows" {
+  var play = Play(:deep_dock)
+  play.blow(0.2, 30)
+  expect not play.done.has(:time)
+}

@@ -15,7 +15,9 @@ pub fn Vessel.berth(self) -> F64 { (@west_ring + @east_ring) / 2.0 }
 // The hull from the top of the stern, along the keel, to the top of the bow. It's in meters from
 // the middle of the waterline, with the bow to the east. The picture and the mud use the same one.
 pub table outline(vessel: Vessel) -> List<(F64, F64)> {
-  :dinghy  => [(-1.3, 0.45), (-1.2, -0.1), (-0.7, -0.28), (0.2, -0.32), (0.8, -0.2), (1.15, 0.1), (1.35, 0.6)]
+  :dinghy  => [
+    (-1.3, 0.45), (-1.2, -0.1), (-0.7, -0.28), (0.2, -0.32), (0.8, -0.2), (1.15, 0.1), (1.35, 0.6),
+  ]
   :sloop   => [
     (-2.7, 0.65), (-2.45, 0.1), (-1.5, -0.35), (-1.25, -1.3), (-0.6, -1.3), (0.2, -0.7),
     (1.3, -0.42), (2.1, 0.05), (2.75, 0.9),
@@ -46,4 +48,11 @@ pub fn Vessel.hull(self) -> List<Point> {
   // The first point is always the west end.
   if @facing < 0.0 { points.reverse() }
   points
+}
+
+test "a hull runs from west to east, in steps of at most 15 cm" {
+  hull = each(Vessel.all).hull()
+  for i in 1..hull.size {
+    expect hull[i - 1].x < hull[i].x and hull[i - 1].distance_to(hull[i]) <= 0.15
+  }
 }

@@ -1,11 +1,14 @@
 // Finds the water that banks have cut off from the open harbor.
 import ./basin { Basin, Gap, column_count }
+import ./units { meters }
 
 // Anything less than this many units is only a puddle.
 const least_water = 800
 
 // `level` is where its water lies when it's still.
 pub data Pool { west: Gap, east: Gap, water: Int, level: Int } where west < east
+
+pub fn Pool.level_text(self) -> Text { "{meters(@level).to_fixed(2)} m" }
 
 // The pools, from west to east. The largest body of water is the open harbor, and isn't one.
 pub fn find(basin: Basin) -> List<Pool> {

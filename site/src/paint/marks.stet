@@ -14,7 +14,7 @@ pub fn paint_pool_tag(pen: Pen, basin: Basin, pool: Pool) {
   y = max(meters(bottom) - 1.0, 0.6)
   pen.line("#17394b", 0.85, [(x - 1.4, y), (x + 1.4, y)])
   pen.shape("#17394b", [(x - 0.25, y + 0.4), (x, y + 0.7), (x + 0.25, y + 0.4)])
-  pen.write("#c9f5ee", "Pool, {meters(pool.level).to_fixed(2)} m", Point(x, y - 0.02), 0.46)
+  pen.write("#c9f5ee", "Pool, {pool.level_text()}", Point(x, y - 0.02), 0.46)
 }
 
 // Dots show where the mud would go if the spade were pressed here.
