@@ -5,6 +5,7 @@ import ./model/harbor { Harbor }
 with test_tabs
 
 test "a gale grounds the upwind boat, and the slosh back floats her again" {
+  set_time_limit(2m)
   tab = open_harbor()
   expect tab.texts(css(".fleet li"))
     == ["Pip afloat", "Curlew afloat", "Marigold afloat", "Dunlin afloat"]

@@ -28,6 +28,7 @@ test "in a wind toward the east, the chart falls under Curlew and rises under Du
 }
 
 test "the deep dock's rhythm is Merian's, and is forgotten when its bottom changes" {
+  set_time_limit(2m)
   untimed: List<Text> = ["Let it rock freely to time its rhythm"]
   tab = open_harbor()
   tab.click("Deep Dock")

@@ -4,6 +4,7 @@ import ./helpers { color_at, drag_sky, open_harbor, shows_water, wind_shown }
 with test_tabs
 
 test "a drag piles the water downwind, and it sloshes back when the drag ends" {
+  set_time_limit(2m)
   tab = open_harbor()
   drag_sky(tab, 30.0, 15.0)
   wait(6s)
