@@ -1,33 +1,6 @@
 // Each feat can be done by following its hint.
-import ./gauge { Gauge, readings_per_second, steps_per_reading }
 import ./layouts { Layout }
-import ./spade
-import ./units { Point }
-
-data Play { harbor: Harbor, gauge: Gauge, plan: List<Int>, done: Set<Feat> = Set() }
-
-fn Play.new(layout: Layout) -> Play {
-  Play { harbor: Harbor(layout), gauge: Gauge(layout.basin()), plan: layout.basin().beds }
-}
-
-fn Play.blow(edit self, wind: F64, seconds: Int) {
-  for _ in 0..seconds * readings_per_second {
-    for _ in 0..steps_per_reading {
-      @harbor.shift_mud(@plan)
-      @harbor.step(wind)
-    }
-
-    @gauge.record(@harbor)
-    for feat in Feat.all {
-      if is_met(feat, @harbor, @gauge.rhythm.period) { @done.add(feat) }
-    }
-  }
-}
-
-fn Play.dig(edit self, from: F64, to: F64, height: F64) {
-  spade.stroke(edit @plan, Point(from, height), Point(to, height))
-  @blow(0.0, 2)
-}
+import ./play { Play }
 
 test "no harbor gives a feat away" {
   var play = Play(each(Layout.all))
