@@ -1,3 +1,5 @@
+import ./play { Play }
+
 // These beds are at the west end, and the rest of the basin is open water down to its floor.
 fn beside_the_sea(beds: [Int], level: Int) -> Basin {
   Basin(List.filled_by(column_count, column => beds.get(column) else 0), level)
@@ -29,3 +31,23 @@ test "of two equal halves, one is the pool" {
 }
 
 expect resting_level([0, 10, 40], 31) == 20
+
+fn tags(play: Play) -> List<Int> { find(play.harbor.basin).map(pool => pool.level) }
+
+test "a surge behind the bar isn't tagged until the excess has run off" {
+  var play = Play(:bar)
+  for (wind, seconds) in [(-1.0, 5), (0.0, 240)] {
+    play.watch(wind, seconds, now => { expect tags(now).all(level => level <= 6100) })
+  }
+
+  expect not play.done.has(:perch)
+  expect find(play.harbor.basin) is [pool] and pool.west == 0 and 6000 <= pool.level <= 6100
+}
+
+test "Pip's pool keeps its level in a gale, and is then filled no higher than its bank" {
+  var play = Play(:old_harbor)
+  play.watch(1.0, 6, now => { expect tags(now) == [6000] })
+  play.watch(0.0, 60, now => { expect tags(now).all(level => level <= 6552) })
+  expect tags(play) is [level] and 6450 <= level <= 6552
+  expect play.done.has(:perch)
+}
