@@ -12,7 +12,9 @@ pub fn Play.new(layout: Layout) -> Play {
   Play { harbor: Harbor(layout), gauge: Gauge(layout.basin()), plan: layout.basin().beds }
 }
 
-pub fn Play.blow(edit self, wind: F64, seconds: Int) { @watch(wind, seconds, _ => {}) }
+pub fn Play.blow(edit self, wind: F64, seconds: Int) {
+  @watch(wind, seconds, _ => {})
+}
 
 // Blows, and takes a look after each of the gauge's readings.
 pub fn Play.watch(edit self, wind: F64, seconds: Int, look: fn(Play)) {

@@ -12,7 +12,7 @@ pub fn Pool.level_text(self) -> Text { "{meters(@level).to_fixed(2)} m" }
 
 // The pools, from west to east. The largest body of water is the open harbor, and isn't one.
 pub fn find(basin: Basin) -> List<Pool> {
-  claim every pool in result { is_true_to(basin, pool) }
+  claim every pool in result { is_true_to(basin, pool) and could_stay(basin.beds, pool) }
 
   bodies = bodies_of_water(basin)
   open = bodies.max_by(body => body.water) else return []
@@ -24,6 +24,21 @@ spec fn is_true_to(basin: Basin, pool: Pool) -> Bool {
     and basin.is_bank(pool.east)
     and pool.water == basin.depths[pool.west..pool.east].sum()
     and fills_to(basin.beds[pool.west..pool.east], pool.water, pool.level)
+}
+
+// Water at the pool's level wouldn't run out over either bank, and no ridge would part it in two.
+spec fn could_stay(beds: [Int], pool: Pool) -> Bool {
+  require beds.size == column_count
+
+  (west, east, level) = (pool.west, pool.east, pool.level)
+  (west == 0 or level <= beds[west - 1] or level <= beds[west])
+    and (east == column_count or level <= beds[east - 1] or level <= beds[east])
+    and every ridge in west..east {
+      if beds[ridge] > level {
+        (every column in west..ridge { beds[column] >= level })
+          or (every column in ridge..east { beds[column] >= level })
+      }
+    }
 }
 
 fn bodies_of_water(basin: Basin) -> List<Pool> {
