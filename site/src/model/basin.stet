@@ -30,6 +30,11 @@ pub fn Basin.spill(self, from: Column, to: Column) -> Int {
   (@surface(from) - @beds[to]).clamp(0, @depths[from])
 }
 
+// The height that water has to top to cross a gap. Nothing tops an end wall.
+pub fn Basin.sill(self, gap: Gap) -> Int {
+  if gap == 0 or gap == column_count { Int.max_value() } else { max(@beds[gap - 1], @beds[gap]) }
+}
+
 // Whether a gap is an end wall, or a bank that the water on neither side overtops.
 pub fn Basin.is_bank(self, gap: Gap) -> Bool {
   if gap == 0 or gap == column_count { return true }

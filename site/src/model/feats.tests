@@ -28,6 +28,11 @@ test "each new bank traps a pool" {
   expect not play.done.has(:trap)
   play.dig(33.0, 33.0, 7.5)
   play.blow(0.0, 40)
+
+  // The two dams have lifted the water over the bank of Pip's pool, so that has to go up too.
+  expect not play.done.has(:trap)
+  play.dig(10.0, 10.0, 7.5)
+  play.blow(0.0, 20)
   expect play.done.has(:trap)
 }
 

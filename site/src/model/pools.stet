@@ -5,10 +5,24 @@ import ./units { meters }
 // Anything less than this many units is only a puddle.
 const least_water = 800
 
-// `level` is where its water lies when it's still.
+// A slope this slight moves no water, so a full pool can stop this many millimeters over its brim.
+const meniscus = 2
+
+// `level` is where its water lies when it's still, if none has to run off first.
 pub data Pool { west: Gap, east: Gap, water: Int, level: Int } where west < east
 
 pub fn Pool.level_text(self) -> Text { "{meters(@level).to_fixed(2)} m" }
+
+// Whether its water can come to rest as it is, without spilling over a bank or parting at a ridge.
+pub fn Pool.can_rest(self, basin: Basin) -> Bool {
+  claim result == could_stay(basin.beds, self)
+
+  if @level > brim_between(basin, @west, @east) { return false }
+  beds = basin.beds[@west..@east]
+  first = beds.find_where(bed => bed < @level) else return true
+  last = beds.find_last_where(bed => bed < @level) else return true
+  beds[first..=last].all(bed => bed <= @level)
+}
 
 // The pools, from west to east. The largest body of water is the open harbor, and isn't one.
 pub fn find(basin: Basin) -> List<Pool> {
@@ -16,14 +30,16 @@ pub fn find(basin: Basin) -> List<Pool> {
 
   bodies = bodies_of_water(basin)
   open = bodies.max_by(body => body.water) else return []
-  bodies.filter(body => body.west != open.west)
+  bodies.filter(body => body.west != open.west and body.can_rest(basin))
 }
 
 spec fn is_true_to(basin: Basin, pool: Pool) -> Bool {
+  beds = basin.beds[pool.west..pool.east]
+  leeway = if pool.level == brim_between(basin, pool.west, pool.east) { meniscus } else { 0 }
   basin.is_bank(pool.west)
     and basin.is_bank(pool.east)
     and pool.water == basin.depths[pool.west..pool.east].sum()
-    and fills_to(basin.beds[pool.west..pool.east], pool.water, pool.level)
+    and room_below(beds, pool.level) <= pool.water < room_below(beds, pool.level + leeway + 1)
 }
 
 // Water at the pool's level wouldn't run out over either bank, and no ridge would part it in two.
@@ -46,6 +62,8 @@ fn bodies_of_water(basin: Basin) -> List<Pool> {
 
   var bodies = List<Pool>(), west: Gap = 0
   for east in 1..=column_count {
+    invariant basin.is_bank(west) and every body in bodies { is_true_to(basin, body) }
+
     if not basin.is_bank(east) { continue }
     if basin.depths[west..east].sum() >= least_water {
       bodies.push(body_between(basin, crest_west_of(basin, west), crest_east_of(basin, east)))
@@ -58,8 +76,16 @@ fn bodies_of_water(basin: Basin) -> List<Pool> {
 }
 
 fn body_between(basin: Basin, west: Gap, east: Gap) -> Pool {
+  claim if basin.is_bank(west) and basin.is_bank(east) { is_true_to(basin, result) }
+
   water = basin.depths[west..east].sum()
-  Pool { west, east, water, level: resting_level(basin.beds[west..east], water) }
+  level = resting_level(basin.beds[west..east], water)
+  brim = brim_between(basin, west, east)
+  Pool { west, east, water, level: if level - meniscus <= brim < level { brim } else { level } }
+}
+
+fn brim_between(basin: Basin, west: Gap, east: Gap) -> Int {
+  min(basin.sill(west), basin.sill(east))
 }
 
 // A pool includes its dry shores, so that its level doesn't depend on which way it's sloshing.
@@ -83,14 +109,12 @@ fn crest_east_of(basin: Basin, shore: Gap) -> Gap {
   gap
 }
 
-// There's enough water to fill these beds to `level`, and not enough for a millimeter more.
-spec fn fills_to(beds: [Int], water: Int, level: Int) -> Bool {
-  beds.sum(bed => max(level - bed, 0)) <= water < beds.sum(bed => max(level + 1 - bed, 0))
-}
+// The water that it takes to fill these beds to `level`.
+spec fn room_below(beds: [Int], level: Int) -> Int { beds.sum(bed => max(level - bed, 0)) }
 
 fn resting_level(beds: [Int], water: Int) -> Int {
   require water >= 0
-  claim fills_to(beds, water, result)
+  claim room_below(beds, result) <= water < room_below(beds, result + 1)
 
   var low = beds.min() else panic("a pool has no columns")
   var high = low + water + 1

@@ -30,6 +30,23 @@ test "of two equal halves, one is the pool" {
   expect find(Basin(dam, 500)).map(pool => pool.level) == [500]
 }
 
+// The same, with these depths on the beds, and a sea that's half a meter deep.
+fn poured(beds: [Int], depths: [Int]) -> Basin {
+  var basin = Basin(List.filled_by(column_count, column => -(depths.get(column) else 500)), 0)
+  basin.reshape(beside_the_sea(beds, 0).beds)
+  basin
+}
+
+test "a pool is tagged at its brim only if what stands over that is too little to run off" {
+  (excess, is_tagged) = each((0, true), (2, true), (3, false))
+  basin = poured([1000, 1000, 2000], [1000 + 3 * excess, 1000, 0])
+  expect find(basin).map(pool => pool.level) == (if is_tagged { [2000] } else { [] })
+}
+
+test "water that would come to rest on both sides of a ridge has no one level to tag" {
+  expect find(poured([1000, 2000, 1000, 3000], [1100, 100, 200, 0])).is_empty()
+}
+
 expect resting_level([0, 10, 40], 31) == 20
 
 fn tags(play: Play) -> List<Int> { find(play.harbor.basin).map(pool => pool.level) }
