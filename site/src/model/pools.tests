@@ -1,4 +1,5 @@
 import ./play { Play }
+import ./units { Point }
 
 // These beds are at the west end, and the rest of the basin is open water down to its floor.
 fn beside_the_sea(beds: [Int], level: Int) -> Basin {
@@ -67,4 +68,36 @@ test "Pip's pool keeps its level in a gale, and is then filled no higher than it
   play.watch(0.0, 60, now => { expect tags(now).all(level => level <= 6552) })
   expect tags(play) is [level] and 6450 <= level <= 6552
   expect play.done.has(:perch)
+}
+
+test "a tag shows one level from when the pool is cut off until it spills again" {
+  var play = Play(:deep_dock), amounts = Set<Int>()
+  play.drag(Point(16.0, 2.0), Point(16.0, 7.0))
+  play.blow(0.0, 58)
+  play.blow(1.0, 3)
+  play.watch(0.0, 11, now => {
+    calm = now.harbor.seconds() - 63.0
+    if calm > 8.85 { expect tags(now).all(level => level == 6912) }
+    if 8.85 < calm < 10.45 {
+      amounts.add(now.harbor.basin.depths[..80].sum())
+      expect tags(now).size == 1
+    }
+  })
+
+  expect amounts.size == 1
+}
+
+test "a long pool keeps its one tag when it leans so far that a hump in it is bared" {
+  var play = Play(:saltings), was_bared = false
+  play.dig(23.0, 23.0, 7.5)
+  play.dig(10.1, 10.1, 6.0)
+  play.blow(0.0, 60)
+  water = play.harbor.basin.depths[..115].sum()
+  play.watch(1.0, 30, now => {
+    expect now.harbor.basin.depths[..115].sum() == water
+    expect tags(now) == [6126]
+    if now.harbor.basin.depths[50] == 0 { was_bared = true }
+  })
+
+  expect was_bared
 }
