@@ -5,6 +5,7 @@ import ./currents { Currents }
 import ./fleet { Vessel }
 import ./footing
 import ./layouts { Layout }
+import ./pools
 import ./units { step_seconds }
 
 // The mud rises or falls by at most this many millimeters in a step.
@@ -33,6 +34,11 @@ pub fn Harbor.seconds(self) -> F64 { F64(@steps) * step_seconds }
 pub fn Harbor.step(edit self, wanted_wind: F64) {
   claim @basin.beds == old @basin.beds and @basin.depths.sum() == old @basin.depths.sum()
   claim keeps_pools(old @basin, @basin)
+
+  // A pool that has kept its water keeps its tag, whatever happens in it or elsewhere.
+  claim every pool in pools.find(old @basin) {
+    if @basin.depths[pool.west..pool.east].sum() == pool.water { pools.find(@basin).has(pool) }
+  }
 
   @wind = next_wind(@wind, wanted_wind)
   @wind_run += @wind * step_seconds
