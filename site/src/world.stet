@@ -3,14 +3,12 @@ import extra/undo
 import ./model/gauge { Gauge, steps_per_reading }
 import ./model/harbor { Harbor }
 import ./model/layouts { Layout }
-import ./model/pools { Pool, find }
 import ./model/spade
 import ./model/units { Point, step_seconds }
 
 pub var layout = Layout.old_harbor
 pub var harbor = Harbor(@layout)
 pub var gauge = Gauge(@harbor.basin)
-pub live cut_off_pools: List<Pool> = find(@harbor.basin)
 
 // The spade and Undo change the plan at once, and the mud follows at its own pace.
 pub var plan = @layout.basin().beds

@@ -2,7 +2,6 @@
 import ./basin { column_count }
 import ./harbor { Harbor }
 import ./layouts { quay_columns }
-import ./pools
 
 pub table Feat | title: Str {
   ground       | "Put a boat on the mud"
@@ -30,8 +29,8 @@ pub fn is_met(feat: Feat, harbor: Harbor, period: F64?) -> Bool {
   match feat {
     :ground => boats_aground(harbor) >= 1
     :time => period is not none
-    :perch => pools.find(harbor.basin).any(pool => pool.level > 6300)
-    :trap => pools.find(harbor.basin).size >= 3
+    :perch => harbor.pools.any(pool => pool.level > 6300)
+    :trap => harbor.pools.size >= 3
     :flood => is_quay_flooded(harbor.basin.depths)
     :strand => boats_aground(harbor) >= 3
     :quicken => period is some(seconds) and seconds.round_to(1) < 8.0

@@ -5,7 +5,7 @@ import ./currents { Currents }
 import ./fleet { Vessel }
 import ./footing
 import ./layouts { Layout }
-import ./pools
+import ./pools { Pool }
 import ./units { step_seconds }
 
 // The mud rises or falls by at most this many millimeters in a step.
@@ -20,13 +20,16 @@ pub type Harbor {
   pub readonly wind_run: F64 = 0.0,
   pub readonly steps: Int = 0,
   pub readonly boats: List<Boat>,
+  // The pools that have tags, from west to east.
+  pub readonly pools: List<Pool>,
 }
   // A boat rests on the mud whenever the water is too shallow for its hull, and otherwise floats.
   claim every boat in @boats { footing.is_right(boat.footing, @basin) }
+  claim every pool in @pools { pools.is_right(@basin, pool) }
 
 pub fn Harbor.new(layout: Layout) -> Harbor {
   basin = layout.basin()
-  Harbor { basin, boats: Vessel.all.map(vessel => Boat(vessel, basin)) }
+  Harbor { basin, boats: Vessel.all.map(vessel => Boat(vessel, basin)), pools: pools.find(basin) }
 }
 
 pub fn Harbor.seconds(self) -> F64 { F64(@steps) * step_seconds }
@@ -36,26 +39,29 @@ pub fn Harbor.step(edit self, wanted_wind: F64) {
   claim keeps_pools(old @basin, @basin)
 
   // A pool that has kept its water keeps its tag, whatever happens in it or elsewhere.
-  claim every pool in pools.find(old @basin) {
-    if @basin.depths[pool.west..pool.east].sum() == pool.water { pools.find(@basin).has(pool) }
+  claim every pool in old @pools {
+    if @basin.depths[pool.west..pool.east].sum() == pool.water { @pools.has(pool) }
   }
 
   @wind = next_wind(@wind, wanted_wind)
   @wind_run += @wind * step_seconds
   @currents.step(edit @basin, @wind)
   for edit boat in @boats { boat.step(@basin, @currents.speed_at(boat.place().x), @wind) }
+  @pools = pools.find(@basin, tagged: @pools)
   @steps += 1
 }
 
 // Moves the mud a step toward `plan`. Moving it all at once would throw the water into the air.
 pub fn Harbor.shift_mud(edit self, plan: [Int]) {
   claim @basin.depths == old @basin.depths
+  claim if old @basin.beds == plan { @pools == old @pools }
 
   beds = @basin.beds
   if beds == plan { return }
   shifted = List.filled_by(beds.size, i => plan[i].clamp(beds[i] - mud_step, beds[i] + mud_step))
   @basin.reshape(shifted)
   for edit boat in @boats { boat.resettle(@basin) }
+  @pools = pools.find(@basin)
 }
 
 // The wind gets up faster than it dies, so that a quick swipe still makes a good gust.

@@ -1,5 +1,4 @@
 import ./layouts { quay_columns }
-import ./pools
 import ./spade
 import ./units { Point, column_at, steps_per_second }
 
@@ -27,10 +26,10 @@ test "a gale bares the old harbor's shore, and the slosh back tops up its pool" 
   var harbor = Harbor(:old_harbor)
   blow(edit harbor, 1.0, 6)
   expect harbor.basin.depths[column_at(13.0)] == 0
-  expect pools.find(harbor.basin).map(pool => pool.level) == [6000]
+  expect harbor.pools.map(pool => pool.level) == [6000]
 
   blow(edit harbor, 0.0, 30)
-  [pool] = pools.find(harbor.basin) else panic("there should be one pool")
+  [pool] = harbor.pools else panic("there should be one pool")
   brim = harbor.basin.beds[column_at(8.0)..column_at(12.0)].max() else 0
   expect brim - 100 < pool.level <= brim
 }

@@ -24,21 +24,37 @@ pub fn Pool.can_rest(self, basin: Basin) -> Bool {
   beds[first..=last].all(bed => bed <= @level)
 }
 
-// The pools, from west to east. The largest body of water is the open harbor, and isn't one.
-pub fn find(basin: Basin) -> List<Pool> {
-  claim every pool in result { is_true_to(basin, pool) and could_stay(basin.beds, pool) }
+// The pools, from west to east. One that was `tagged` over these same beds stays as it was while it
+// keeps its water, even if it leans until it looks like two. Of the other bodies of water, the
+// largest is the open harbor, and isn't a pool.
+pub fn find(basin: Basin, tagged: [Pool] = []) -> List<Pool> {
+  claim every pool in tagged { result.has(pool) == has_its_water(basin, pool) }
+  claim every pool in result {
+    tagged.has(pool) or (is_cut_off(basin, pool) and is_right(basin, pool))
+  }
 
-  bodies = bodies_of_water(basin)
-  open = bodies.max_by(body => body.water) else return []
-  bodies.filter(body => body.west != open.west and body.can_rest(basin))
+  kept = tagged.filter(pool => has_its_water(basin, pool))
+  others =
+    bodies_of_water(basin).filter(body => not kept.any(pool => share_water(basin, pool, body)))
+  open = others.max_by(body => body.water) else return kept
+  found = others.filter(body => body.west != open.west and body.can_rest(basin))
+  (kept + found).sorted_by(pool => pool.west)
 }
 
+// A tag gives the level at which the water between its banks would lie at rest.
+pub spec fn is_right(basin: Basin, pool: Pool) -> Bool {
+  is_true_to(basin, pool) and could_stay(basin.beds, pool)
+}
+
+spec fn is_cut_off(basin: Basin, pool: Pool) -> Bool {
+  basin.is_bank(pool.west) and basin.is_bank(pool.east)
+}
+
+// There's enough water to fill the pool to its level, and not enough for a millimeter more.
 spec fn is_true_to(basin: Basin, pool: Pool) -> Bool {
   beds = basin.beds[pool.west..pool.east]
   leeway = if pool.level == brim_between(basin, pool.west, pool.east) { meniscus } else { 0 }
-  basin.is_bank(pool.west)
-    and basin.is_bank(pool.east)
-    and pool.water == basin.depths[pool.west..pool.east].sum()
+  pool.water == basin.depths[pool.west..pool.east].sum()
     and room_below(beds, pool.level) <= pool.water < room_below(beds, pool.level + leeway + 1)
 }
 
@@ -57,14 +73,26 @@ spec fn could_stay(beds: [Int], pool: Pool) -> Bool {
     }
 }
 
+fn has_its_water(basin: Basin, pool: Pool) -> Bool {
+  basin.depths[pool.west..pool.east].sum() == pool.water
+}
+
+// Two neighbors both include the dry top of the bank between them, which doesn't count.
+fn share_water(basin: Basin, one: Pool, other: Pool) -> Bool {
+  (west, east) = (max(one.west, other.west), min(one.east, other.east))
+  west < east and basin.depths[west..east].any(depth => depth > 0)
+}
+
+// Only a dry crest parts two bodies, since water that's left on a slope or a quay will run back.
 fn bodies_of_water(basin: Basin) -> List<Pool> {
-  claim every pool in result { is_true_to(basin, pool) }
+  claim every body in result { is_cut_off(basin, body) and is_true_to(basin, body) }
 
   var bodies = List<Pool>(), west: Gap = 0
   for east in 1..=column_count {
-    invariant basin.is_bank(west) and every body in bodies { is_true_to(basin, body) }
+    invariant basin.is_bank(west)
+    invariant every body in bodies { is_cut_off(basin, body) and is_true_to(basin, body) }
 
-    if not basin.is_bank(east) { continue }
+    if not (basin.is_bank(east) and is_crest(basin, east)) { continue }
     if basin.depths[west..east].sum() >= least_water {
       bodies.push(body_between(basin, crest_west_of(basin, west), crest_east_of(basin, east)))
     }
@@ -75,8 +103,17 @@ fn bodies_of_water(basin: Basin) -> List<Pool> {
   bodies
 }
 
+// Whether a gap is an end wall, or a top from which the ground falls away on both sides.
+fn is_crest(basin: Basin, gap: Gap) -> Bool {
+  if gap == 0 or gap == column_count { return true }
+  top = basin.sill(gap)
+  west = basin.beds[..gap].last_where(bed => bed != top) else return false
+  east = basin.beds[gap..].first_where(bed => bed != top) else return false
+  max(west, east) < top
+}
+
 fn body_between(basin: Basin, west: Gap, east: Gap) -> Pool {
-  claim if basin.is_bank(west) and basin.is_bank(east) { is_true_to(basin, result) }
+  claim is_true_to(basin, result)
 
   water = basin.depths[west..east].sum()
   level = resting_level(basin.beds[west..east], water)

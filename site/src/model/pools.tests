@@ -48,9 +48,22 @@ test "water that would come to rest on both sides of a ridge has no one level to
   expect find(poured([1000, 2000, 1000, 3000], [1100, 100, 200, 0])).is_empty()
 }
 
+test "water that's left on a pool's shore counts toward its level" {
+  basin = poured([2600, 2500, 1000, 1000, 3000], [200, 0, 500, 500, 0])
+  expect find(basin).map(pool => pool.level) == [1600]
+}
+
+test "a pool keeps its tag when the open harbor spills until it's the smaller" {
+  beds = List.filled_by(column_count, column => if column is 0 | 2 | 4 { 0 } else { 5000 })
+  dry = List.filled(column_count - 5, 0)
+  tagged = find(poured(beds, [3000, 0, 4000, 0, 0] + dry))
+  after = find(poured(beds, [3000, 0, 2500, 0, 1500] + dry), tagged: tagged)
+  expect after.map(pool => pool.level) == [3000, 1500]
+}
+
 expect resting_level([0, 10, 40], 31) == 20
 
-fn tags(play: Play) -> List<Int> { find(play.harbor.basin).map(pool => pool.level) }
+fn tags(play: Play) -> List<Int> { play.harbor.pools.map(pool => pool.level) }
 
 test "a surge behind the bar isn't tagged until the excess has run off" {
   var play = Play(:bar)
@@ -59,7 +72,7 @@ test "a surge behind the bar isn't tagged until the excess has run off" {
   }
 
   expect not play.done.has(:perch)
-  expect find(play.harbor.basin) is [pool] and pool.west == 0 and 6000 <= pool.level <= 6100
+  expect play.harbor.pools is [pool] and pool.west == 0 and 6000 <= pool.level <= 6100
 }
 
 test "Pip's pool keeps its level in a gale, and is then filled no higher than its bank" {
