@@ -35,3 +35,33 @@ test "a harbor's rhythm shows soon after a gale, and stays as the water comes to
   play.blow(1.0, gale)
   expect watch_calm(edit play, low, high) is some(seconds) and seconds <= patience
 }
+
+// Its top is from 4.5 to 5.8 m, which is under the water, so it divides nothing.
+data Shoal { x: u8, top: u8 }
+data Blow { wind: i8, seconds: u8 }
+
+test "over one undivided water, every figure is the same, whatever the winds and the waits" (
+  is_deep: Bool,
+  shoals: [Shoal; 2],
+  blows: [Blow; 2],
+) {
+  set_time_limit(2m)
+  var play = Play(if is_deep { :deep_dock } else { :saltings }), first: F64? = none
+  for shoal in shoals {
+    x = 5.0 + F64(shoal.x) * 0.15
+    play.dig(x, x, 4.5 + F64(shoal.top) / 200.0)
+  }
+
+  for blow in blows {
+    for (wind, seconds) in [(F64(blow.wind) / 128.0, 1 + Int(blow.seconds) % 20), (0.0, 140)] {
+      play.watch(wind, seconds, now => {
+        period = now.gauge.rhythm.period else return
+        if first is some(shown) {
+          expect period.is_near(shown, shown * 0.01)
+        } else {
+          first = period
+        }
+      })
+    }
+  }
+}
