@@ -12,7 +12,7 @@ const bed_drag = 0.006
 
 // Water that's thinner than this many millimeters runs as if it were this deep. Otherwise the last
 // of it would trickle over a bank for minutes.
-const least_sheet = 300
+pub const least_sheet = 300
 
 // The wind needs a stretch of open water to get hold of. It has no hold on one that's shorter than
 // `sheltered_length`, so a pool lies level in any gale. Water shallower than `open_depth` ends a

@@ -84,7 +84,7 @@ fn share_water(basin: Basin, one: Pool, other: Pool) -> Bool {
 }
 
 // Only a dry crest parts two bodies, since water that's left on a slope or a quay will run back.
-fn bodies_of_water(basin: Basin) -> List<Pool> {
+pub fn bodies_of_water(basin: Basin) -> List<Pool> {
   claim every body in result { is_cut_off(basin, body) and is_true_to(basin, body) }
 
   var bodies = List<Pool>(), west: Gap = 0
