@@ -44,3 +44,18 @@ test "the deep dock's rhythm is Merian's, and is forgotten when its bottom chang
   wait(400ms)
   expect tab.texts(css(".rhythm")) == untimed
 }
+
+test "after a long gale the saltings show no rhythm while they're choppy, and then the slow one" {
+  set_time_limit(3m)
+  tab = open_harbor()
+  tab.click("The Saltings")
+  tab.click("Blow east")
+  wait(6s)
+  tab.click("Blow east")
+  wait(20s)
+  expect tab.texts(css(".rhythm")) == ["Let it rock freely to time its rhythm"]
+  wait(40s)
+  expect tab.texts(css(".rhythm")) == ["Rhythm: 23.1 s there and back"]
+  expect tab.has_text(css(".feats .done"), "Slow the rhythm")
+  expect not tab.has_text(css(".feats .done"), "Hurry the rhythm")
+}

@@ -3,6 +3,7 @@ import ./basin { Basin }
 import ./fleet { Vessel }
 import ./harbor { Harbor }
 import ./rhythm { Rhythm }
+import ./seiche
 import ./units { column_at, column_middle, steps_per_second }
 
 pub const readings_per_second = 10
@@ -30,6 +31,7 @@ pub fn Gauge.new(basin: Basin) -> Gauge {
 pub fn Gauge.record(edit self, harbor: Harbor) {
   _ = @readings.remove(0)
   @readings.push(reading_of(harbor.basin))
+  if seiche.period(harbor.basin) is some(seconds) { @rhythm.look_for(seconds) }
   @rhythm.observe(center_of_mass(harbor.basin), harbor.seconds())
   if harbor.wind != 0.0 { @rhythm.interrupt(harbor.seconds()) }
   if harbor.basin.beds != @timed_beds {

@@ -36,6 +36,15 @@ test "a harbor's rhythm shows soon after a gale, and stays as the water comes to
   expect watch_calm(edit play, low, high) is some(seconds) and seconds <= patience
 }
 
+test "behind a dam, the rhythm is the larger side's" {
+  var play = Play(:deep_dock)
+  play.dig(12.0, 12.0, 7.5)
+  play.blow(0.5, 4)
+
+  // That side is about 30 m long and 4.7 m deep, for which Merian's formula gives 8.8 s.
+  expect watch_calm(edit play, 8.5, 9.1) is not none
+}
+
 // Its top is from 4.5 to 5.8 m, which is under the water, so it divides nothing.
 data Shoal { x: u8, top: u8 }
 data Blow { wind: i8, seconds: u8 }
@@ -45,7 +54,6 @@ test "over one undivided water, every figure is the same, whatever the winds and
   shoals: [Shoal; 2],
   blows: [Blow; 2],
 ) {
-  set_time_limit(2m)
   var play = Play(if is_deep { :deep_dock } else { :saltings }), first: F64? = none
   for shoal in shoals {
     x = 5.0 + F64(shoal.x) * 0.15
