@@ -19,21 +19,28 @@ pub fn Pool.can_rest(self, basin: Basin) -> Bool {
 
   if @level > brim_between(basin, @west, @east) { return false }
   beds = basin.beds[@west..@east]
-  first = beds.find_where(bed => bed < @level) else return true
-  last = beds.find_last_where(bed => bed < @level) else return true
-  beds[first..=last].all(bed => bed <= @level)
+  for at, height in beds {
+    if height <= @level + meniscus { continue }
+    if beds[..at].any(bed => bed < height) and beds[at..].any(bed => bed < height) { return false }
+  }
+
+  true
 }
 
 // The pools, from west to east. One that was `tagged` over these same beds stays as it was while it
 // keeps its water, even if it leans until it looks like two. Of the other bodies of water, the
 // largest is the open harbor, and isn't a pool.
 pub fn find(basin: Basin, tagged: [Pool] = []) -> List<Pool> {
-  claim every pool in tagged { result.has(pool) == has_its_water(basin, pool) }
+  claim every pool in tagged {
+    if basin.depths[pool.west..pool.east].sum() == pool.water { result.has(pool) }
+  }
+
+  claim every pool in result { basin.depths[pool.west..pool.east].sum() == pool.water }
   claim every pool in result {
     tagged.has(pool) or (is_cut_off(basin, pool) and is_right(basin, pool))
   }
 
-  kept = tagged.filter(pool => has_its_water(basin, pool))
+  kept = tagged.filter(pool => basin.depths[pool.west..pool.east].sum() == pool.water)
   others =
     bodies_of_water(basin).filter(body => not kept.any(pool => share_water(basin, pool, body)))
   open = others.max_by(body => body.water) else return kept
@@ -58,7 +65,7 @@ spec fn is_true_to(basin: Basin, pool: Pool) -> Bool {
     and room_below(beds, pool.level) <= pool.water < room_below(beds, pool.level + leeway + 1)
 }
 
-// Water at the pool's level wouldn't run out over either bank, and no ridge would part it in two.
+// Water at the pool's level wouldn't run out over either bank, and all of its shores drain into it.
 spec fn could_stay(beds: [Int], pool: Pool) -> Bool {
   require beds.size == column_count
 
@@ -66,15 +73,11 @@ spec fn could_stay(beds: [Int], pool: Pool) -> Bool {
   (west == 0 or level <= beds[west - 1] or level <= beds[west])
     and (east == column_count or level <= beds[east - 1] or level <= beds[east])
     and every ridge in west..east {
-      if beds[ridge] > level {
-        (every column in west..ridge { beds[column] >= level })
-          or (every column in ridge..east { beds[column] >= level })
+      if beds[ridge] > level + meniscus {
+        (every column in west..ridge { beds[column] >= beds[ridge] })
+          or (every column in ridge..east { beds[column] >= beds[ridge] })
       }
     }
-}
-
-fn has_its_water(basin: Basin, pool: Pool) -> Bool {
-  basin.depths[pool.west..pool.east].sum() == pool.water
 }
 
 // Two neighbors both include the dry top of the bank between them, which doesn't count.
@@ -125,7 +128,7 @@ fn brim_between(basin: Basin, west: Gap, east: Gap) -> Int {
   min(basin.sill(west), basin.sill(east))
 }
 
-// A pool includes its dry shores, so that its level doesn't depend on which way it's sloshing.
+// A pool includes the dry tops of its banks, so that water which only laps onto one hasn't left it.
 fn crest_west_of(basin: Basin, shore: Gap) -> Gap {
   claim result == shore or basin.is_bank(result)
 

@@ -46,6 +46,9 @@ test "a pool is tagged at its brim only if what stands over that is too little t
 
 test "water that would come to rest on both sides of a ridge has no one level to tag" {
   expect find(poured([1000, 2000, 1000, 3000], [1100, 100, 200, 0])).is_empty()
+
+  // This hollow is high on the shore, and will keep its water from the pool below.
+  expect find(poured([1000, 1000, 2500, 2200, 3000], [500, 500, 10, 310, 0])).is_empty()
 }
 
 test "water that's left on a pool's shore counts toward its level" {
