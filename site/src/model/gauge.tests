@@ -1,3 +1,4 @@
+import random
 import ./layouts { Layout }
 import ./play { Play }
 
@@ -36,6 +37,12 @@ test "a harbor's rhythm shows soon after a gale, and stays as the water comes to
   expect watch_calm(edit play, low, high) is some(seconds) and seconds <= patience
 }
 
+test "digging alone can set the water rocking, and that figure stays too" {
+  var play = Play(:saltings)
+  play.dig(5.0, 5.0, 4.5)
+  expect watch_calm(edit play, 22.5, 23.5) is not none
+}
+
 test "behind a dam, the rhythm is the larger side's" {
   var play = Play(:deep_dock)
   play.dig(12.0, 12.0, 7.5)
@@ -45,31 +52,28 @@ test "behind a dam, the rhythm is the larger side's" {
   expect watch_calm(edit play, 8.5, 9.1) is not none
 }
 
-// Its top is from 4.5 to 5.8 m, which is under the water, so it divides nothing.
-data Shoal { x: u8, top: u8 }
-data Blow { wind: i8, seconds: u8 }
+test "over one undivided water, every figure is the same, whatever the winds and the waits" {
+  set_time_limit(2m)
+  var dice = random.new(each(0..16)), first: F64? = none
+  var play = Play(if dice.below(2) == 0 { :deep_dock } else { :saltings })
 
-test "over one undivided water, every figure is the same, whatever the winds and the waits" (
-  is_deep: Bool,
-  shoals: [Shoal; 2],
-  blows: [Blow; 2],
-) {
-  var play = Play(if is_deep { :deep_dock } else { :saltings }), first: F64? = none
-  for shoal in shoals {
-    x = 5.0 + F64(shoal.x) * 0.15
-    play.dig(x, x, 4.5 + F64(shoal.top) / 200.0)
+  // These shoals stay under the water, so they divide nothing.
+  for _ in 0..2 {
+    x = 5.0 + 38.0 * dice.float()
+    play.dig(x, x, 4.5 + 1.3 * dice.float())
   }
 
-  for blow in blows {
-    for (wind, seconds) in [(F64(blow.wind) / 128.0, 1 + Int(blow.seconds) % 20), (0.0, 140)] {
+  for _ in 0..2 {
+    for (wind, seconds) in [(2.0 * dice.float() - 1.0, 1 + dice.below(20)), (0.0, 140)] {
       play.watch(wind, seconds, now => {
-        period = now.gauge.rhythm.period else return
         if first is some(shown) {
-          expect period.is_near(shown, shown * 0.01)
+          expect now.gauge.rhythm.period is some(period) and period.is_near(shown, shown * 0.01)
         } else {
-          first = period
+          first = now.gauge.rhythm.period
         }
       })
     }
   }
+
+  expect first is not none
 }
