@@ -1,4 +1,4 @@
-import test_tabs { BrowserTab, css, wait }
+import test_tabs { BrowserTab, becomes_true, css, wait }
 import ./helpers { drag, open_harbor, point_at, shows_mud, shows_water, wind_shown }
 
 with test_tabs
@@ -68,4 +68,17 @@ test "a click that opens a menu doesn't dig" {
   tab.key_down("ctrl")
   drag(tab, (22.0, 4.0), (23.0, 4.0))
   expect tab.is_disabled("Undo")
+}
+
+test "a surge behind the bar gets no tag or feat, and the pool that it leaves is tagged" {
+  set_time_limit(3m)
+  tab = open_harbor()
+  tab.click("The Bar")
+  tab.click("Blow west")
+  wait(5s)
+  tab.click("Blow west")
+  always(() => pools_shown(tab) == "", () => wait(4s))
+  wait(56s)
+  expect becomes_true(20s, () => pools_shown(tab).starts_with("A pool stands at 6.0"))
+  expect not tab.texts(css(".feats .done")).any(feat => feat.contains("Leave a pool"))
 }
