@@ -53,6 +53,7 @@ pub fn Basin.flow(edit self, wanted: [Int]) -> ignorable List<Int> {
   }
 
   claim every gap in 1..column_count { is_granted(old self, gap, wanted, result[gap]) }
+  claim every gap in 0..=column_count { crossed(old self, self, gap) == result[gap] }
   claim keeps_pools(old self, self)
 
   moves = @allowed_moves(wanted)
@@ -68,6 +69,11 @@ spec fn is_granted(basin: Basin, gap: Int, wanted: [Int], moved: Int) -> Bool {
   is_there = -basin.spill(gap, gap - 1) <= wanted[gap] <= basin.spill(gap - 1, gap)
   if is_there and (wanted[gap] <= 0 or wanted[gap - 1] >= 0) { return moved == wanted[gap] }
   min(wanted[gap], 0) <= moved <= max(wanted[gap], 0)
+}
+
+// How much water has gone east across a gap.
+pub spec fn crossed(before: Basin, after: Basin, gap: Gap) -> Int {
+  before.depths[..gap].sum() - after.depths[..gap].sum()
 }
 
 // Whatever lay between two banks has neither gained nor lost a unit.

@@ -1,5 +1,5 @@
 // Everything that moves, and the one step that moves it.
-import ./basin { Basin, keeps_pools }
+import ./basin { Basin, crossed, keeps_pools }
 import ./boat { Boat }
 import ./currents { Currents }
 import ./fleet { Vessel }
@@ -26,8 +26,24 @@ pub type Harbor {
   // A boat rests on the mud whenever the water is too shallow for its hull, and otherwise floats.
   claim every boat in @boats { footing.is_right(boat.footing, @basin) }
   claim every pool in @pools { pools.is_right(@basin, pool) }
+  // A tagged pool is cut off, or it was when it got its tag and nothing has come or gone since.
+  claim every method {
+    every pool in @pools {
+      pools.is_cut_off(@basin, pool)
+        or ((old @pools).has(pool) and is_undisturbed(pool, old @basin, @basin))
+    }
+  }
+
+// The mud hasn't moved, and not a unit has crossed either of the pool's banks.
+spec fn is_undisturbed(pool: Pool, before: Basin, after: Basin) -> Bool {
+  after.beds == before.beds
+    and crossed(before, after, pool.west) == 0
+    and crossed(before, after, pool.east) == 0
+}
 
 pub fn Harbor.new(layout: Layout) -> Harbor {
+  claim every pool in result.pools { pools.is_cut_off(result.basin, pool) }
+
   basin = layout.basin()
   Harbor { basin, boats: Vessel.all.map(vessel => Boat(vessel, basin)), pools: pools.find(basin) }
 }
@@ -38,9 +54,9 @@ pub fn Harbor.step(edit self, wanted_wind: F64) {
   claim @basin.beds == old @basin.beds and @basin.depths.sum() == old @basin.depths.sum()
   claim keeps_pools(old @basin, @basin)
 
-  // A pool that has kept its water keeps its tag, whatever happens in it or elsewhere.
+  // A pool keeps its tag until water crosses a bank, whatever happens in it or elsewhere.
   claim every pool in old @pools {
-    if @basin.depths[pool.west..pool.east].sum() == pool.water { @pools.has(pool) }
+    if is_undisturbed(pool, old @basin, @basin) { @pools.has(pool) }
   }
 
   @wind = next_wind(@wind, wanted_wind)

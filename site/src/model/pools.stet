@@ -9,7 +9,8 @@ const least_water = 800
 const meniscus = 2
 
 // `level` is where its water lies when it's still, if none has to run off first.
-pub data Pool { west: Gap, east: Gap, water: Int, level: Int } where west < east
+// `water_to_west` is all the water beyond its west bank, which changes only if some crosses that.
+pub data Pool { west: Gap, east: Gap, water_to_west: Int, water: Int, level: Int } where west < east
 
 pub fn Pool.level_text(self) -> Text { "{meters(@level).to_fixed(2)} m" }
 
@@ -27,20 +28,20 @@ pub fn Pool.can_rest(self, basin: Basin) -> Bool {
   true
 }
 
-// The pools, from west to east. One that was `tagged` over these same beds stays as it was while it
-// keeps its water, even if it leans until it looks like two. Of the other bodies of water, the
-// largest is the open harbor, and isn't a pool.
+// The pools, from west to east. One that was `tagged` over these same beds stays as it was until
+// water crosses one of its banks, even if it leans until it looks like two. Of the other bodies of
+// water, the largest is the open harbor, and isn't a pool.
 pub fn find(basin: Basin, tagged: [Pool] = []) -> List<Pool> {
   claim every pool in tagged {
-    if basin.depths[pool.west..pool.east].sum() == pool.water { result.has(pool) }
+    if has_its_water(basin, pool) { result.has(pool) }
   }
 
-  claim every pool in result { basin.depths[pool.west..pool.east].sum() == pool.water }
+  claim every pool in result { has_its_water(basin, pool) }
   claim every pool in result {
     tagged.has(pool) or (is_cut_off(basin, pool) and is_right(basin, pool))
   }
 
-  kept = tagged.filter(pool => basin.depths[pool.west..pool.east].sum() == pool.water)
+  kept = tagged.filter(pool => pool.is_intact(basin))
   others =
     bodies_of_water(basin).filter(body => not kept.any(pool => share_water(basin, pool, body)))
   open = others.max_by(body => body.water) else return kept
@@ -48,12 +49,23 @@ pub fn find(basin: Basin, tagged: [Pool] = []) -> List<Pool> {
   (kept + found).sorted_by(pool => pool.west)
 }
 
+// The amount alone won't do, since water can run in over one bank as fast as it leaves by the
+// other.
+fn Pool.is_intact(self, basin: Basin) -> Bool {
+  basin.depths[..@west].sum() == @water_to_west and basin.depths[@west..@east].sum() == @water
+}
+
+spec fn has_its_water(basin: Basin, pool: Pool) -> Bool {
+  pool.water_to_west == basin.depths[..pool.west].sum()
+    and pool.water == basin.depths[pool.west..pool.east].sum()
+}
+
 // A tag gives the level at which the water between its banks would lie at rest.
 pub spec fn is_right(basin: Basin, pool: Pool) -> Bool {
   is_true_to(basin, pool) and could_stay(basin.beds, pool)
 }
 
-spec fn is_cut_off(basin: Basin, pool: Pool) -> Bool {
+pub spec fn is_cut_off(basin: Basin, pool: Pool) -> Bool {
   basin.is_bank(pool.west) and basin.is_bank(pool.east)
 }
 
@@ -61,7 +73,7 @@ spec fn is_cut_off(basin: Basin, pool: Pool) -> Bool {
 spec fn is_true_to(basin: Basin, pool: Pool) -> Bool {
   beds = basin.beds[pool.west..pool.east]
   leeway = if pool.level == brim_between(basin, pool.west, pool.east) { meniscus } else { 0 }
-  pool.water == basin.depths[pool.west..pool.east].sum()
+  has_its_water(basin, pool)
     and room_below(beds, pool.level) <= pool.water < room_below(beds, pool.level + leeway + 1)
 }
 
@@ -121,7 +133,13 @@ fn body_between(basin: Basin, west: Gap, east: Gap) -> Pool {
   water = basin.depths[west..east].sum()
   level = resting_level(basin.beds[west..east], water)
   brim = brim_between(basin, west, east)
-  Pool { west, east, water, level: if level - meniscus <= brim < level { brim } else { level } }
+  Pool {
+    west,
+    east,
+    water_to_west: basin.depths[..west].sum(),
+    water,
+    level: if level - meniscus <= brim < level { brim } else { level },
+  }
 }
 
 fn brim_between(basin: Basin, west: Gap, east: Gap) -> Int {

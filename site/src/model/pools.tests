@@ -14,8 +14,8 @@ test "a basin that's dry, or all one water, has no pools" {
 test "each pool is found with its shores, and a puddle is left out" {
   basin = beside_the_sea([1000, 2000, 1900, 3000, 2500, 500, 1500, 2200], 2000)
   expect find(basin) == [
-    Pool { west: 0, east: 2, water: 1000, level: 2000 },
-    Pool { west: 3, east: 8, water: 2000, level: 2000 },
+    Pool { west: 0, east: 2, water_to_west: 0, water: 1000, level: 2000 },
+    Pool { west: 3, east: 8, water_to_west: 1100, water: 2000, level: 2000 },
   ]
 }
 
@@ -23,7 +23,7 @@ test "a pool's level is the same while it sloshes" {
   var basin = beside_the_sea([1900, 1000, 1000, 3000], 2000)
   basin.flow(List.filled_by(column_count + 1, gap => if gap == 1 { 100 } else { 0 }))
   expect basin.depths[..3] == [0, 1100, 1000]
-  expect find(basin) == [Pool { west: 0, east: 4, water: 2100, level: 2000 }]
+  expect find(basin) == [Pool { west: 0, east: 4, water_to_west: 0, water: 2100, level: 2000 }]
 }
 
 test "of two equal halves, one is the pool" {
@@ -62,6 +62,18 @@ test "a pool keeps its tag when the open harbor spills until it's the smaller" {
   tagged = find(poured(beds, [3000, 0, 4000, 0, 0] + dry))
   after = find(poured(beds, [3000, 0, 2500, 0, 1500] + dry), tagged: tagged)
   expect after.map(pool => pool.level) == [3000, 1500]
+}
+
+test "a pool has no tag while water runs through it, though it holds as much as ever" {
+  beds = [0, 2000, 0, 1000]
+  tagged = find(poured(beds, [2500, 0, 1000, 0]))
+  expect tagged.map(pool => (pool.west, pool.east, pool.level)) == [(2, 4, 1000)]
+
+  // A surge is on top of its west bank, but none has come in yet.
+  expect find(poured(beds, [2400, 100, 1000, 0]), tagged: tagged) == tagged
+
+  // Now 100 units have come in, and 100 have left for the sea.
+  expect find(poured(beds, [2300, 100, 990, 10, 600]), tagged: tagged).is_empty()
 }
 
 expect resting_level([0, 10, 40], 31) == 20
