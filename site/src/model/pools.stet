@@ -1,5 +1,5 @@
 // Finds the water that banks have cut off from the open harbor.
-import ./basin { Basin, Gap, column_count }
+import ./basin { Basin, Column, Gap, column_count }
 import ./units { meters }
 
 // Anything less than this many units is only a puddle.
@@ -37,16 +37,16 @@ pub fn find(basin: Basin, tagged: [Pool] = []) -> List<Pool> {
   }
 
   claim every pool in result { has_its_water(basin, pool) }
+  claim if are_in_order(tagged) { are_in_order(result) }
   claim every pool in result {
     tagged.has(pool) or (is_cut_off(basin, pool) and is_right(basin, pool))
   }
 
   kept = tagged.filter(pool => pool.is_intact(basin))
-  others =
-    bodies_of_water(basin).filter(body => not kept.any(pool => share_water(basin, pool, body)))
+  others = bodies_of_water(basin).filter(body => not kept.any(pool => share_water(pool, body)))
   open = others.max_by(body => body.water) else return kept
   found = others.filter(body => body.west != open.west and body.can_rest(basin))
-  (kept + found).sorted_by(pool => pool.west)
+  (kept + found).sorted_by(pool => pool.water_to_west)
 }
 
 // The amount alone won't do, since water can run in over one bank as fast as it leaves by the
@@ -63,6 +63,31 @@ spec fn has_its_water(basin: Basin, pool: Pool) -> Bool {
 // A tag gives the level at which the water between its banks would lie at rest.
 pub spec fn is_right(basin: Basin, pool: Pool) -> Bool {
   is_true_to(basin, pool) and could_stay(basin.beds, pool)
+}
+
+// Each is more than a puddle, and all of its water lies to the west of all of the next one's.
+pub spec fn are_in_order(pools: [Pool]) -> Bool {
+  (every pool in pools { pool.water >= least_water }) and every later in 0..pools.size {
+    every earlier in 0..later { is_west_of(pools[earlier], pools[later]) }
+  }
+}
+
+spec fn is_west_of(one: Pool, other: Pool) -> Bool {
+  one.water_to_west + one.water <= other.water_to_west
+}
+
+// No column that has water in it is under two tags.
+pub proof fn no_water_is_tagged_twice(
+  basin: Basin,
+  tags: [Pool],
+  one: Int,
+  other: Int,
+  column: Column,
+) {
+  require are_in_order(tags) and every tag in tags { is_right(basin, tag) }
+  require 0 <= one < other < tags.size and basin.depths[column] > 0
+  claim not (tags[one].west <= column < tags[one].east
+    and tags[other].west <= column < tags[other].east)
 }
 
 pub spec fn is_cut_off(basin: Basin, pool: Pool) -> Bool {
@@ -93,19 +118,24 @@ spec fn could_stay(beds: [Int], pool: Pool) -> Bool {
 }
 
 // Two neighbors both include the dry top of the bank between them, which doesn't count.
-fn share_water(basin: Basin, one: Pool, other: Pool) -> Bool {
-  (west, east) = (max(one.west, other.west), min(one.east, other.east))
-  west < east and basin.depths[west..east].any(depth => depth > 0)
+fn share_water(one: Pool, other: Pool) -> Bool {
+  one.water_to_west < other.water_to_west + other.water
+    and other.water_to_west < one.water_to_west + one.water
 }
 
 // Only a dry crest parts two bodies, since water that's left on a slope or a quay will run back.
 pub fn bodies_of_water(basin: Basin) -> List<Pool> {
   claim every body in result { is_cut_off(basin, body) and is_true_to(basin, body) }
+  claim are_in_order(result)
 
   var bodies = List<Pool>(), west: Gap = 0
   for east in 1..=column_count {
     invariant basin.is_bank(west)
     invariant every body in bodies { is_cut_off(basin, body) and is_true_to(basin, body) }
+    invariant are_in_order(bodies)
+    invariant every body in bodies {
+      body.water_to_west + body.water <= basin.depths[..west].sum()
+    }
 
     if not (basin.is_bank(east) and is_crest(basin, east)) { continue }
     if basin.depths[west..east].sum() >= least_water {
@@ -128,7 +158,7 @@ fn is_crest(basin: Basin, gap: Gap) -> Bool {
 }
 
 fn body_between(basin: Basin, west: Gap, east: Gap) -> Pool {
-  claim is_true_to(basin, result)
+  claim result.west == west and result.east == east and is_true_to(basin, result)
 
   water = basin.depths[west..east].sum()
   level = resting_level(basin.beds[west..east], water)
@@ -148,7 +178,9 @@ fn brim_between(basin: Basin, west: Gap, east: Gap) -> Int {
 
 // A pool includes the dry tops of its banks, so that water which only laps onto one hasn't left it.
 fn crest_west_of(basin: Basin, shore: Gap) -> Gap {
-  claim result == shore or basin.is_bank(result)
+  proved require basin.is_bank(shore)
+  claim basin.is_bank(result)
+  claim result <= shore and basin.depths[..result].sum() == basin.depths[..shore].sum()
 
   var gap = shore
   while gap > 0 and basin.is_bank(gap - 1) and basin.beds[gap - 1] >= basin.beds[gap] { gap -= 1 }
@@ -157,7 +189,9 @@ fn crest_west_of(basin: Basin, shore: Gap) -> Gap {
 }
 
 fn crest_east_of(basin: Basin, shore: Gap) -> Gap {
-  claim result == shore or basin.is_bank(result)
+  proved require basin.is_bank(shore)
+  claim basin.is_bank(result)
+  claim result >= shore and basin.depths[..result].sum() == basin.depths[..shore].sum()
 
   var gap = shore
   while gap < column_count and basin.is_bank(gap + 1) and basin.beds[gap] >= basin.beds[gap - 1] {

@@ -76,6 +76,14 @@ test "a pool has no tag while water runs through it, though it holds as much as 
   expect find(poured(beds, [2300, 100, 990, 10, 600]), tagged: tagged).is_empty()
 }
 
+test "neighbors share the top of a bank only while it's dry" {
+  beds = [0, 2000, 0, 3000]
+  tagged = find(poured(beds, [1500, 0, 1000, 0]))
+  expect tagged.map(pool => (pool.west, pool.east)) == [(0, 2), (1, 4)]
+  expect find(poured(beds, [1500, 0, 1000, 0]), tagged: tagged) == tagged
+  expect find(poured(beds, [1490, 10, 1000, 0]), tagged: tagged) == [tagged[0]]
+}
+
 expect resting_level([0, 10, 40], 31) == 20
 
 fn tags(play: Play) -> List<Int> { play.harbor.pools.map(pool => pool.level) }
