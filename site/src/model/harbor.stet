@@ -26,7 +26,8 @@ pub type Harbor {
   // A boat rests on the mud whenever the water is too shallow for its hull, and otherwise floats.
   claim every boat in @boats { footing.is_right(boat.footing, @basin) }
   claim every pool in @pools { pools.is_right(@basin, pool) }
-  // No water has two tags.
+  // Every pool has a tag, and no water has two.
+  claim pools.are_all_tagged(@basin, @pools)
   claim pools.are_in_order(@pools)
   // A tagged pool is cut off, or it was when it got its tag and nothing has come or gone since.
   claim every method {

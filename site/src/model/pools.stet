@@ -38,14 +38,37 @@ pub fn find(basin: Basin, tagged: [Pool] = []) -> List<Pool> {
 
   claim every pool in result { has_its_water(basin, pool) }
   claim if are_in_order(tagged) { are_in_order(result) }
+  claim are_all_tagged(basin, result)
   claim every pool in result {
     tagged.has(pool) or (is_cut_off(basin, pool) and is_right(basin, pool))
   }
 
   kept = tagged.filter(pool => pool.is_intact(basin))
   others = bodies_of_water(basin).filter(body => not kept.any(pool => share_water(pool, body)))
-  open = others.max_by(body => body.water) else return kept
-  found = others.filter(body => body.west != open.west and body.can_rest(basin))
+  found = pools_among(basin, others)
+  tags = merged(kept, found)
+  proof all_are_tagged(basin, kept, others, found, tags)
+  tags
+}
+
+fn pools_among(basin: Basin, bodies: [Pool]) -> List<Pool> {
+  proved require are_in_order(bodies)
+  claim are_in_order(result)
+  claim every pool in result { bodies.has(pool) and could_stay(basin.beds, pool) }
+  claim leaves_only_the_largest(basin, bodies, result)
+
+  open = bodies.max_by(body => body.water) else return []
+  bodies.filter(body => body != open and body.can_rest(basin))
+}
+
+fn merged(kept: [Pool], found: [Pool]) -> List<Pool> {
+  claim every pool: Pool { result.has(pool) == (kept.has(pool) or found.has(pool)) }
+  claim if are_in_order(kept)
+      and are_in_order(found)
+      and every pool in found { is_clear_of(kept, pool) } {
+    are_in_order(result)
+  }
+
   (kept + found).sorted_by(pool => pool.water_to_west)
 }
 
@@ -63,6 +86,64 @@ spec fn has_its_water(basin: Basin, pool: Pool) -> Bool {
 // A tag gives the level at which the water between its banks would lie at rest.
 pub spec fn is_right(basin: Basin, pool: Pool) -> Bool {
   is_true_to(basin, pool) and could_stay(basin.beds, pool)
+}
+
+// If a pool has no tag, it's the open harbor: no other untagged body holds more, or is a pool too.
+pub spec fn are_all_tagged(basin: Basin, tags: [Pool]) -> Bool {
+  every pool: Pool {
+    every other: Pool {
+      if is_untagged(basin, tags, pool)
+          and is_untagged(basin, tags, other)
+          and is_right(basin, pool) {
+        is_same_water(pool, other) or (other.water <= pool.water and not is_right(basin, other))
+      }
+    }
+  }
+}
+
+spec fn is_untagged(basin: Basin, tags: [Pool], body: Pool) -> Bool {
+  is_body(basin, body) and is_clear_of(tags, body)
+}
+
+spec fn is_clear_of(tags: [Pool], body: Pool) -> Bool {
+  every tag in tags { is_west_of(tag, body) or is_west_of(body, tag) }
+}
+
+// More than a puddle, from one dry crest to the very next.
+spec fn is_body(basin: Basin, body: Pool) -> Bool {
+  has_its_water(basin, body)
+    and body.water >= least_water
+    and parts_water(basin, body.west)
+    and parts_water(basin, body.east)
+    and every gap in body.west + 1..body.east { not parts_water(basin, gap) }
+}
+
+spec fn parts_water(basin: Basin, gap: Gap) -> Bool {
+  basin.is_bank(gap) and falls_both_ways(basin, gap)
+}
+
+// An end wall counts, and so does any gap along a level top.
+spec fn falls_both_ways(basin: Basin, gap: Gap) -> Bool {
+  opaque
+
+  if gap == 0 or gap == column_count { return true }
+  beds = basin.beds
+  top = max(beds[gap - 1], beds[gap])
+  (any edge in 0..gap {
+    beds[edge] < top and every column in edge + 1..gap { beds[column] == top }
+  })
+    and (any edge in gap..column_count {
+      beds[edge] < top and every column in gap..edge { beds[column] == top }
+    })
+}
+
+spec fn is_same_water(one: Pool, other: Pool) -> Bool {
+  one.water_to_west == other.water_to_west and one.water == other.water
+}
+
+// `found` may take in the tops of the banks too, but that doesn't stop it from being a pool.
+spec fn stands_for(basin: Basin, found: Pool, body: Pool) -> Bool {
+  is_same_water(found, body) and if is_right(basin, body) { could_stay(basin.beds, found) }
 }
 
 // Each is more than a puddle, and all of its water lies to the west of all of the next one's.
@@ -127,10 +208,22 @@ fn share_water(one: Pool, other: Pool) -> Bool {
 pub fn bodies_of_water(basin: Basin) -> List<Pool> {
   claim every body in result { is_cut_off(basin, body) and is_true_to(basin, body) }
   claim are_in_order(result)
+  claim every body: Pool {
+    if is_body(basin, body) {
+      any found in result { stands_for(basin, found, body) }
+    }
+  }
 
   var bodies = List<Pool>(), west: Gap = 0
-  for east in 1..=column_count {
-    invariant basin.is_bank(west)
+  for east in 1..column_count + 1 {
+    invariant west < east and parts_water(basin, west)
+    invariant every gap in west + 1..east { not parts_water(basin, gap) }
+    invariant every body: Pool {
+      if is_body(basin, body) and body.east < east {
+        any found in bodies { stands_for(basin, found, body) }
+      }
+    }
+
     invariant every body in bodies { is_cut_off(basin, body) and is_true_to(basin, body) }
     invariant are_in_order(bodies)
     invariant every body in bodies {
@@ -139,7 +232,15 @@ pub fn bodies_of_water(basin: Basin) -> List<Pool> {
 
     if not (basin.is_bank(east) and is_crest(basin, east)) { continue }
     if basin.depths[west..east].sum() >= least_water {
-      bodies.push(body_between(basin, crest_west_of(basin, west), crest_east_of(basin, east)))
+      found = body_between(basin, crest_west_of(basin, west), crest_east_of(basin, east))
+      prove every body: Pool {
+        if is_body(basin, body) and body.east == east { stands_for(basin, found, body) }
+      } by {
+        prove body.west == west
+        tops_change_nothing(basin, body, found)
+      }
+
+      bodies.push(found)
     }
 
     west = east
@@ -150,6 +251,8 @@ pub fn bodies_of_water(basin: Basin) -> List<Pool> {
 
 // Whether a gap is an end wall, or a top from which the ground falls away on both sides.
 fn is_crest(basin: Basin, gap: Gap) -> Bool {
+  claim result == falls_both_ways(basin, gap)
+
   if gap == 0 or gap == column_count { return true }
   top = basin.sill(gap)
   west = basin.beds[..gap].last_where(bed => bed != top) else return false
@@ -159,6 +262,7 @@ fn is_crest(basin: Basin, gap: Gap) -> Bool {
 
 fn body_between(basin: Basin, west: Gap, east: Gap) -> Pool {
   claim result.west == west and result.east == east and is_true_to(basin, result)
+  claim not (0 < result.level - brim_between(basin, west, east) <= meniscus)
 
   water = basin.depths[west..east].sum()
   level = resting_level(basin.beds[west..east], water)
@@ -178,9 +282,11 @@ fn brim_between(basin: Basin, west: Gap, east: Gap) -> Int {
 
 // A pool includes the dry tops of its banks, so that water which only laps onto one hasn't left it.
 fn crest_west_of(basin: Basin, shore: Gap) -> Gap {
-  proved require basin.is_bank(shore)
-  claim basin.is_bank(result)
+  proved require parts_water(basin, shore)
+  claim parts_water(basin, result)
   claim result <= shore and basin.depths[..result].sum() == basin.depths[..shore].sum()
+  claim basin.sill(result) == basin.sill(shore)
+  claim every column in result..shore { basin.beds[column] == basin.sill(shore) }
 
   var gap = shore
   while gap > 0 and basin.is_bank(gap - 1) and basin.beds[gap - 1] >= basin.beds[gap] { gap -= 1 }
@@ -189,9 +295,11 @@ fn crest_west_of(basin: Basin, shore: Gap) -> Gap {
 }
 
 fn crest_east_of(basin: Basin, shore: Gap) -> Gap {
-  proved require basin.is_bank(shore)
-  claim basin.is_bank(result)
+  proved require parts_water(basin, shore)
+  claim parts_water(basin, result)
   claim result >= shore and basin.depths[..result].sum() == basin.depths[..shore].sum()
+  claim basin.sill(result) == basin.sill(shore)
+  claim every column in shore..result { basin.beds[column] == basin.sill(shore) }
 
   var gap = shore
   while gap < column_count and basin.is_bank(gap + 1) and basin.beds[gap] >= basin.beds[gap - 1] {
@@ -218,4 +326,65 @@ fn resting_level(beds: [Int], water: Int) -> Int {
   }
 
   low
+}
+
+// Taking in the dry tops of a pool's banks leaves it a pool, at the same level.
+proof fn tops_change_nothing(basin: Basin, pool: Pool, wider: Pool) {
+  require wider.west <= pool.west and pool.east <= wider.east
+  require wider.water == pool.water and is_true_to(basin, wider)
+  require not (0 < wider.level - brim_between(basin, wider.west, wider.east) <= meniscus)
+  require basin.sill(wider.west) == basin.sill(pool.west)
+  require basin.sill(wider.east) == basin.sill(pool.east)
+  require every column in wider.west..pool.west { basin.beds[column] == basin.sill(pool.west) }
+  require every column in pool.east..wider.east { basin.beds[column] == basin.sill(pool.east) }
+  claim if is_right(basin, pool) { wider.level == pool.level and could_stay(basin.beds, wider) }
+
+  if not is_right(basin, pool) { return }
+  (inner, outer) = (basin.beds[pool.west..pool.east], basin.beds[wider.west..wider.east])
+  (west_top, east_top) = (basin.beds[wider.west..pool.west], basin.beds[pool.east..wider.east])
+  prove outer == west_top + inner + east_top
+  prove room_below(west_top, pool.level) == 0 and room_below(east_top, pool.level) == 0
+  prove room_below(outer, pool.level) == room_below(inner, pool.level)
+  prove room_below(outer, pool.level + 1) >= room_below(inner, pool.level + 1)
+  prove room_below(outer, pool.level + meniscus + 1) >= room_below(inner, pool.level + meniscus + 1)
+  room_grows(outer, wider.level + 1, pool.level)
+  room_grows(outer, pool.level + 1, wider.level)
+  room_grows(outer, pool.level + meniscus + 1, wider.level)
+  prove wider.level == pool.level
+}
+
+proof fn room_grows(beds: [Int], low: Int, high: Int) {
+  claim if low <= high { room_below(beds, low) <= room_below(beds, high) }
+}
+
+spec fn leaves_only_the_largest(basin: Basin, bodies: [Pool], chosen: [Pool]) -> Bool {
+  every left in bodies {
+    if could_stay(basin.beds, left) and not chosen.has(left) {
+      every other in bodies {
+        other.water <= left.water
+          and (other == left or chosen.has(other) or not could_stay(basin.beds, other))
+      }
+    }
+  }
+}
+
+proof fn all_are_tagged(basin: Basin, kept: [Pool], others: [Pool], found: [Pool], tags: [Pool]) {
+  require every body: Pool {
+    if is_untagged(basin, kept, body) {
+      any other in others { stands_for(basin, other, body) }
+    }
+  }
+
+  require leaves_only_the_largest(basin, others, found)
+  require every pool in kept { tags.has(pool) }
+  require every pool in found { tags.has(pool) }
+  claim are_all_tagged(basin, tags)
+
+  prove every body: Pool {
+    if is_untagged(basin, tags, body) {
+      any other in others { stands_for(basin, other, body) and not found.has(other) }
+    }
+  } by {
+    prove is_untagged(basin, kept, body)
+  }
 }

@@ -19,6 +19,29 @@ test "each pool is found with its shores, and a puddle is left out" {
   ]
 }
 
+// So few heights make many level tops, banks that are just awash and hollows of just 800 units.
+type Terrace = Int where 0 <= it <= 7
+
+test "in still water, each wet stretch is a pool, but for the sea and the puddles" (
+  terraces: [Terrace; 24],
+) {
+  basin = beside_the_sea(terraces.map(terrace => 400 * terrace), 2000)
+
+  // The sea runs on to the end wall, so it's never added.
+  var stretches = List<Int>(), water = 0
+  for depth in basin.depths {
+    if depth == 0 and water >= 800 { stretches.push(water) }
+    water = if depth == 0 { 0 } else { water + depth }
+  }
+
+  expect find(basin).map(pool => pool.water) == stretches
+  expect find(basin).all(pool => pool.level == 2000)
+}
+
+test "a puddle is anything less than 800 units" {
+  expect [1200, 1201].map(bed => find(beside_the_sea([bed, 3000], 2000)).size) == [1, 0]
+}
+
 test "a pool's level is the same while it sloshes" {
   var basin = beside_the_sea([1900, 1000, 1000, 3000], 2000)
   basin.flow(List.filled_by(column_count + 1, gap => if gap == 1 { 100 } else { 0 }))
