@@ -32,7 +32,7 @@ pub type Harbor {
   // A tagged pool is cut off, or it was when it got its tag and nothing has come or gone since.
   claim every method {
     every pool in @pools {
-      pools.is_cut_off(@basin, pool)
+      pools.deserves_tag(@basin, @pools, pool)
         or ((old @pools).has(pool) and is_undisturbed(pool, old @basin, @basin))
     }
   }
@@ -45,7 +45,7 @@ spec fn is_undisturbed(pool: Pool, before: Basin, after: Basin) -> Bool {
 }
 
 pub fn Harbor.new(layout: Layout) -> Harbor {
-  claim every pool in result.pools { pools.is_cut_off(result.basin, pool) }
+  claim every pool in result.pools { pools.deserves_tag(result.basin, result.pools, pool) }
 
   basin = layout.basin()
   Harbor { basin, boats: Vessel.all.map(vessel => Boat(vessel, basin)), pools: pools.find(basin) }

@@ -40,13 +40,22 @@ pub fn find(basin: Basin, tagged: [Pool] = []) -> List<Pool> {
   claim if are_in_order(tagged) { are_in_order(result) }
   claim are_all_tagged(basin, result)
   claim every pool in result {
-    tagged.has(pool) or (is_cut_off(basin, pool) and is_right(basin, pool))
+    tagged.has(pool) or (deserves_tag(basin, result, pool) and is_right(basin, pool))
   }
 
   kept = tagged.filter(pool => pool.is_intact(basin))
   others = bodies_of_water(basin).filter(body => not kept.any(pool => share_water(pool, body)))
   found = pools_among(basin, others)
   tags = merged(kept, found)
+  prove every body in others {
+    is_cut_off(basin, body) and is_true_to(basin, body) and is_clear_of(kept, body)
+  }
+
+  prove every body in others {
+    if is_clear_of(found, body) { is_clear_of(tags, body) }
+  }
+
+  prove every pool in found { deserves_tag(basin, tags, pool) }
   proof all_are_tagged(basin, kept, others, found, tags)
   tags
 }
@@ -56,6 +65,9 @@ fn pools_among(basin: Basin, bodies: [Pool]) -> List<Pool> {
   claim are_in_order(result)
   claim every pool in result { bodies.has(pool) and could_stay(basin.beds, pool) }
   claim leaves_only_the_largest(basin, bodies, result)
+  claim every pool in result {
+    any open in bodies { open.water >= pool.water and is_clear_of(result, open) }
+  }
 
   open = bodies.max_by(body => body.water) else return []
   bodies.filter(body => body != open and body.can_rest(basin))
@@ -171,8 +183,27 @@ pub proof fn no_water_is_tagged_twice(
     and tags[other].west <= column < tags[other].east)
 }
 
-pub spec fn is_cut_off(basin: Basin, pool: Pool) -> Bool {
-  basin.is_bank(pool.west) and basin.is_bank(pool.east)
+// It's cut off, and it isn't the open harbor, since a body that holds at least as much has no tag.
+pub spec fn deserves_tag(basin: Basin, tags: [Pool], pool: Pool) -> Bool {
+  is_cut_off(basin, pool) and any open: Pool {
+    is_cut_off(basin, open)
+      and has_its_water(basin, open)
+      and open.water >= pool.water
+      and is_clear_of(tags, open)
+  }
+}
+
+// It ends at a dry crest on each side, and no dry crest has some of its water on each side.
+spec fn is_cut_off(basin: Basin, pool: Pool) -> Bool {
+  opaque
+
+  parts_water(basin, pool.west)
+    and parts_water(basin, pool.east)
+    and every gap in pool.west + 1..pool.east {
+      if parts_water(basin, gap) {
+        not (0 < basin.depths[..gap].sum() - pool.water_to_west < pool.water)
+      }
+    }
 }
 
 // There's enough water to fill the pool to its level, and not enough for a millimeter more.
@@ -240,6 +271,7 @@ pub fn bodies_of_water(basin: Basin) -> List<Pool> {
         tops_change_nothing(basin, body, found)
       }
 
+      prove is_cut_off(basin, found)
       bodies.push(found)
     }
 
