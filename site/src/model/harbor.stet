@@ -5,6 +5,7 @@ import ./currents { Currents }
 import ./fleet { Vessel }
 import ./footing
 import ./layouts { Layout }
+import ./pool_rules
 import ./pools { Pool }
 import ./units { step_seconds }
 
@@ -25,14 +26,14 @@ pub type Harbor {
 }
   // A boat rests on the mud whenever the water is too shallow for its hull, and otherwise floats.
   claim every boat in @boats { footing.is_right(boat.footing, @basin) }
-  claim every pool in @pools { pools.is_right(@basin, pool) }
+  claim every pool in @pools { pool_rules.is_right(@basin, pool) }
   // Every pool has a tag, and no water has two.
-  claim pools.are_all_tagged(@basin, @pools)
-  claim pools.are_in_order(@pools)
+  claim pool_rules.are_all_tagged(@basin, @pools)
+  claim pool_rules.are_in_order(@pools)
   // A tagged pool is cut off, or it was when it got its tag and nothing has come or gone since.
   claim every method {
     every pool in @pools {
-      pools.deserves_tag(@basin, @pools, pool)
+      pool_rules.deserves_tag(@basin, @pools, pool)
         or ((old @pools).has(pool) and is_undisturbed(pool, old @basin, @basin))
     }
   }
@@ -45,7 +46,7 @@ spec fn is_undisturbed(pool: Pool, before: Basin, after: Basin) -> Bool {
 }
 
 pub fn Harbor.new(layout: Layout) -> Harbor {
-  claim every pool in result.pools { pools.deserves_tag(result.basin, result.pools, pool) }
+  claim every pool in result.pools { pool_rules.deserves_tag(result.basin, result.pools, pool) }
 
   basin = layout.basin()
   Harbor { basin, boats: Vessel.all.map(vessel => Boat(vessel, basin)), pools: pools.find(basin) }

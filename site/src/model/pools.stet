@@ -1,6 +1,13 @@
 // Finds the water that banks have cut off from the open harbor.
-import ./basin { Basin, Column, Gap, column_count }
+import ./basin { Basin, Gap, column_count }
+import ./pool_rules {
+  are_all_tagged, are_in_order, could_stay, deserves_tag, falls_both_ways, has_its_water, is_body,
+  is_clear_of, is_cut_off, is_right, is_same_water, is_true_to, is_untagged, parts_water,
+  room_below,
+}
 import ./units { meters }
+
+part pool_lemmas
 
 // Anything less than this many units is only a puddle.
 const least_water = 800
@@ -88,145 +95,6 @@ fn merged(kept: [Pool], found: [Pool]) -> List<Pool> {
 // other.
 fn Pool.is_intact(self, basin: Basin) -> Bool {
   basin.depths[..@west].sum() == @water_to_west and basin.depths[@west..@east].sum() == @water
-}
-
-spec fn has_its_water(basin: Basin, pool: Pool) -> Bool {
-  pool.water_to_west == basin.depths[..pool.west].sum()
-    and pool.water == basin.depths[pool.west..pool.east].sum()
-}
-
-// A tag gives the level at which the water between its banks would lie at rest.
-pub spec fn is_right(basin: Basin, pool: Pool) -> Bool {
-  is_true_to(basin, pool) and could_stay(basin.beds, pool)
-}
-
-// If a pool has no tag, it's the open harbor: no other untagged body holds more, or is a pool too.
-pub spec fn are_all_tagged(basin: Basin, tags: [Pool]) -> Bool {
-  every pool: Pool {
-    every other: Pool {
-      if is_untagged(basin, tags, pool)
-          and is_untagged(basin, tags, other)
-          and is_right(basin, pool) {
-        is_same_water(pool, other) or (other.water <= pool.water and not is_right(basin, other))
-      }
-    }
-  }
-}
-
-spec fn is_untagged(basin: Basin, tags: [Pool], body: Pool) -> Bool {
-  is_body(basin, body) and is_clear_of(tags, body)
-}
-
-spec fn is_clear_of(tags: [Pool], body: Pool) -> Bool {
-  every tag in tags { is_west_of(tag, body) or is_west_of(body, tag) }
-}
-
-// More than a puddle, from one dry crest to the very next.
-spec fn is_body(basin: Basin, body: Pool) -> Bool {
-  has_its_water(basin, body)
-    and body.water >= least_water
-    and parts_water(basin, body.west)
-    and parts_water(basin, body.east)
-    and every gap in body.west + 1..body.east { not parts_water(basin, gap) }
-}
-
-spec fn parts_water(basin: Basin, gap: Gap) -> Bool {
-  basin.is_bank(gap) and falls_both_ways(basin, gap)
-}
-
-// An end wall counts, and so does any gap along a level top.
-spec fn falls_both_ways(basin: Basin, gap: Gap) -> Bool {
-  opaque
-
-  if gap == 0 or gap == column_count { return true }
-  beds = basin.beds
-  top = max(beds[gap - 1], beds[gap])
-  (any edge in 0..gap {
-    beds[edge] < top and every column in edge + 1..gap { beds[column] == top }
-  })
-    and (any edge in gap..column_count {
-      beds[edge] < top and every column in gap..edge { beds[column] == top }
-    })
-}
-
-spec fn is_same_water(one: Pool, other: Pool) -> Bool {
-  one.water_to_west == other.water_to_west and one.water == other.water
-}
-
-// `found` may take in the tops of the banks too, but that doesn't stop it from being a pool.
-spec fn stands_for(basin: Basin, found: Pool, body: Pool) -> Bool {
-  is_same_water(found, body) and if is_right(basin, body) { could_stay(basin.beds, found) }
-}
-
-// Each is more than a puddle, and all of its water lies to the west of all of the next one's.
-pub spec fn are_in_order(pools: [Pool]) -> Bool {
-  (every pool in pools { pool.water >= least_water }) and every later in 0..pools.size {
-    every earlier in 0..later { is_west_of(pools[earlier], pools[later]) }
-  }
-}
-
-spec fn is_west_of(one: Pool, other: Pool) -> Bool {
-  one.water_to_west + one.water <= other.water_to_west
-}
-
-// No column that has water in it is under two tags.
-pub proof fn no_water_is_tagged_twice(
-  basin: Basin,
-  tags: [Pool],
-  one: Int,
-  other: Int,
-  column: Column,
-) {
-  require are_in_order(tags) and every tag in tags { is_right(basin, tag) }
-  require 0 <= one < other < tags.size and basin.depths[column] > 0
-  claim not (tags[one].west <= column < tags[one].east
-    and tags[other].west <= column < tags[other].east)
-}
-
-// It's cut off, and it isn't the open harbor, since a body that holds at least as much has no tag.
-pub spec fn deserves_tag(basin: Basin, tags: [Pool], pool: Pool) -> Bool {
-  is_cut_off(basin, pool) and any open: Pool {
-    is_cut_off(basin, open)
-      and has_its_water(basin, open)
-      and open.water >= pool.water
-      and is_clear_of(tags, open)
-  }
-}
-
-// It ends at a dry crest on each side, and no dry crest has some of its water on each side.
-spec fn is_cut_off(basin: Basin, pool: Pool) -> Bool {
-  opaque
-
-  parts_water(basin, pool.west)
-    and parts_water(basin, pool.east)
-    and every gap in pool.west + 1..pool.east {
-      if parts_water(basin, gap) {
-        not (0 < basin.depths[..gap].sum() - pool.water_to_west < pool.water)
-      }
-    }
-}
-
-// There's enough water to fill the pool to its level, and not enough for a millimeter more.
-spec fn is_true_to(basin: Basin, pool: Pool) -> Bool {
-  beds = basin.beds[pool.west..pool.east]
-  leeway = if pool.level == brim_between(basin, pool.west, pool.east) { meniscus } else { 0 }
-  has_its_water(basin, pool)
-    and room_below(beds, pool.level) <= pool.water < room_below(beds, pool.level + leeway + 1)
-}
-
-// Water at the pool's level wouldn't run out over either bank, and all of its shores drain into it.
-spec fn could_stay(beds: [Int], pool: Pool) -> Bool {
-  require beds.size == column_count
-
-  (west, east, level) = (pool.west, pool.east, pool.level)
-  (west == 0 or level <= beds[west - 1] or level <= beds[west])
-    and (east == column_count or level <= beds[east - 1] or level <= beds[east])
-    and every ridge in west..east {
-      if beds[ridge] > level + meniscus {
-        (every column in west..ridge { beds[column] >= beds[ridge] })
-          or (every column in ridge..east { beds[column] >= beds[ridge] })
-      }
-    }
 }
 
 // Two neighbors both include the dry top of the bank between them, which doesn't count.
@@ -341,9 +209,6 @@ fn crest_east_of(basin: Basin, shore: Gap) -> Gap {
   gap
 }
 
-// The water that it takes to fill these beds to `level`.
-spec fn room_below(beds: [Int], level: Int) -> Int { beds.sum(bed => max(level - bed, 0)) }
-
 fn resting_level(beds: [Int], water: Int) -> Int {
   require water >= 0
   claim room_below(beds, result) <= water < room_below(beds, result + 1)
@@ -358,65 +223,4 @@ fn resting_level(beds: [Int], water: Int) -> Int {
   }
 
   low
-}
-
-// Taking in the dry tops of a pool's banks leaves it a pool, at the same level.
-proof fn tops_change_nothing(basin: Basin, pool: Pool, wider: Pool) {
-  require wider.west <= pool.west and pool.east <= wider.east
-  require wider.water == pool.water and is_true_to(basin, wider)
-  require not (0 < wider.level - brim_between(basin, wider.west, wider.east) <= meniscus)
-  require basin.sill(wider.west) == basin.sill(pool.west)
-  require basin.sill(wider.east) == basin.sill(pool.east)
-  require every column in wider.west..pool.west { basin.beds[column] == basin.sill(pool.west) }
-  require every column in pool.east..wider.east { basin.beds[column] == basin.sill(pool.east) }
-  claim if is_right(basin, pool) { wider.level == pool.level and could_stay(basin.beds, wider) }
-
-  if not is_right(basin, pool) { return }
-  (inner, outer) = (basin.beds[pool.west..pool.east], basin.beds[wider.west..wider.east])
-  (west_top, east_top) = (basin.beds[wider.west..pool.west], basin.beds[pool.east..wider.east])
-  prove outer == west_top + inner + east_top
-  prove room_below(west_top, pool.level) == 0 and room_below(east_top, pool.level) == 0
-  prove room_below(outer, pool.level) == room_below(inner, pool.level)
-  prove room_below(outer, pool.level + 1) >= room_below(inner, pool.level + 1)
-  prove room_below(outer, pool.level + meniscus + 1) >= room_below(inner, pool.level + meniscus + 1)
-  room_grows(outer, wider.level + 1, pool.level)
-  room_grows(outer, pool.level + 1, wider.level)
-  room_grows(outer, pool.level + meniscus + 1, wider.level)
-  prove wider.level == pool.level
-}
-
-proof fn room_grows(beds: [Int], low: Int, high: Int) {
-  claim if low <= high { room_below(beds, low) <= room_below(beds, high) }
-}
-
-spec fn leaves_only_the_largest(basin: Basin, bodies: [Pool], chosen: [Pool]) -> Bool {
-  every left in bodies {
-    if could_stay(basin.beds, left) and not chosen.has(left) {
-      every other in bodies {
-        other.water <= left.water
-          and (other == left or chosen.has(other) or not could_stay(basin.beds, other))
-      }
-    }
-  }
-}
-
-proof fn all_are_tagged(basin: Basin, kept: [Pool], others: [Pool], found: [Pool], tags: [Pool]) {
-  require every body: Pool {
-    if is_untagged(basin, kept, body) {
-      any other in others { stands_for(basin, other, body) }
-    }
-  }
-
-  require leaves_only_the_largest(basin, others, found)
-  require every pool in kept { tags.has(pool) }
-  require every pool in found { tags.has(pool) }
-  claim are_all_tagged(basin, tags)
-
-  prove every body: Pool {
-    if is_untagged(basin, tags, body) {
-      any other in others { stands_for(basin, other, body) and not found.has(other) }
-    }
-  } by {
-    prove is_untagged(basin, kept, body)
-  }
 }
