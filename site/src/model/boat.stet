@@ -23,9 +23,26 @@ pub type Boat {
   pub readonly west_line: Line,
   pub readonly east_line: Line,
 }
+  claim identical(@hull, @vessel.hull())
+  claim every method { @vessel == old @vessel }
+
+// Its footing is right for its own hull, at its own place and at the tilt at which it's drawn.
+pub spec fn Boat.is_settled(self, basin: Basin) -> Bool {
+  is_right(@footing, basin)
+    and @footing.x == millimeters(@x)
+    and is_turned_from(@footing.hull, @hull, @tilt)
+}
+
+// Every point has been turned counterclockwise about the middle of the waterline.
+spec fn is_turned_from(turned: [Offset], hull: [Point], angle: F64) -> Bool {
+  turned.size == hull.size and every i, point in hull {
+    turned[i].x == millimeters(point.x * angle.cos() - point.y * angle.sin())
+      and turned[i].y == millimeters(point.x * angle.sin() + point.y * angle.cos())
+  }
+}
 
 pub fn Boat.new(vessel: Vessel, basin: Basin) -> Boat {
-  claim is_right(result.footing, basin)
+  claim result.vessel == vessel and result.is_settled(basin)
 
   hull = vessel.hull()
   footing = settle(basin, millimeters(vessel.berth()), tilted(hull, 0.0))
@@ -53,7 +70,7 @@ fn hull_point(footing: Footing, index: Int) -> Point {
 }
 
 pub fn Boat.step(edit self, basin: Basin, current: F64, wind: F64) {
-  claim is_right(@footing, basin)
+  claim @is_settled(basin)
 
   on_mud = @weight_on_mud(basin)
   @pitch(basin, on_mud, wind)
@@ -62,7 +79,7 @@ pub fn Boat.step(edit self, basin: Basin, current: F64, wind: F64) {
 }
 
 pub fn Boat.resettle(edit self, basin: Basin) {
-  claim is_right(@footing, basin)
+  claim @is_settled(basin)
 
   @footing = settle(basin, millimeters(@x), tilted(@hull, @tilt))
 }
@@ -134,6 +151,8 @@ fn Boat.rise_per_meter(self, basin: Basin) -> F64 {
 }
 
 fn tilted(hull: [Point], tilt: F64) -> List<Offset> {
+  claim is_turned_from(result, hull, tilt)
+
   (sin, cos) = (tilt.sin(), tilt.cos())
   hull.map(point => Offset {
     x: millimeters(point.x * cos - point.y * sin),

@@ -1,4 +1,5 @@
 import ./basin { column_count }
+import ./fleet { outline }
 import ./units { steps_per_second }
 
 // A level bed, four meters up.
@@ -48,4 +49,25 @@ test "a boat that grounds by the stern on a steep bank doesn't dive under the wa
   lie(edit boat, Basin(slope, 5400), 6)
   (_, bow) = cleats(boat.footing)
   expect boat.footing.is_aground and boat.tilt < -0.15 and bow.y > 5.9
+}
+
+// This turns the outline by bearing and distance, so that it shares no sums with the footing.
+test "a dried-out boat touches a slope at a corner of its outline as that's drawn" {
+  (vessel, slope) = (each(Vessel.all), each(-0.2, 0.0, 0.2))
+  beds = List.filled_by(
+    column_count,
+    column => millimeters(4.0 + slope * (0.2 * F64(column) + 0.1 - vessel.berth())),
+  )
+  var boat = Boat(vessel, filled_to(6000))
+  for _ in 0..3 * steps_per_second {
+    boat.step(Basin(beds, -9000), 0.0, 0.0)
+    clearances = outline(vessel).map(((along, up)) => {
+      (distance, bearing) = (along.hypot(up), up.atan2(along * vessel.facing) + boat.tilt)
+      x = boat.place().x + distance * bearing.cos()
+      boat.place().y + distance * bearing.sin() - (4.0 + slope * (x - vessel.berth()))
+    })
+
+    // The footing is in whole millimeters.
+    expect clearances.all(gap => gap > -0.002) and clearances.any(gap => gap < 0.002)
+  }
 }

@@ -50,8 +50,14 @@ pub fn Vessel.hull(self) -> List<Point> {
   points
 }
 
-test "a hull runs from west to east, in steps of at most 15 cm" {
-  hull = each(Vessel.all).hull()
+test "a hull runs from west to east through every corner, in steps of at most 15 cm" {
+  vessel = each(Vessel.all)
+  hull = vessel.hull()
+  for (along, up) in outline(vessel) {
+    corner = Point(if vessel == :launch { -along } else { along }, up)
+    expect hull.any(point => point.distance_to(corner) < 1e-9)
+  }
+
   for i in 1..hull.size {
     expect hull[i - 1].x < hull[i].x and hull[i - 1].distance_to(hull[i]) <= 0.15
   }

@@ -3,7 +3,6 @@ import ./basin { Basin, crossed, keeps_pools }
 import ./boat { Boat }
 import ./currents { Currents }
 import ./fleet { Vessel }
-import ./footing
 import ./layouts { Layout }
 import ./pool_rules
 import ./pools { Pool }
@@ -24,8 +23,10 @@ pub type Harbor {
   // The pools that have tags, from west to east.
   pub readonly pools: List<Pool>,
 }
+  // All four boats stay, each of them once.
+  claim @boats.map(boat => boat.vessel) == [Vessel.dinghy, :sloop, :trawler, :launch]
   // A boat rests on the mud whenever the water is too shallow for its hull, and otherwise floats.
-  claim every boat in @boats { footing.is_right(boat.footing, @basin) }
+  claim every boat in @boats { boat.is_settled(@basin) }
   claim every pool in @pools { pool_rules.is_right(@basin, pool) }
   // Every pool has a tag, and no water has two.
   claim pool_rules.are_all_tagged(@basin, @pools)
