@@ -37,6 +37,14 @@ pub fn Basin.sill(self, gap: Gap) -> Int {
 
 // Whether a gap is an end wall, or a bank that the water on neither side overtops.
 pub fn Basin.is_bank(self, gap: Gap) -> Bool {
+  // The rules about pools rest on this, and would say nothing if it found no banks.
+  claim result
+    == if 0 < gap < column_count {
+      every side in gap - 1..=gap {
+        @depths[side] == 0 or @beds[side] + @depths[side] <= max(@beds[gap - 1], @beds[gap])
+      }
+    }
+
   if gap == 0 or gap == column_count { return true }
   max(@surface(gap - 1), @surface(gap)) <= max(@beds[gap - 1], @beds[gap])
 }

@@ -1,5 +1,5 @@
 // Everything that moves, and the one step that moves it.
-import ./basin { Basin, crossed, keeps_pools }
+import ./basin { Basin, column_count, crossed, keeps_pools }
 import ./boat { Boat }
 import ./currents { Currents }
 import ./fleet { Vessel }
@@ -74,7 +74,9 @@ pub fn Harbor.step(edit self, wanted_wind: F64) {
 
 // Moves the mud a step toward `plan`. Moving it all at once would throw the water into the air.
 pub fn Harbor.shift_mud(edit self, plan: [Int]) {
+  require plan.size == column_count
   claim @basin.depths == old @basin.depths
+  claim follows_plan(old @basin.beds, @basin.beds, plan, 1)
   claim if old @basin.beds == plan { @pools == old @pools }
 
   beds = @basin.beds
@@ -83,6 +85,17 @@ pub fn Harbor.shift_mud(edit self, plan: [Int]) {
   @basin.reshape(shifted)
   for edit boat in @boats { boat.resettle(@basin) }
   @pools = pools.find(@basin)
+}
+
+// In so many steps, each column has gone 3 cm a step toward the plan, and stopped if it got there.
+pub spec fn follows_plan(before: [Int], after: [Int], plan: [Int], steps: Int) -> Bool {
+  before.size == plan.size and after.size == plan.size and every column, planned in plan {
+    if planned > before[column] {
+      after[column] == min(before[column] + 30 * steps, planned)
+    } else {
+      after[column] == max(before[column] - 30 * steps, planned)
+    }
+  }
 }
 
 // The wind gets up faster than it dies, so that a quick swipe still makes a good gust.

@@ -54,6 +54,15 @@ fn range_over_a_swing(edit harbor: Harbor) -> Int {
   levels[11] - levels[0]
 }
 
+test "the mud gets from the deepest hole to the highest heap, or back, within two seconds" {
+  var harbor = Harbor(:deep_dock), plan = Layout.deep_dock.basin().beds
+  for (height, reached) in [(-5.0, 500), (30.0, 7500), (-5.0, 500)] {
+    plan = spade.shaped(plan, Point(24.1, height))
+    for _ in 0..2 * steps_per_second { harbor.shift_mud(plan) }
+    expect harbor.basin.beds == plan and plan[120] == reached
+  }
+}
+
 // A place to dig, and then a wind to blow for a second.
 data Turn { x: u8, y: u8, wind: i8 }
 
