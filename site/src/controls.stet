@@ -72,7 +72,7 @@ pub fn move(event: PointerEvent) {
 // Everything between the quays and under the air belongs to the spade.
 fn can_dig(place: Point) -> Bool {
   column = column_at(place.x)
-  not is_quay(column) and place.y <= meters(world.harbor.basin.surface(column)) + 0.2
+  not is_quay(column) and place.y <= meters(world.current.harbor.basin.surface(column)) + 0.2
 }
 
 pub fn put_spade_away() { @spade = none }
@@ -81,7 +81,7 @@ pub fn put_spade_away() { @spade = none }
 pub fn walk_spade(distance: F64) {
   x = (@spade?.x else harbor_width / 2.0 + 0.1) + distance
   column = column_at(x).clamp(quay_columns, column_count - 1 - quay_columns)
-  @spade = Point(column_middle(column), meters(world.plan[column]))
+  @spade = Point(column_middle(column), meters(world.current.plan[column]))
 }
 
 pub fn lift_mud(height: F64) {

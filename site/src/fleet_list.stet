@@ -5,7 +5,7 @@ pub view FleetList() {
   <section aria-labelledby="boats">
     <h2 id="boats">"Boats"</h2>
     <ul class="fleet">
-      for boat in world.harbor.boats key boat.vessel {
+      for boat in world.current.harbor.boats key boat.vessel {
         <li class={boat.vessel.name}>
           <span>{boat.vessel.title}</span>
           <span class="state" class.aground={boat.footing.is_aground}>{describe(boat)}</span>

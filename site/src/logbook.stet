@@ -14,7 +14,9 @@ live saved = storage.slot("logbook", Entries {})
 live remaining = Feat.all.filter(feat => not @saved.value.done.has(feat.name))
 
 pub fn tick_off_feats() {
-  met = @remaining.filter(feat => is_met(feat, world.harbor, world.gauge.rhythm.period))
+  met = @remaining.filter(
+    feat => is_met(feat, world.current.harbor, world.current.gauge.rhythm.period)
+  )
   for feat in met {
     @saved.change(it => it.done.push(feat.name))
     toasts.show("Logged: {feat.title}", kind: :success, duration: 3s)

@@ -42,13 +42,13 @@ fn toggle() {
 
 // Plays what has happened in the last `seconds`.
 pub fn play(seconds: F64) {
-  if not @is_on or world.is_paused { return }
+  if not @is_on or world.current.is_paused { return }
   output = @speaker else return
   now = output.context.current_time
-  (wind, rush) = (world.harbor.wind.abs(), rush_of_water(world.harbor))
+  (wind, rush) = (world.current.harbor.wind.abs(), rush_of_water(world.current.harbor))
   output.wind.set(0.9 * wind, 220.0 + wind * (420.0 + 70.0 * (now * 1.7).sin()), now)
   output.water.set(0.02 + 0.25 * rush, 300.0 + 700.0 * rush, now)
-  for boat in world.harbor.boats {
+  for boat in world.current.harbor.boats {
     for line in [boat.west_line, boat.east_line] {
       if line.seconds_since_snatch is some(age) and age < seconds {
         twang(output.context, 60.0 + 240.0 / line.length)

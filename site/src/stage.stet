@@ -28,9 +28,12 @@ fn animate(canvas: HTMLCanvasElement) {
 }
 
 fn paint_frame(pen: Pen, scenery: Scenery) {
-  scene.paint(pen, scenery, world.harbor)
-  for pool in world.harbor.pools { marks.paint_pool_tag(pen, world.harbor.basin, pool) }
-  if controls.spade is some(tip) { marks.paint_spade(pen, world.plan, tip) }
+  scene.paint(pen, scenery, world.current.harbor)
+  for pool in world.current.harbor.pools {
+    marks.paint_pool_tag(pen, world.current.harbor.basin, pool)
+  }
+
+  if controls.spade is some(tip) { marks.paint_spade(pen, world.current.plan, tip) }
   if controls.gesture is :blowing(gust) { marks.paint_gust(pen, gust) }
 }
 
@@ -44,7 +47,8 @@ fn fit(canvas: HTMLCanvasElement) {
 }
 
 pub view Stage() {
-  live pool_levels = world.harbor.pools.map(pool => " A pool stands at {pool.level_text()}.")
+  live pool_levels =
+    world.current.harbor.pools.map(pool => " A pool stands at {pool.level_text()}.")
 
   <canvas
     role="img"

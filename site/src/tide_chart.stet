@@ -5,14 +5,14 @@ import ./world
 const marked_meters = [9, 8, 7, 6, 5, 4, 3]
 
 pub view TideChart() {
-  live west = path_through(world.gauge.readings.map(reading => reading.west))
-  live east = path_through(world.gauge.readings.map(reading => reading.east))
+  live west = path_through(world.current.gauge.readings.map(reading => reading.west))
+  live east = path_through(world.current.gauge.readings.map(reading => reading.east))
 
   <section aria-labelledby="tide">
     <header>
       <h2 id="tide">"Tide gauge"</h2>
       <p class="rhythm">
-        if world.gauge.rhythm.period is some(period) {
+        if world.current.gauge.rhythm.period is some(period) {
           "Rhythm: " <strong>"{period.to_fixed(1)} s"</strong> " there and back"
         } else {
           "Let it rock freely to time its rhythm"

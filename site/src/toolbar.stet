@@ -10,32 +10,36 @@ pub view Toolbar() {
   <div class="toolbar">
     <div class="row" role="group" aria-label="Steady wind">
       <WindButton heading={:west}><Icon name={icons.arrow_left}/>"Blow west"</WindButton>
-      <p class="wind">{gust.describe(world.harbor.wind)}</p>
+      <p class="wind">{gust.describe(world.current.harbor.wind)}</p>
       <WindButton heading={:east}>"Blow east"<Icon name={icons.arrow_right}/></WindButton>
     </div>
     <div class="segmented" role="group" aria-label="Harbor">
       for layout in Layout.all {
         <button
-          aria-pressed={world.layout == layout}
-          on.click={if layout != world.layout { controls.start_over(layout) }}
+          aria-pressed={world.current.layout == layout}
+          on.click={if layout != world.current.layout { controls.start_over(layout) }}
         >
           {layout.title}
         </button>
       }
     </div>
     <div class="row">
-      <button class="ghost" disabled={not world.history.can_undo()} on.click={controls.undo()}>
+      <button
+        class="ghost"
+        disabled={not world.current.history.can_undo()}
+        on.click={controls.undo()}
+      >
         <Icon name={icons.undo_2}/>"Undo"
       </button>
-      <button class="ghost" on.click={controls.start_over(world.layout)}>
+      <button class="ghost" on.click={controls.start_over(world.current.layout)}>
         <Icon name={icons.refresh_cw}/>"Reset"
       </button>
       <button
         class="ghost icon"
         aria-label="Pause"
         data-tip="Pause"
-        aria-pressed={world.is_paused}
-        on.click={world.set_paused(not world.is_paused)}
+        aria-pressed={world.current.is_paused}
+        on.click={world.set_paused(not world.current.is_paused)}
       >
         <Icon name={icons.pause}/>
       </button>

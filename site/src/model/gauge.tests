@@ -4,12 +4,12 @@ import ./play { Play }
 
 // Waits five minutes. Any figure is in range, and one that shows stays. Returns when it first did.
 fn watch_calm(edit play: Play, low: F64, high: F64) -> F64? {
-  start = play.harbor.seconds()
+  start = play.session.harbor.seconds()
   var first_shown: F64? = none
   play.watch(0.0, 300, now => {
-    if now.gauge.rhythm.period is some(period) {
+    if now.session.gauge.rhythm.period is some(period) {
       expect low <= period <= high
-      if first_shown is none { first_shown = now.harbor.seconds() - start }
+      if first_shown is none { first_shown = now.session.harbor.seconds() - start }
     } else {
       expect first_shown is none
     }
@@ -67,9 +67,10 @@ test "over one undivided water, every figure is the same, whatever the winds and
     for (wind, seconds) in [(2.0 * dice.float() - 1.0, 1 + dice.below(20)), (0.0, 140)] {
       play.watch(wind, seconds, now => {
         if first is some(shown) {
-          expect now.gauge.rhythm.period is some(period) and period.is_near(shown, shown * 0.01)
+          expect now.session.gauge.rhythm.period is some(period)
+            and period.is_near(shown, shown * 0.01)
         } else {
-          first = now.gauge.rhythm.period
+          first = now.session.gauge.rhythm.period
         }
       })
     }

@@ -1,16 +1,13 @@
-// The harbor, its gauge and its logbook without the page, for tests that play for minutes.
+// A session and its logbook without the page, for tests that play for minutes.
 import ./feats { Feat, is_met }
-import ./gauge { Gauge, readings_per_second, steps_per_reading }
-import ./harbor { Harbor }
+import ./gauge { readings_per_second, steps_per_reading }
 import ./layouts { Layout }
-import ./spade
-import ./units { Point }
+import ./session { Session }
+import ./units { Point, step_seconds }
 
-pub data Play { harbor: Harbor, gauge: Gauge, plan: List<Int>, done: Set<Feat> = Set() }
+pub data Play { session: Session, done: Set<Feat> = Set() }
 
-pub fn Play.new(layout: Layout) -> Play {
-  Play { harbor: Harbor(layout), gauge: Gauge(layout.basin()), plan: layout.basin().beds }
-}
+pub fn Play.new(layout: Layout) -> Play { Play { session: Session(layout) } }
 
 pub fn Play.blow(edit self, wind: F64, seconds: Int) {
   @watch(wind, seconds, _ => {})
@@ -20,14 +17,12 @@ pub fn Play.blow(edit self, wind: F64, seconds: Int) {
 pub fn Play.watch(edit self, wind: F64, seconds: Int, look: fn(Play)) {
   for _ in 0..seconds * readings_per_second {
     for _ in 0..steps_per_reading {
-      @harbor.shift_mud(@plan)
-      @harbor.step(wind)
+      @session.advance(step_seconds, wind)
       look(self)
     }
 
-    @gauge.record(@harbor)
     for feat in Feat.all {
-      if is_met(feat, @harbor, @gauge.rhythm.period) { @done.add(feat) }
+      if is_met(feat, @session.harbor, @session.gauge.rhythm.period) { @done.add(feat) }
     }
   }
 }
@@ -38,6 +33,6 @@ pub fn Play.dig(edit self, from: F64, to: F64, height: F64) {
 
 // The mud takes up to two seconds to follow the spade.
 pub fn Play.drag(edit self, from: Point, to: Point) {
-  spade.stroke(edit @plan, from, to)
+  @session.continue_stroke(from, to)
   @blow(0.0, 2)
 }

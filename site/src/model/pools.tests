@@ -109,7 +109,7 @@ test "neighbors share the top of a bank only while it's dry" {
 
 expect resting_level([0, 10, 40], 31) == 20
 
-fn tags(play: Play) -> List<Int> { play.harbor.pools.map(pool => pool.level) }
+fn tags(play: Play) -> List<Int> { play.session.harbor.pools.map(pool => pool.level) }
 
 test "a surge behind the bar isn't tagged until the excess has run off" {
   var play = Play(:bar)
@@ -118,7 +118,7 @@ test "a surge behind the bar isn't tagged until the excess has run off" {
   }
 
   expect not play.done.has(:perch)
-  expect play.harbor.pools is [pool] and pool.west == 0 and 6000 <= pool.level <= 6100
+  expect play.session.harbor.pools is [pool] and pool.west == 0 and 6000 <= pool.level <= 6100
 }
 
 test "Pip's pool keeps its level in a gale, and is then filled no higher than its bank" {
@@ -135,10 +135,10 @@ test "a tag shows one level from when the pool is cut off until it spills again"
   play.blow(0.0, 58)
   play.blow(1.0, 3)
   play.watch(0.0, 11, now => {
-    calm = now.harbor.seconds() - 63.0
+    calm = now.session.harbor.seconds() - 63.0
     if calm > 8.85 { expect tags(now).all(level => level == 6912) }
     if 8.85 < calm < 10.45 {
-      amounts.add(now.harbor.basin.depths[..80].sum())
+      amounts.add(now.session.harbor.basin.depths[..80].sum())
       expect tags(now).size == 1
     }
   })
@@ -151,11 +151,11 @@ test "a long pool keeps its one tag when it leans so far that a hump in it is ba
   play.dig(23.0, 23.0, 7.5)
   play.dig(10.1, 10.1, 6.0)
   play.blow(0.0, 60)
-  water = play.harbor.basin.depths[..115].sum()
+  water = play.session.harbor.basin.depths[..115].sum()
   play.watch(1.0, 30, now => {
-    expect now.harbor.basin.depths[..115].sum() == water
+    expect now.session.harbor.basin.depths[..115].sum() == water
     expect tags(now) == [6126]
-    if now.harbor.basin.depths[50] == 0 { was_bared = true }
+    if now.session.harbor.basin.depths[50] == 0 { was_bared = true }
   })
 
   expect was_bared
