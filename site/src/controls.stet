@@ -1,6 +1,7 @@
 // What the person's hands are doing: the drag, the held keys and the steady wind.
 import ./model/basin { column_count }
 import ./model/gust { Gust }
+import ./model/harbor { Harbor }
 import ./model/layouts { Layout, is_quay, quay_columns }
 import ./model/units { Point, column_at, column_middle, harbor_width, meters }
 import ./world
@@ -92,6 +93,9 @@ pub fn lift_mud(height: F64) {
 
 // These end any drag, which would otherwise go on digging with no step for Undo to take back.
 pub fn undo() {
+  // Undo doesn't pour the water afresh, as Reset does.
+  claim never uses Harbor.new except [world.current]
+
   end_gesture()
   world.undo_stroke()
 }

@@ -2,6 +2,7 @@
 import browser
 import ./controls
 import ./logbook
+import ./model/harbor { Harbor }
 import ./paint/marks
 import ./paint/pen { Pen }
 import ./paint/scene { Scenery }
@@ -12,6 +13,9 @@ import ./world
 const longest_frame = 0.25
 
 fn animate(canvas: HTMLCanvasElement) {
+  // No frame swaps the harbor for a new one. The exception is the one that the page opens with.
+  claim never uses Harbor.new except [world.current]
+
   var last_frame = await Window.next_frame()
   var scenery = Scenery(canvas.width)
   loop {

@@ -28,6 +28,10 @@ pub type Currents { speeds: List<F64> }
 
 pub fn Currents.new() -> Currents { Currents { speeds: List.filled(column_count + 1, 0.0) } }
 
+pub spec fn Currents.are_still(self) -> Bool {
+  every speed in @speeds { speed == 0.0 }
+}
+
 pub fn Currents.speed_at(self, x: F64) -> F64 { @speeds[column_at(x + column_width / 2.0)] }
 
 // `wind` runs from -1, a gale toward the west, to 1, a gale toward the east.

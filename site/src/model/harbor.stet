@@ -31,6 +31,10 @@ pub type Harbor {
   // Every pool has a tag, and no water has two.
   claim pool_rules.are_all_tagged(@basin, @pools)
   claim pool_rules.are_in_order(@pools)
+  // Nothing that's done to a harbor loses water or makes any, or moves any past a bank.
+  claim every method {
+    @basin.depths.sum() == old @basin.depths.sum() and keeps_pools(old @basin, @basin)
+  }
   // A tagged pool is cut off, or it was when it got its tag and nothing has come or gone since.
   claim every method {
     every pool in @pools {
@@ -56,8 +60,7 @@ pub fn Harbor.new(layout: Layout) -> Harbor {
 pub fn Harbor.seconds(self) -> F64 { F64(@steps) * step_seconds }
 
 pub fn Harbor.step(edit self, wanted_wind: F64) {
-  claim @basin.beds == old @basin.beds and @basin.depths.sum() == old @basin.depths.sum()
-  claim keeps_pools(old @basin, @basin)
+  claim @basin.beds == old @basin.beds and @steps == old @steps + 1
 
   // A pool keeps its tag until water crosses a bank, whatever happens in it or elsewhere.
   claim every pool in old @pools {
@@ -75,7 +78,7 @@ pub fn Harbor.step(edit self, wanted_wind: F64) {
 // Moves the mud a step toward `plan`. Moving it all at once would throw the water into the air.
 pub fn Harbor.shift_mud(edit self, plan: [Int]) {
   require plan.size == column_count
-  claim @basin.depths == old @basin.depths
+  claim @basin.depths == old @basin.depths and @steps == old @steps
   claim follows_plan(old @basin.beds, @basin.beds, plan, 1)
   claim if old @basin.beds == plan { @pools == old @pools }
 

@@ -1,7 +1,7 @@
 // The harbor that's being played, with its gauge, its clock and the plan of its bottom.
 import extra/undo
 import ./gauge { Gauge, steps_per_reading }
-import ./harbor { Harbor }
+import ./harbor { Harbor, follows_plan }
 import ./layouts { Layout }
 import ./spade
 import ./units { Point, step_seconds }
@@ -19,8 +19,27 @@ pub type Session {
   // The time that has passed and is too short for another step.
   spare_seconds: F64 = 0.0,
 }
+  // Whatever is done, there's just as much water as this harbor starts with.
+  claim @harbor.basin.depths.sum() == @layout.basin().depths.sum()
+  // The spade and Undo don't touch the water, the mud, the boats or the tags. Only time does.
+  claim every method except [advance, start_over] {
+    identical(@harbor, old @harbor) and @layout == old @layout
+  }
+
+// It's just as it is when the harbor is first chosen, and the mud has nowhere to go.
+spec fn Session.is_fresh(self, layout: Layout) -> Bool {
+  @layout == layout
+    and @harbor.basin == layout.basin()
+    and @harbor.wind == 0.0
+    and @harbor.currents.are_still()
+    and @plan == @harbor.basin.beds
+    and @gauge.rhythm.period is none
+    and not @is_paused
+}
 
 pub fn Session.new(layout: Layout) -> Session {
+  claim result.is_fresh(layout)
+
   harbor = Harbor(layout)
   Session {
     layout,
@@ -33,6 +52,8 @@ pub fn Session.new(layout: Layout) -> Session {
 
 // Undo can bring back the bottom from before a reset, but not that of another harbor.
 pub fn Session.start_over(edit self, chosen: Layout) {
+  claim @is_fresh(chosen)
+
   @history.change(edit @plan, it => it = chosen.basin().beds)
   if chosen != @layout { @history.clear() }
   @layout = chosen
@@ -42,9 +63,43 @@ pub fn Session.start_over(edit self, chosen: Layout) {
 }
 
 pub fn Session.advance(edit self, seconds: F64, wind: F64) {
+  claim @plan == old @plan and @layout == old @layout and @is_paused == old @is_paused
+  claim if @harbor.steps == old @harbor.steps {
+    identical(@harbor, old @harbor)
+  } else {
+    follows_plan(
+      old @harbor.basin.beds,
+      @harbor.basin.beds,
+      @plan,
+      @harbor.steps - old @harbor.steps,
+    )
+  }
+
+  // Time passes unless it's paused, and no whole step is left owing.
+  claim (@harbor.steps > old @harbor.steps)
+    == (not @is_paused and old @spare_seconds + seconds >= step_seconds)
+  claim @is_paused or not (@spare_seconds >= step_seconds)
+
+  // The harbor is only changed by its own steps, so their claims about pools hold here too.
+  claim never uses Harbor.new
+
   if @is_paused { return }
   @spare_seconds += seconds
   while @spare_seconds >= step_seconds {
+    invariant @harbor.steps >= old @harbor.steps
+    invariant @harbor.basin.depths.sum() == old @harbor.basin.depths.sum()
+    invariant if @harbor.steps == old @harbor.steps {
+      identical(@harbor, old @harbor) and identical(@spare_seconds, old @spare_seconds + seconds)
+    } else {
+      old @spare_seconds + seconds >= step_seconds
+        and follows_plan(
+          old @harbor.basin.beds,
+          @harbor.basin.beds,
+          @plan,
+          @harbor.steps - old @harbor.steps,
+        )
+    }
+
     @spare_seconds -= step_seconds
     @harbor.shift_mud(@plan)
     @harbor.step(wind)
