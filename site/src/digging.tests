@@ -61,6 +61,20 @@ test "another harbor starts calm, and Reset brings its own bottom back until tha
   expect tab.is_disabled("Undo")
 }
 
+test "Undo leaves the water piled up where it is, and Reset lays it level" {
+  tab = open_harbor()
+  drag(tab, (26.0, 2.5), (27.0, 2.5))
+  tab.click("Blow west")
+  wait(6s)
+  tab.click("Undo")
+  wait(400ms)
+  expect shows_water(tab, 4.6, 7.0) and not shows_water(tab, 33.5, 5.7)
+  tab.click("Reset")
+  wait(400ms)
+  expect not shows_water(tab, 4.6, 7.0) and shows_water(tab, 33.5, 5.7)
+  expect pools_shown(tab) == "A pool stands at 6.00 m."
+}
+
 test "a click that opens a menu doesn't dig" {
   tab = open_harbor()
   point_at(tab, 22.0, 4.0)
