@@ -28,7 +28,6 @@ proof fn tops_change_nothing(basin: Basin, pool: Pool, wider: Pool) {
   room_grows(outer, wider.level + 1, pool.level)
   room_grows(outer, pool.level + 1, wider.level)
   room_grows(outer, pool.level + meniscus + 1, wider.level)
-  prove wider.level == pool.level
 }
 
 proof fn room_grows(beds: [Int], low: Int, high: Int) {

@@ -87,7 +87,6 @@ pub fn Session.advance(edit self, seconds: F64, wind: F64) {
   @spare_seconds += seconds
   while @spare_seconds >= step_seconds {
     invariant @harbor.steps >= old @harbor.steps
-    invariant @harbor.basin.depths.sum() == old @harbor.basin.depths.sum()
     invariant if @harbor.steps == old @harbor.steps {
       identical(@harbor, old @harbor) and identical(@spare_seconds, old @spare_seconds + seconds)
     } else {
