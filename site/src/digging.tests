@@ -1,5 +1,5 @@
 import test_tabs { BrowserTab, becomes_true, css, wait }
-import ./helpers { drag, open_harbor, point_at, shows_mud, shows_water, wind_shown }
+import ./helpers { color_at, drag, open_harbor, point_at, shows_mud, shows_water, wind_shown }
 
 with test_tabs
 
@@ -39,6 +39,17 @@ test "digging through its bank joins the pool to the harbor" {
   drag(tab, (8.0, 5.0), (12.0, 5.0))
   wait(3s)
   expect pools_shown(tab) == "" and shows_water(tab, 10.8, 5.3)
+}
+
+test "a tag is drawn in the mud under the pool, and goes with it" {
+  tab = open_harbor()
+
+  // This is the tag's east end, clear of its lettering and its blended edge.
+  color = color_at(tab, 8.1, 4.2)
+  expect (color.r, color.g, color.b) == (0x17, 0x39, 0x4b)
+  drag(tab, (9.0, 5.3), (12.0, 5.3))
+  wait(3s)
+  expect shows_mud(tab, 8.1, 4.2)
 }
 
 test "another harbor starts calm, and Reset brings its own bottom back until that's undone" {

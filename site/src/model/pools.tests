@@ -107,6 +107,11 @@ test "neighbors share the top of a bank only while it's dry" {
   expect find(poured(beds, [1490, 10, 1000, 0]), tagged: tagged) == [tagged[0]]
 }
 
+test "a tag reads to the nearest centimeter" {
+  (level, text) = each((2004, "2.00 m"), (2006, "2.01 m"))
+  expect find(beside_the_sea([0, 3000], level)) is [pool] and pool.level_text() == text
+}
+
 expect resting_level([0, 10, 40], 31) == 20
 
 fn tags(play: Play) -> List<Int> { play.session.harbor.pools.map(pool => pool.level) }
