@@ -71,3 +71,11 @@ test "a dried-out boat touches a slope at a corner of its outline as that's draw
     expect clearances.all(gap => gap > -0.002) and clearances.any(gap => gap < 0.002)
   }
 }
+
+test "a sharp ridge that stands higher than the trawler's keel grounds her" {
+  // Her keel is 1.425 m down at 25.3 m. Two holes dug side by side leave a ridge as steep as this.
+  (top, y, is_aground) = each((4575, 6000, false), (4650, 6075, true))
+  ridge = List.filled_by(column_count, column => max(top - 330 * (column - 126).abs(), 500))
+  boat = Boat(:trawler, Basin(ridge, 6000))
+  expect boat.footing.is_aground == is_aground and boat.footing.y == y
+}
