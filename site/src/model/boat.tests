@@ -52,6 +52,11 @@ test "a boat that grounds by the stern on a steep bank doesn't dive under the wa
 }
 
 // This turns the outline by bearing and distance, so that it shares no sums with the footing.
+fn drawn_place(boat: Boat, along: F64, up: F64) -> Point {
+  (distance, bearing) = (along.hypot(up), up.atan2(along * boat.vessel.facing) + boat.tilt)
+  Point(boat.place().x + distance * bearing.cos(), boat.place().y + distance * bearing.sin())
+}
+
 test "a dried-out boat touches a slope at a corner of its outline as that's drawn" {
   (vessel, slope) = (each(Vessel.all), each(-0.2, 0.0, 0.2))
   beds = List.filled_by(
@@ -62,9 +67,8 @@ test "a dried-out boat touches a slope at a corner of its outline as that's draw
   for _ in 0..3 * steps_per_second {
     boat.step(Basin(beds, -9000), 0.0, 0.0)
     clearances = outline(vessel).map(((along, up)) => {
-      (distance, bearing) = (along.hypot(up), up.atan2(along * vessel.facing) + boat.tilt)
-      x = boat.place().x + distance * bearing.cos()
-      boat.place().y + distance * bearing.sin() - (4.0 + slope * (x - vessel.berth()))
+      corner = drawn_place(boat, along, up)
+      corner.y - (4.0 + slope * (corner.x - vessel.berth()))
     })
 
     // The footing is in whole millimeters.
@@ -78,4 +82,39 @@ test "a sharp ridge that stands higher than the trawler's keel grounds her" {
   ridge = List.filled_by(column_count, column => max(top - 330 * (column - 126).abs(), 500))
   boat = Boat(:trawler, Basin(ridge, 6000))
   expect boat.footing.is_aground == is_aground and boat.footing.y == y
+}
+
+// The least height of the drawn hull above the drawn mud, looked at every few millimeters.
+fn least_clearance(boat: Boat, beds: [Int]) -> F64 {
+  corners = outline(boat.vessel)
+  var least = 99.0
+  for i in 1..corners.size {
+    for piece in 0..=1000 {
+      along = mix(corners[i - 1].0, corners[i].0, F64(piece) / 1000.0)
+      up = mix(corners[i - 1].1, corners[i].1, F64(piece) / 1000.0)
+      point = drawn_place(boat, along, up)
+      place = (point.x - 0.1) / 0.2
+      west = place.floor().to_int_clamped()
+      least =
+        min(least, point.y - mix(meters(beds[west]), meters(beds[west + 1]), place - F64(west)))
+    }
+  }
+
+  least
+}
+
+test "over any jagged bed, the drawn hull is clear of the mud, and touches it if she's aground" (
+  vessel: Vessel,
+  heights: [u8; 17],
+  tide: u8,
+) {
+  beds = List.filled_by(column_count, column => 4000 + 3 * Int(heights[column % 17]))
+  basin = Basin(beds, 4000 + 10 * Int(tide))
+  var boat = Boat(vessel, filled_to(6000))
+  for _ in 0..steps_per_second / 2 { boat.step(basin, 0.5, 0.0) }
+
+  // The footing is in whole millimeters, and this mud can rise nearly four for each one along.
+  clearance = least_clearance(boat, beds)
+  expect clearance > -0.004
+  if boat.footing.is_aground { expect clearance < 0.008 }
 }

@@ -10,22 +10,28 @@ pub data Footing { x: Int, y: Int, hull: List<Offset>, is_aground: Bool }
 
 pub spec fn is_right(footing: Footing, basin: Basin) -> Bool {
   level = between_columns(basin.beds, footing.x) + between_columns(basin.depths, footing.x)
-  is_too_shallow = any point in footing.hull {
-    level + point.y < between_columns(basin.beds, footing.x + point.x)
-  }
-
-  touches_mud = any point in footing.hull {
-    footing.y + point.y == between_columns(basin.beds, footing.x + point.x)
-  }
-
-  is_never_buried = every point in footing.hull {
-    footing.y + point.y >= between_columns(basin.beds, footing.x + point.x)
-  }
-
+  is_too_shallow = not is_clear(basin, footing.x, level, footing.hull)
+  touches_mud = not is_clear(basin, footing.x, footing.y - 1, footing.hull)
   footing.is_aground == is_too_shallow
     and (if is_too_shallow { touches_mud } else { footing.y == level })
-    and is_never_buried
+    and is_clear(basin, footing.x, footing.y, footing.hull)
     and footing.y >= level
+}
+
+// No corner of the hull is in the mud, and no corner of the mud is in the hull. Both are straight
+// between their corners, so they can't overlap anywhere else.
+spec fn is_clear(basin: Basin, x: Int, y: Int, hull: [Offset]) -> Bool {
+  (every corner in hull { y + corner.y >= between_columns(basin.beds, x + corner.x) })
+    and every i in 1..hull.size { is_edge_clear(basin, x, y, hull[i - 1], hull[i]) }
+}
+
+// Wherever the middle of a column is under this edge, its top is on or below the edge's line.
+spec fn is_edge_clear(basin: Basin, x: Int, y: Int, west: Offset, east: Offset) -> Bool {
+  every column, bed in basin.beds {
+    if west.x < column * 200 + 100 - x < east.x {
+      (bed - y - west.y) * (east.x - west.x) <= (column * 200 + 100 - x - west.x) * (east.y - west.y)
+    }
+  }
 }
 
 pub fn settle(basin: Basin, x: Int, take hull: List<Offset>) -> Footing {
