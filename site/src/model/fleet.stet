@@ -1,5 +1,5 @@
 // The four boats' shapes and berths.
-import ./units { Point, mix }
+import ./units { Point }
 
 // A boat lies halfway between its two mooring rings. `facing` is 1 if its bow is to the east, and
 // -1 if it's to the west. `windage` is how hard a gale pushes it, in m/s².
@@ -32,33 +32,20 @@ pub table outline(vessel: Vessel) -> List<(F64, F64)> {
   ]
 }
 
-// The outline as it faces in the harbor, with points so close that no column can poke between two.
+// The outline as it faces in the harbor, from its west end to its east end.
 pub fn Vessel.hull(self) -> List<Point> {
   corners = outline(self).map(((x, y)) => Point(x * @facing, y))
-  var points: List<Point> = [corners[0]]
-  for i in 1..corners.size {
-    (from, to) = (corners[i - 1], corners[i])
-    pieces = (from.distance_to(to) / 0.15).ceil().to_int_clamped()
-    for piece in 1..=pieces {
-      share = F64(piece) / F64(pieces)
-      points.push(Point(mix(from.x, to.x, share), mix(from.y, to.y, share)))
-    }
-  }
-
-  // The first point is always the west end.
-  if @facing < 0.0 { points.reverse() }
-  points
+  if @facing < 0.0 { corners.reversed() } else { corners }
 }
 
-test "a hull runs from west to east through every corner, in steps of at most 15 cm" {
+test "a hull runs from west to east through every corner, and nowhere else" {
   vessel = each(Vessel.all)
   hull = vessel.hull()
+  expect hull.size == outline(vessel).size
   for (along, up) in outline(vessel) {
     corner = Point(if vessel == :launch { -along } else { along }, up)
     expect hull.any(point => point.distance_to(corner) < 1e-9)
   }
 
-  for i in 1..hull.size {
-    expect hull[i - 1].x < hull[i].x and hull[i - 1].distance_to(hull[i]) <= 0.15
-  }
+  for i in 1..hull.size { expect hull[i - 1].x < hull[i].x }
 }

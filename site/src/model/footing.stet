@@ -2,10 +2,11 @@
 import ./basin { Basin, column_count }
 import ./units { column_mm }
 
-// A point of a hull, measured from the middle of its waterline.
+// A corner of a hull, measured from the middle of its waterline.
 pub data Offset { x: Int, y: Int }
 
-// `x` and `y` place the middle of the waterline, and `hull` is already tilted.
+// `x` and `y` place the middle of the waterline, and `hull` is already tilted. It runs from the
+// west end along the keel, so the edges that face down are those that run east.
 pub data Footing { x: Int, y: Int, hull: List<Offset>, is_aground: Bool }
 
 pub spec fn is_right(footing: Footing, basin: Basin) -> Bool {
@@ -25,12 +26,16 @@ spec fn is_clear(basin: Basin, x: Int, y: Int, hull: [Offset]) -> Bool {
     and every i in 1..hull.size { is_edge_clear(basin, x, y, hull[i - 1], hull[i]) }
 }
 
-// Wherever the middle of a column is under this edge, its top is on or below the edge's line.
 spec fn is_edge_clear(basin: Basin, x: Int, y: Int, west: Offset, east: Offset) -> Bool {
-  every column, bed in basin.beds {
-    if west.x < column * 200 + 100 - x < east.x {
-      (bed - y - west.y) * (east.x - west.x) <= (column * 200 + 100 - x - west.x) * (east.y - west.y)
-    }
+  every column in 0..column_count {
+    passes_over(west, east, column * 200 + 100 - x, basin.beds[column] - y)
+  }
+}
+
+// If this point is between the ends of the edge, it's on or below the edge's line.
+spec fn passes_over(west: Offset, east: Offset, x: Int, y: Int) -> Bool {
+  if west.x < x < east.x {
+    (y - west.y) * (east.x - west.x) <= (x - west.x) * (east.y - west.y)
   }
 }
 
@@ -45,11 +50,48 @@ pub fn settle(basin: Basin, x: Int, take hull: List<Offset>) -> Footing {
 
 // How high the waterline would be if the hull were lowered until it touched the mud.
 pub fn height_on_mud(basin: Basin, x: Int, hull: [Offset]) -> Int {
-  claim every point in hull { result + point.y >= between_columns(basin.beds, x + point.x) }
-  claim any point in hull { result + point.y == between_columns(basin.beds, x + point.x) }
+  claim every y: Int { is_clear(basin, x, y, hull) == (y >= result) }
 
   var highest = bed_at(basin, x + hull[0].x) - hull[0].y
   for point in hull { highest = max(highest, bed_at(basin, x + point.x) - point.y) }
+  for end in 1..hull.size {
+    invariant every y: Int {
+      if is_clear(basin, x, y, hull) { y >= highest }
+    }
+
+    highest = lifted_clear(basin, x, highest, hull[end - 1], hull[end])
+  }
+
+  highest
+}
+
+// Raises the waterline from `lowest` until no ridge pokes through one edge of the hull.
+fn lifted_clear(basin: Basin, x: Int, lowest: Int, west: Offset, east: Offset) -> Int {
+  claim every y: Int {
+    (y >= lowest and is_edge_clear(basin, x, y, west, east)) == (y >= result)
+  }
+
+  (run, rise) = (east.x - west.x, east.y - west.y)
+  var highest = lowest
+  for column in max((x + west.x) / column_mm, 0)..min((x + east.x) / column_mm + 1, column_count) {
+    invariant every y: Int {
+      if y >= lowest and is_edge_clear(basin, x, y, west, east) { y >= highest }
+    }
+
+    invariant every y: Int {
+      every done in 0..min(column, column_count) {
+        if y >= highest {
+          passes_over(west, east, done * 200 + 100 - x, basin.beds[done] - y)
+        }
+      }
+    }
+
+    along = column * column_mm + column_mm / 2 - x - west.x
+    if 0 < along < run {
+      highest = max(highest, basin.beds[column] - west.y - (along * rise).floor_div(run))
+    }
+  }
+
   highest
 }
 

@@ -15,7 +15,9 @@ test "a hull floats until the water is shallower than its draft" {
 test "a bank under one end grounds a hull that has deep water under its keel" {
   basin = Basin(List.filled_by(column_count, column => if column >= 29 { 3200 } else { 0 }), 3000)
   footing = settle(basin, 5000, wedge)
-  expect footing.y == 3200 and footing.is_aground
+
+  // The bank's edge is 10 cm in from the end, where the hull is 5 cm down.
+  expect footing.y == 3250 and footing.is_aground
 }
 
 test "the bed runs straight between the middles of the columns" {
