@@ -165,3 +165,20 @@ test "a long pool keeps its one tag when it leans so far that a hump in it is ba
 
   expect was_bared
 }
+
+test "digging in another body of water leaves a pool its tag" {
+  var play = Play(:old_harbor)
+  play.dig(10.2, 6.4, 1.2)
+  play.dig(34.4, 29.0, 3.9)
+  play.dig(25.8, 25.4, 7.4)
+  play.blow(0.0, 60)
+  play.blow(1.0, 3)
+  play.blow(0.0, 1)
+  before = copy play.session.harbor.pools
+  expect before is [pool] and pool.east == column_count
+
+  play.session.begin_stroke(Point(8.0, 1.1))
+  play.session.advance(0.05, 0.0)
+  expect before.all(kept => kept.is_intact(play.session.harbor.basin))
+  expect play.session.harbor.pools == before
+}
