@@ -42,10 +42,18 @@ pub type Harbor {
         or ((old @pools).has(pool) and is_undisturbed(pool, old @basin, @basin))
     }
   }
+  // A pool keeps its tag until it's disturbed, whatever happens in it or elsewhere.
+  claim every method {
+    every pool in old @pools {
+      if is_undisturbed(pool, old @basin, @basin) { @pools.has(pool) }
+    }
+  }
 
-// The mud hasn't moved, and not a unit has crossed either of the pool's banks.
+// The pool's own bed and banks haven't moved, and not a unit has crossed either bank.
 spec fn is_undisturbed(pool: Pool, before: Basin, after: Basin) -> Bool {
-  after.beds == before.beds
+  (every column in 0..column_count {
+    if pool.west - 1 <= column <= pool.east { after.beds[column] == before.beds[column] }
+  })
     and crossed(before, after, pool.west) == 0
     and crossed(before, after, pool.east) == 0
 }
@@ -61,11 +69,6 @@ pub fn Harbor.seconds(self) -> F64 { F64(@steps) * step_seconds }
 
 pub fn Harbor.step(edit self, wanted_wind: F64) {
   claim @basin.beds == old @basin.beds and @steps == old @steps + 1
-
-  // A pool keeps its tag until water crosses a bank, whatever happens in it or elsewhere.
-  claim every pool in old @pools {
-    if is_undisturbed(pool, old @basin, @basin) { @pools.has(pool) }
-  }
 
   @wind = next_wind(@wind, wanted_wind)
   @wind_run += @wind * step_seconds
