@@ -88,9 +88,10 @@ pub fn Harbor.shift_mud(edit self, plan: [Int]) {
   beds = @basin.beds
   if beds == plan { return }
   shifted = List.filled_by(beds.size, i => plan[i].clamp(beds[i] - mud_step, beds[i] + mud_step))
+  untouched = @pools.filter(pool => pool.has_same_ground(beds, shifted))
   @basin.reshape(shifted)
   for edit boat in @boats { boat.resettle(@basin) }
-  @pools = pools.find(@basin)
+  @pools = pools.find(@basin, tagged: untouched)
 }
 
 // In so many steps, each column has gone 3 cm a step toward the plan, and stopped if it got there.

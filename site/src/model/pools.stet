@@ -35,7 +35,13 @@ pub fn Pool.can_rest(self, basin: Basin) -> Bool {
   true
 }
 
-// The pools, from west to east. One that was `tagged` over these same beds stays as it was until
+// The column just outside each end counts, since it may be the top of the bank.
+pub fn Pool.has_same_ground(self, before: [Int], after: [Int]) -> Bool {
+  (from, to) = (max(@west - 1, 0), min(@east + 1, column_count))
+  before[from..to] == after[from..to]
+}
+
+// The pools, from west to east. One that was `tagged` over this same ground stays as it was until
 // water crosses one of its banks, even if it leans until it looks like two. Of the other bodies of
 // water, the largest is the open harbor, and isn't a pool.
 pub fn find(basin: Basin, tagged: [Pool] = []) -> List<Pool> {
