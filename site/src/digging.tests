@@ -107,3 +107,19 @@ test "a surge behind the bar gets no tag or feat, and the pool that it leaves is
   expect becomes_true(20s, () => pools_shown(tab).starts_with("A pool stands at 6.0"))
   expect not tab.texts(css(".feats .done")).any(feat => feat.contains("Leave a pool"))
 }
+
+test "the tags of two pools that are close together are both drawn whole" {
+  set_time_limit(2m)
+  tab = open_harbor()
+  for x in [14.0, 16.0, 18.0] {
+    drag(tab, (x, 5.8), (x, 7.5))
+    wait(3s)
+  }
+
+  wait(30s)
+  expect pools_shown(tab).ends_with("A pool stands at 7.41 m. A pool stands at 7.44 m.")
+
+  // Both tags reach under the bank between their pools, and each is 85 cm high.
+  heights = List.filled_by(16, i => 3.5 + 0.2 * F64(i))
+  expect heights.count(y => not shows_mud(tab, 16.0, y)) >= 8
+}
