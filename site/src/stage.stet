@@ -33,10 +33,7 @@ fn animate(canvas: HTMLCanvasElement) {
 
 fn paint_frame(pen: Pen, scenery: Scenery) {
   scene.paint(pen, scenery, world.current.harbor)
-  for pool in world.current.harbor.pools {
-    marks.paint_pool_tag(pen, world.current.harbor.basin, pool)
-  }
-
+  marks.paint_pool_tags(pen, world.current.harbor.basin, world.current.harbor.pools)
   if controls.spade is some(tip) { marks.paint_spade(pen, world.current.plan, tip) }
   if controls.gesture is :blowing(gust) { marks.paint_gust(pen, gust) }
 }

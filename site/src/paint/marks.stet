@@ -5,16 +5,15 @@ import ../model/basin { Basin }
 import ../model/spade
 import ../model/units { Point, column_middle, meters }
 import ./pen { Pen }
+import ./tag_places { tag_height, tag_width }
 
-// A tag in the mud points up at the deepest part of each pool.
-pub fn paint_pool_tag(pen: Pen, basin: Basin, pool: Pool) {
-  beds = basin.beds[pool.west..pool.east]
-  bottom = beds.min() else return
-  x = column_middle(pool.west + (beds.find(bottom) else return))
-  y = max(meters(bottom) - 1.0, 0.6)
-  pen.line("#17394b", 0.85, [(x - 1.4, y), (x + 1.4, y)])
-  pen.shape("#17394b", [(x - 0.25, y + 0.4), (x, y + 0.7), (x + 0.25, y + 0.4)])
-  pen.write("#c9f5ee", "Pool, {pool.level_text()}", Point(x, y - 0.02), 0.46)
+pub fn paint_pool_tags(pen: Pen, basin: Basin, pools: [Pool]) {
+  for i, place in tag_places.find(basin, pools) {
+    (x, y, reach) = (meters(place.x), meters(place.y), meters(tag_width - tag_height) / 2.0)
+    pen.line("#17394b", meters(tag_height), [(x - reach, y), (x + reach, y)])
+    pen.shape("#17394b", [(x - 0.25, y + 0.4), (x, y + 0.7), (x + 0.25, y + 0.4)])
+    pen.write("#c9f5ee", "Pool, {pools[i].level_text()}", Point(x, y - 0.02), 0.46)
+  }
 }
 
 // Dots show where the mud would go if the spade were pressed here.
