@@ -8,10 +8,19 @@ import ./pen { Pen }
 import ./tag_places { tag_height, tag_width }
 
 pub fn paint_pool_tags(pen: Pen, basin: Basin, pools: [Pool]) {
-  for i, place in tag_places.find(basin, pools) {
+  places = tag_places.find(basin, pools)
+
+  // The pointers go first, since a long one passes behind its neighbor's tag.
+  for place in places {
+    (x, y) = (meters(place.x), meters(place.y))
+    tip = max(meters(place.bottom) - 0.3, 1.3)
+    base = if tip > y { y + 0.4 } else { y - 0.4 }
+    pen.shape("#17394b", [(x - 0.25, base), (x, tip), (x + 0.25, base)])
+  }
+
+  for i, place in places {
     (x, y, reach) = (meters(place.x), meters(place.y), meters(tag_width - tag_height) / 2.0)
     pen.line("#17394b", meters(tag_height), [(x - reach, y), (x + reach, y)])
-    pen.shape("#17394b", [(x - 0.25, y + 0.4), (x, y + 0.7), (x + 0.25, y + 0.4)])
     pen.write("#c9f5ee", "Pool, {pools[i].level_text()}", Point(x, y - 0.02), 0.46)
   }
 }
