@@ -1,5 +1,5 @@
 import test_tabs { BrowserTab, css, wait }
-import ./helpers { drag, drag_sky, open_harbor }
+import ./helpers { drag, drag_sky, open_harbor, point_at }
 import ./model/harbor { Harbor }
 
 with test_tabs
@@ -58,4 +58,26 @@ test "after a long gale the saltings show no rhythm while they're choppy, and th
   expect tab.texts(css(".rhythm")) == ["Rhythm: 23.1 s there and back"]
   expect tab.has_text(css(".feats .done"), "Slow the rhythm")
   expect not tab.has_text(css(".feats .done"), "Hurry the rhythm")
+}
+
+test "the chart still shows the water when the whole bottom is dredged or heaped" {
+  set_time_limit(2m)
+  (harbor, height) = each(("Old Harbor", 0.3), ("Deep Dock", 7.5))
+  tab = open_harbor()
+  tab.click(harbor)
+  point_at(tab, 4.5, 1.0)
+  tab.pointer_down()
+  for x in [4.5, 44.0] { point_at(tab, x, height) }
+  tab.pointer_up()
+  tab.click("Blow east")
+  wait(15s)
+
+  box = tab.attribute(css(".chart svg"), "viewBox") else panic("the chart has no viewBox")
+  [_, top, _, span] = box.split(' ').list().filter_map(word => word.to_int())
+    else panic("the viewBox has another form")
+  for line in ["west", "east"] { expect -top - span <= latest(tab, line) <= -top }
+
+  // The seven labels share the chart's height equally, and each is in the middle of its share.
+  expect tab.texts(css(".scale span"))
+    == List.filled_by(7, row => "{(-top - span * (2 * row + 1) / 14) / 100} m")
 }
