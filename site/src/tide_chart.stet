@@ -1,12 +1,12 @@
 // The gauge's last minute. The chart has a unit across for each reading, and one up for each
 // centimeter.
+import ./model/tide_scale
 import ./world
 
-const marked_meters = [9, 8, 7, 6, 5, 4, 3]
-
 pub view TideChart() {
-  live west = path_through(world.current.gauge.readings.map(reading => reading.west))
-  live east = path_through(world.current.gauge.readings.map(reading => reading.east))
+  live west = world.current.gauge.readings.map(reading => reading.west)
+  live east = world.current.gauge.readings.map(reading => reading.east)
+  live scale = tide_scale.fitting((@west + @east).filter_map(level => level))
 
   <section aria-labelledby="tide">
     <header>
@@ -21,17 +21,17 @@ pub view TideChart() {
     </header>
     <div class="chart">
       <div class="scale" aria-hidden="true">
-        for height in marked_meters { <span>"{height} m"</span> }
+        for height in @scale.marks() { <span>"{height} m"</span> }
       </div>
       <svg
-        viewBox="0 -950 600 700"
+        viewBox="0 {-@scale.top_cm()} 600 {@scale.height_cm()}"
         preserveAspectRatio="none"
         role="img"
         aria-label="The water's level in two berths over the last minute"
       >
-        for height in marked_meters { <path class="rule" d="M0 {-100 * height}H600"/> }
-        <path class="west" d={@west}/>
-        <path class="east" d={@east}/>
+        for height in @scale.marks() { <path class="rule" d="M0 {-100 * height}H600"/> }
+        <path class="west" d={path_through(@west)}/>
+        <path class="east" d={path_through(@east)}/>
       </svg>
     </div>
     <p class="legend">
