@@ -23,5 +23,9 @@ pub fn fitting(levels: [Int]) -> Scale {
   // Ordinary tides don't move the marks.
   claim if every level in levels { 2500 <= level <= 9500 } { result == usual }
 
-  usual
+  low = levels.min() else return usual
+  high = levels.max() else return usual
+  if 2500 <= low and high <= 9500 { return usual }
+  lowest_mark = low.floor_div(1000)
+  Scale { lowest_mark, step: (high - 1000 * lowest_mark) / 6500 + 1 }
 }
