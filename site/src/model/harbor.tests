@@ -87,3 +87,23 @@ test "no digging or blowing makes the water run wild, or lifts a boat onto a qua
     }
   }
 }
+
+// Waits for the water to come to rest, and then watches the boats for half a minute.
+fn expect_boats_to_settle(edit harbor: Harbor) {
+  blow(edit harbor, 0.0, 400)
+  settled = copy harbor.boats
+  for _ in 0..30 * steps_per_second {
+    harbor.step(0.0)
+    for i, boat in harbor.boats {
+      expect boat.footing.is_aground or not (boat.west_line.is_taut or boat.east_line.is_taut)
+      expect boat.footing.is_aground == settled[i].footing.is_aground
+    }
+  }
+}
+
+test "no boat tugs at her line once a gale's rocking has died away" {
+  set_time_limit(2m)
+  var harbor = Harbor(:old_harbor)
+  blow(edit harbor, 1.0, 6)
+  expect_boats_to_settle(edit harbor)
+}
