@@ -1,3 +1,4 @@
+import random
 import ./layouts { quay_columns }
 import ./spade
 import ./units { Point, column_at, steps_per_second }
@@ -105,5 +106,22 @@ test "no boat tugs at her line once a gale's rocking has died away" {
   set_time_limit(2m)
   var harbor = Harbor(:old_harbor)
   blow(edit harbor, 1.0, 6)
+  expect_boats_to_settle(edit harbor)
+}
+
+test "the boats come to rest with the water, whatever was dug and blown" {
+  set_time_limit(5m)
+  seed = each(0..8)
+  var dice = random.new(seed), harbor = Harbor(Layout.all[seed % 4])
+  for _ in 0..3 {
+    plan = spade.shaped(harbor.basin.beds, Point(4.0 + 40.0 * dice.float(), 8.0 * dice.float()))
+    for _ in 0..2 * steps_per_second {
+      harbor.shift_mud(plan)
+      harbor.step(0.0)
+    }
+
+    blow(edit harbor, 2.0 * dice.float() - 1.0, 4)
+  }
+
   expect_boats_to_settle(edit harbor)
 }
