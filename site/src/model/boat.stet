@@ -8,6 +8,10 @@ import ./units { Point, gravity, meters, millimeters, mix, ramp, step_seconds }
 const steepest_tilt = 0.6
 const mud_grip = 0.7
 
+// Water that has come to rest keeps steps of a millimeter, and currents too slow to move a unit.
+// Together they push less than this, in m/s², and mustn't carry a boat off.
+const least_push = 0.02
+
 // Fenders keep a hull this many meters from its quay or post, whatever its lines allow.
 const fender = 0.35
 
@@ -112,7 +116,8 @@ fn immersion(basin: Basin, cleat: Point, freeboard: F64) -> F64 {
 fn Boat.drift(edit self, basin: Basin, on_mud: F64, current: F64, wind: F64) {
   (west, east) = cleats(@footing)
   pull = @west_line.step(west, @speed) + @east_line.step(east, @speed)
-  carried = 1.1 * (current - @speed) - 0.5 * gravity * @water_slope(basin)
+  push = 1.1 * current - 0.5 * gravity * @water_slope(basin)
+  carried = (if push.abs() < least_push { 0.0 } else { push }) - 1.1 * @speed
   sliding = if on_mud > 0.0 { -gravity * @rise_per_meter(basin) } else { 0.0 }
   @speed += (pull + wind * @vessel.windage + mix(carried, sliding, on_mud)) * step_seconds
 

@@ -7,6 +7,9 @@ const spare_rope = 0.55
 const stiffness = 70.0
 const damping = 4.0
 
+// A cleat's place is in whole millimeters, so a stretch this small may be only rounding.
+const least_stretch = 0.0015
+
 // A line snatches if the boat is going this fast, in m/s, when it comes taut.
 const snatch_speed = 0.6
 
@@ -32,9 +35,10 @@ pub fn Line.step(edit self, cleat: Point, speed: F64) -> F64 {
   if edit @seconds_since_snatch is some(seconds) { seconds += step_seconds }
   away = (cleat.x - @ring.x).sign()
   stretch = (cleat.x - @ring.x).abs() - @reach(cleat.y)
-  if stretch > 0.0 and not @is_taut and speed * away > snatch_speed { @seconds_since_snatch = 0.0 }
-  @is_taut = stretch > 0.0
-  if @is_taut {
+  is_taut = stretch > least_stretch
+  if is_taut and not @is_taut and speed * away > snatch_speed { @seconds_since_snatch = 0.0 }
+  @is_taut = is_taut
+  if stretch > 0.0 {
     -away * max(stiffness * stretch + damping * speed * away, 0.0)
   } else {
     0.0
