@@ -53,3 +53,11 @@ test "the help lists the keys, and leaves none stuck down" {
   wait(2s)
   expect tab.count(role(:dialog)) == 0 and wind_shown(tab) == "Calm"
 }
+
+test "holding P pauses once" {
+  tab = open_harbor()
+  tab.key_down("p")
+  tab.key_repeat("p")
+  tab.key_up("p")
+  expect tab.attribute("Pause", "aria-pressed") == "true"
+}
