@@ -61,3 +61,28 @@ test "holding P pauses once" {
   tab.key_up("p")
   expect tab.attribute("Pause", "aria-pressed") == "true"
 }
+
+test "a held key's repeats don't undo a button that's pressed meanwhile" {
+  set_time_limit(2m)
+  key = each("p", "left", "right")
+  tab = open_harbor()
+  tab.key_down(key)
+  for button in ["Blow east", "Pause", "Blow west"] {
+    tab.click(role(:button, button))
+    tab.key_repeat(key)
+    expect tab.attribute(role(:button, button), "aria-pressed") == "true"
+    expect tab.attribute(role(:button, "Pause"), "aria-pressed") == "{button == "Pause"}"
+  }
+}
+
+test "the spade's keys and Undo do repeat" {
+  tab = open_harbor()
+  tab.key_down("w")
+  tab.key_repeat("w")
+  tab.key_up("w")
+  tab.key_down("ctrl")
+  tab.key_down("z")
+  expect not tab.is_disabled("Undo")
+  tab.key_repeat("z")
+  expect tab.is_disabled("Undo")
+}
