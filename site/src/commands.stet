@@ -28,7 +28,7 @@ pub fn press_key(event: KeyEvent) {
     :heap => controls.lift_mud(0.5)
     :dig => controls.lift_mud(-0.5)
     :undo => controls.undo()
-    :pause => world.set_paused(not world.current.is_paused)
+    :pause => if not event.repeat { world.set_paused(not world.current.is_paused) }
     :help => open_help()
   }
 }

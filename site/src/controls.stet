@@ -125,7 +125,7 @@ pub fn press_key(event: KeyEvent) {
   if event.ctrl or event.meta or event.alt or event.in_text_field { return }
   if Heading.all.any(heading => heading.arrow_key == event.code) {
     event.prevent_default()
-    take_the_wind(none)
+    if not event.repeat { take_the_wind(none) }
     @held_keys.add(event.code)
   }
 }
