@@ -48,13 +48,21 @@ pub fn play(seconds: F64) {
   (wind, rush) = (world.current.harbor.wind.abs(), rush_of_water(world.current.harbor))
   output.wind.set(0.9 * wind, 220.0 + wind * (420.0 + 70.0 * (now * 1.7).sin()), now)
   output.water.set(0.02 + 0.25 * rush, 300.0 + 700.0 * rush, now)
-  for boat in world.current.harbor.boats {
+  for length in snatched_lengths(world.current.harbor, seconds) {
+    twang(output.context, 60.0 + 240.0 / length)
+  }
+}
+
+// The length of each line that has just snatched.
+fn snatched_lengths(harbor: Harbor, seconds: F64) -> List<F64> {
+  var lengths = List<F64>()
+  for boat in harbor.boats {
     for line in [boat.west_line, boat.east_line] {
-      if line.seconds_since_snatch is some(age) and age < seconds {
-        twang(output.context, 60.0 + 240.0 / line.length)
-      }
+      if line.seconds_since_snatch is some(age) and age < seconds { lengths.push(line.length) }
     }
   }
+
+  lengths
 }
 
 // From 0 to 1, by the currents at the boats.

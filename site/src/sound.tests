@@ -1,0 +1,18 @@
+import ./model/session { Session }
+
+// The lines that twang in the first two seconds of a gale, with these frame rates in turn.
+fn twangs(rates: [Int]) -> List<F64> {
+  var session = Session(:old_harbor), heard = List<F64>(), frame = 0
+  while session.harbor.seconds() < 2.0 {
+    seconds = 1.0 / F64(rates[frame % rates.size])
+    session.advance(seconds, 1.0)
+    heard.append(snatched_lengths(session.harbor, seconds))
+    frame += 1
+  }
+
+  heard
+}
+
+test "each boat's first snatch twangs once, even on a fast screen" {
+  expect twangs([each(120, 240)]).size == 4
+}
