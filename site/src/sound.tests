@@ -16,3 +16,11 @@ fn twangs(rates: [Int]) -> List<F64> {
 test "each boat's first snatch twangs once, even on a fast screen" {
   expect twangs([each(120, 240)]).size == 4
 }
+
+type Rate = Int where 4 <= it <= 1000
+
+test "however the frames fall, the same lines twang" (rates: [Rate; 5]) {
+  set_time_limit(2m)
+  (heard, expected) = (twangs(rates), twangs([120]))
+  expect heard.size == expected.size and expected.all(length => heard.has(length))
+}
