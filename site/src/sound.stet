@@ -40,25 +40,25 @@ fn toggle() {
   @is_on = @speaker is not none and not @is_on
 }
 
-// Plays what has happened in the last `seconds`.
-pub fn play(seconds: F64) {
+// Plays what has happened in the harbor's last `steps`. A short frame may have taken none.
+pub fn play(steps: Int) {
   if not @is_on or world.current.is_paused { return }
   output = @speaker else return
   now = output.context.current_time
   (wind, rush) = (world.current.harbor.wind.abs(), rush_of_water(world.current.harbor))
   output.wind.set(0.9 * wind, 220.0 + wind * (420.0 + 70.0 * (now * 1.7).sin()), now)
   output.water.set(0.02 + 0.25 * rush, 300.0 + 700.0 * rush, now)
-  for length in snatched_lengths(world.current.harbor, seconds) {
+  for length in snatched_lengths(world.current.harbor, steps) {
     twang(output.context, 60.0 + 240.0 / length)
   }
 }
 
 // The length of each line that has just snatched.
-fn snatched_lengths(harbor: Harbor, seconds: F64) -> List<F64> {
+fn snatched_lengths(harbor: Harbor, steps: Int) -> List<F64> {
   var lengths = List<F64>()
   for boat in harbor.boats {
     for line in [boat.west_line, boat.east_line] {
-      if line.seconds_since_snatch is some(age) and age < seconds { lengths.push(line.length) }
+      if line.steps_since_snatch is some(age) and age < steps { lengths.push(line.length) }
     }
   }
 

@@ -4,9 +4,9 @@ import ./model/session { Session }
 fn twangs(rates: [Int]) -> List<F64> {
   var session = Session(:old_harbor), heard = List<F64>(), frame = 0
   while session.harbor.seconds() < 2.0 {
-    seconds = 1.0 / F64(rates[frame % rates.size])
-    session.advance(seconds, 1.0)
-    heard.append(snatched_lengths(session.harbor, seconds))
+    steps_before = session.harbor.steps
+    session.advance(1.0 / F64(rates[frame % rates.size]), 1.0)
+    heard.append(snatched_lengths(session.harbor, session.harbor.steps - steps_before))
     frame += 1
   }
 

@@ -24,8 +24,9 @@ fn animate(canvas: HTMLCanvasElement) {
     if Pen.on(canvas) is some(pen) { paint_frame(pen, scenery) }
     now = await Window.next_frame()
     seconds = min((now - last_frame) / 1000.0, longest_frame)
+    steps_before = world.current.harbor.steps
     world.advance(seconds, controls.wanted_wind())
-    sound.play(seconds)
+    sound.play(world.current.harbor.steps - steps_before)
     logbook.tick_off_feats()
     last_frame = now
   }

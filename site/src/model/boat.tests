@@ -38,8 +38,8 @@ test "a gale can't shift a boat that has dried out" {
 test "a current carries a boat off until the upstream line snatches and holds it" {
   var boat = Boat(each(Vessel.all), filled_to(6000))
   lie(edit boat, filled_to(6000), 6, current: 2.0)
-  expect boat.west_line.is_taut and boat.west_line.seconds_since_snatch is not none
-  expect boat.east_line.seconds_since_snatch is none
+  expect boat.west_line.is_taut and boat.west_line.steps_since_snatch is not none
+  expect boat.east_line.steps_since_snatch is none
   expect 0.5 < boat.x - boat.vessel.berth() < 1.0
 }
 

@@ -1,5 +1,5 @@
 // A rope from a ring to a boat's cleat, which hangs slack until the boat reaches its end.
-import ./units { Point, step_seconds }
+import ./units { Point }
 
 pub const ring_height = 8.0
 
@@ -18,7 +18,7 @@ pub type Line {
   pub readonly length: F64,
   least_reach: F64,
   pub readonly is_taut: Bool = false,
-  pub readonly seconds_since_snatch: F64? = none,
+  pub readonly steps_since_snatch: Int? = none,
 }
 
 pub fn Line.new(ring_x: F64, cleat: Point) -> Line {
@@ -32,11 +32,11 @@ pub fn Line.new(ring_x: F64, cleat: Point) -> Line {
 
 // Returns the line's eastward pull on a boat that's moving at `speed`, in m/s².
 pub fn Line.step(edit self, cleat: Point, speed: F64) -> F64 {
-  if edit @seconds_since_snatch is some(seconds) { seconds += step_seconds }
+  if edit @steps_since_snatch is some(steps) { steps += 1 }
   away = (cleat.x - @ring.x).sign()
   stretch = (cleat.x - @ring.x).abs() - @reach(cleat.y)
   is_taut = stretch > least_stretch
-  if is_taut and not @is_taut and speed * away > snatch_speed { @seconds_since_snatch = 0.0 }
+  if is_taut and not @is_taut and speed * away > snatch_speed { @steps_since_snatch = 0 }
   @is_taut = is_taut
   if stretch > 0.0 {
     -away * max(stiffness * stretch + damping * speed * away, 0.0)
@@ -57,5 +57,5 @@ test "a line only pulls once it's taut, and only snatches at a boat that's movin
   var line = Line(10.0, Point(13.0, ring_height))
   expect line.step(Point(13.5, ring_height), speed) == 0.0
   expect line.step(Point(13.6, ring_height), speed) < 0.0
-  expect (line.seconds_since_snatch is not none) == snatches
+  expect (line.steps_since_snatch is not none) == snatches
 }

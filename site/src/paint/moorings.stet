@@ -2,7 +2,7 @@ import ../model/basin { Basin }
 import ../model/boat { Boat, cleats }
 import ../model/fleet { Vessel }
 import ../model/mooring { Line, ring_height }
-import ../model/units { Point, column_at, gravity, meters, mix }
+import ../model/units { Point, column_at, gravity, meters, mix, step_seconds }
 import ./pen { Pen, scatter }
 
 const spray_seconds = 0.8
@@ -29,8 +29,8 @@ pub fn paint_lines(pen: Pen, basin: Basin, boat: Boat) {
 fn paint_line(pen: Pen, basin: Basin, line: Line, cleat: Point) {
   span = line.ring.distance_to(cleat)
   sag = (3.0 / 8.0 * span * max(line.length - span, 0.0)).sqrt()
-  quiver =
-    line.seconds_since_snatch.map(age => 0.22 * (-5.0 * age).exp() * (age * 55.0).sin()) else 0.0
+  seconds_since_snatch = line.steps_since_snatch.map(steps => F64(steps) * step_seconds)
+  quiver = seconds_since_snatch.map(age => 0.22 * (-5.0 * age).exp() * (age * 55.0).sin()) else 0.0
   rope = List.filled_by(15, i => {
     along = F64(i) / 14.0
     x = mix(line.ring.x, cleat.x, along)
@@ -42,7 +42,7 @@ fn paint_line(pen: Pen, basin: Basin, line: Line, cleat: Point) {
   pen.line("#5a4024", 0.12, rope)
   pen.line(if line.is_taut { "#fff6dc" } else { "#e6c88f" }, 0.065, rope)
   pen.disc("#33393f", line.ring.x, line.ring.y, 0.11)
-  if line.seconds_since_snatch is some(age) and age < spray_seconds {
+  if seconds_since_snatch is some(age) and age < spray_seconds {
     paint_spray(pen, line.ring, cleat, age)
   }
 }
