@@ -62,7 +62,7 @@ pub fn Basin.flow(edit self, wanted: [Int]) -> ignorable List<Int> {
 
   claim every gap in 1..column_count { is_granted(old self, gap, wanted, result[gap]) }
   claim every gap in 0..=column_count { crossed(old self, self, gap) == result[gap] }
-  claim keeps_pools(old self, self)
+  claim keeps_pools(old self, self) and only_spills(old self, self)
 
   moves = @allowed_moves(wanted)
   @depths = after_moves(@depths, moves)
@@ -95,10 +95,23 @@ pub spec fn keeps_pools(before: Basin, after: Basin) -> Bool {
   }
 }
 
+// No more has crossed a gap than stood beside it, above the beds on both sides.
+pub spec fn only_spills(before: Basin, after: Basin) -> Bool {
+  every gap in 1..column_count {
+    top = max(before.beds[gap - 1], before.beds[gap])
+    from = if crossed(before, after, gap) > 0 { gap - 1 } else { gap }
+    crossed(before, after, gap).abs() <= max(before.beds[from] + before.depths[from] - top, 0)
+  }
+}
+
 fn Basin.allowed_moves(self, wanted: [Int]) -> List<Int> {
   require wanted.size == column_count + 1
   claim result.size == column_count + 1
   claim every gap in 1..column_count { is_granted(self, gap, wanted, result[gap]) }
+  claim every gap in 1..column_count {
+    -@spill(gap, gap - 1) <= result[gap] <= @spill(gap - 1, gap)
+  }
+
   claim every gap in 0..=column_count {
     if @is_bank(gap) { result[gap] == 0 }
   }

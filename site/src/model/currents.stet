@@ -1,6 +1,6 @@
 // The shallow water equations, with a speed in each gap. They only propose how much water should
 // move, and the basin decides how much may.
-import ./basin { Basin, column_count, keeps_pools }
+import ./basin { Basin, column_count, keeps_pools, only_spills }
 import ./units { column_at, column_width, gravity, meters, ramp, step_seconds }
 
 // A full gale's push, in m/s². It holds the surface at a slope of about one in fifteen.
@@ -37,7 +37,7 @@ pub fn Currents.speed_at(self, x: F64) -> F64 { @speeds[column_at(x + column_wid
 // `wind` runs from -1, a gale toward the west, to 1, a gale toward the east.
 pub fn Currents.step(edit self, edit basin: Basin, wind: F64) {
   claim basin.beds == old basin.beds and basin.depths.sum() == old basin.depths.sum()
-  claim keeps_pools(old basin, basin)
+  claim keeps_pools(old basin, basin) and only_spills(old basin, basin)
 
   exposures = wind_exposures(basin)
   speeds = List.filled_by(column_count + 1, gap => @next_speed(basin, gap, wind, exposures[gap]))

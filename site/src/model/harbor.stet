@@ -1,5 +1,5 @@
 // Everything that moves, and the one step that moves it.
-import ./basin { Basin, column_count, crossed, keeps_pools }
+import ./basin { Basin, column_count, crossed, keeps_pools, only_spills }
 import ./boat { Boat }
 import ./currents { Currents }
 import ./fleet { Vessel }
@@ -35,6 +35,8 @@ pub type Harbor {
   claim every method {
     @basin.depths.sum() == old @basin.depths.sum() and keeps_pools(old @basin, @basin)
   }
+  // Even while a surge is over a bank, no water that's below its top climbs out.
+  claim every method { only_spills(old @basin, @basin) }
   // A tagged pool is cut off, or it was when it got its tag and nothing has come or gone since.
   claim every method {
     every pool in @pools {
