@@ -55,8 +55,18 @@ pub fn height_on_mud(basin: Basin, x: Int, hull: [Offset]) -> Int {
   var highest = bed_at(basin, x + hull[0].x) - hull[0].y
   for point in hull { highest = max(highest, bed_at(basin, x + point.x) - point.y) }
   for end in 1..hull.size {
+    invariant every point in hull {
+      highest + point.y >= between_columns(basin.beds, x + point.x)
+    }
+
     invariant every y: Int {
       if is_clear(basin, x, y, hull) { y >= highest }
+    }
+
+    invariant every y: Int {
+      every done in 1..end {
+        if y >= highest { is_edge_clear(basin, x, y, hull[done - 1], hull[done]) }
+      }
     }
 
     highest = lifted_clear(basin, x, highest, hull[end - 1], hull[end])
