@@ -23,6 +23,9 @@ pub var spade: Point? = none
 var dragging_pointer: Int? = none
 var held_keys = Set<Text>()
 
+// An arrow that was pressed in one harbor mustn't go on to blow in the next.
+var ignores_repeats = false
+
 // A drag overrules the keys, and the keys overrule the steady wind.
 pub fn wanted_wind() -> F64 {
   if @gesture is :blowing(gust) { return gust.wind() }
@@ -100,11 +103,25 @@ pub fn undo() {
   world.undo_stroke()
 }
 
-pub fn start_over(layout: Layout) {
+pub fn choose(layout: Layout) {
+  if layout != world.current.layout {
+    stand_back()
+    @held_keys = Set<Text>()
+    @ignores_repeats = true
+  }
+
+  world.choose(layout)
+}
+
+pub fn reset() {
+  stand_back()
+  world.reset()
+}
+
+fn stand_back() {
   end_gesture()
   @steady_wind = none
   @spade = none
-  world.start_over(layout)
 }
 
 pub fn release(event: PointerEvent) {
@@ -125,6 +142,8 @@ pub fn press_key(event: KeyEvent) {
   if event.ctrl or event.meta or event.alt or event.in_text_field { return }
   if Heading.all.any(heading => heading.arrow_key == event.code) {
     event.prevent_default()
+    if event.repeat and @ignores_repeats { return }
+    @ignores_repeats = false
     if not event.repeat { take_the_wind(none) }
     @held_keys.add(event.code)
   }

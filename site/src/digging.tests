@@ -1,11 +1,9 @@
-import test_tabs { BrowserTab, becomes_true, css, wait }
-import ./helpers { color_at, drag, open_harbor, point_at, shows_mud, shows_water, wind_shown }
+import test_tabs { becomes_true, css, wait }
+import ./helpers {
+  color_at, drag, open_harbor, point_at, pools_shown, shows_mud, shows_water, wind_shown,
+}
 
 with test_tabs
-
-fn pools_shown(tab: BrowserTab) -> Text {
-  tab.name_of(css("canvas")).replace("The harbor, from the side.", "").trim()
-}
 
 test "dragging the mud up raises a bank and makes no wind, and one Undo takes it away" {
   tab = open_harbor()

@@ -53,3 +53,11 @@ pub fn drag(tab: BrowserTab, from: (F64, F64), to: (F64, F64)) {
   // This takes the spade out of the picture.
   point_at(tab, 1.0, 15.0)
 }
+
+pub fn pools_shown(tab: BrowserTab) -> Text {
+  tab.name_of(css("canvas")).replace("The harbor, from the side.", "").trim()
+}
+
+pub fn build_dam(tab: BrowserTab) { drag(tab, (27.0, 2.0), (27.0, 7.5)) }
+
+pub fn has_dam(tab: BrowserTab) -> Bool { shows_mud(tab, 27.0, 7.4) and shows_mud(tab, 27.0, 4.0) }

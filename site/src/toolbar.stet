@@ -17,7 +17,7 @@ pub view Toolbar() {
       for layout in Layout.all {
         <button
           aria-pressed={world.current.layout == layout}
-          on.click={if layout != world.current.layout { controls.start_over(layout) }}
+          on.click={controls.choose(layout)}
         >
           {layout.title}
         </button>
@@ -31,7 +31,7 @@ pub view Toolbar() {
       >
         <Icon name={icons.undo_2}/>"Undo"
       </button>
-      <button class="ghost" on.click={controls.start_over(world.current.layout)}>
+      <button class="ghost" on.click={controls.reset()}>
         <Icon name={icons.refresh_cw}/>"Reset"
       </button>
       <button

@@ -5,9 +5,11 @@ import ./model/units { Point }
 
 pub var current = Session(:old_harbor)
 
-pub fn set_paused(pauses: Bool) { @current.is_paused = pauses }
+pub fn set_paused(pauses: Bool) { @current.set_paused(pauses) }
 
-pub fn start_over(chosen: Layout) { @current.start_over(chosen) }
+pub fn choose(chosen: Layout) { @current.choose(chosen) }
+
+pub fn reset() { @current.reset() }
 
 pub fn advance(seconds: F64, wind: F64) { @current.advance(seconds, wind) }
 

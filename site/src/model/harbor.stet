@@ -67,6 +67,18 @@ pub fn Harbor.new(layout: Layout) -> Harbor {
   Harbor { basin, boats: Vessel.all.map(vessel => Boat(vessel, basin)), pools: pools.find(basin) }
 }
 
+// A harbor with the mud and the water that were left in it, and no wind or current.
+pub fn Harbor.resumed(layout: Layout, basin: Basin) -> Harbor {
+  claim result.basin == basin and result.wind == 0.0 and result.currents.are_still()
+  claim every pool in result.pools { pool_rules.deserves_tag(result.basin, result.pools, pool) }
+
+  // The boats are moored in the original harbor, since that sets the lengths of their lines.
+  original = layout.basin()
+  var boats = Vessel.all.map(vessel => Boat(vessel, original))
+  for edit boat in boats { boat.resettle(basin) }
+  Harbor { basin, boats, pools: pools.find(basin) }
+}
+
 pub fn Harbor.seconds(self) -> F64 { F64(@steps) * step_seconds }
 
 pub fn Harbor.step(edit self, wanted_wind: F64) {

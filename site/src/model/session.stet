@@ -1,10 +1,16 @@
-// The harbor that's being played, with its gauge, its clock and the plan of its bottom.
+// The harbor that's being played, with its gauge, its clock and the plan of its bottom, and the
+// other harbors as they were left.
 import extra/undo
 import ./gauge { Gauge, steps_per_reading }
 import ./harbor { Harbor, follows_plan }
 import ./layouts { Layout }
+import ./snapshot { Snapshot }
 import ./spade
 import ./units { Point, step_seconds }
+
+type History = undo.History<List<Int>>
+
+data LeftHarbor { snapshot: Snapshot, history: History }
 
 pub type Session {
   pub readonly layout: Layout,
@@ -12,17 +18,27 @@ pub type Session {
   pub readonly gauge: Gauge,
   // The spade and Undo change the plan at once, and the mud follows at its own pace.
   pub readonly plan: List<Int>,
-  pub readonly history: undo.History<List<Int>>,
+  pub readonly history: History,
+  left: Map<Layout, LeftHarbor> = Map(),
   before_stroke: List<Int>? = none,
   // Anything that changes the harbor ends a pause, or it would seem to have done nothing.
-  pub is_paused: Bool = false,
+  pub readonly is_paused: Bool = false,
   // The time that has passed and is too short for another step.
   spare_seconds: F64 = 0.0,
 }
   // Whatever is done, there's just as much water as this harbor starts with.
   claim @harbor.basin.depths.sum() == @layout.basin().depths.sum()
+  claim every layout, left in @left {
+    left.snapshot.basin.depths.sum() == layout.basin().depths.sum()
+  }
+  // Nothing that's done in one harbor changes another, and no time passes there.
+  claim every method {
+    every other: Layout {
+      if other != old @layout { @snapshot(other) == old @snapshot(other) }
+    }
+  }
   // The spade and Undo don't touch the water, the mud, the boats or the tags. Only time does.
-  claim every method except [advance, start_over] {
+  claim every method except [advance, reset, choose] {
     identical(@harbor, old @harbor) and @layout == old @layout
   }
 
@@ -30,9 +46,13 @@ pub type Session {
 spec fn Session.is_fresh(self, layout: Layout) -> Bool {
   @layout == layout
     and @harbor.basin == layout.basin()
-    and @harbor.wind == 0.0
-    and @harbor.currents.are_still()
     and @plan == @harbor.basin.beds
+    and @is_calm()
+}
+
+spec fn Session.is_calm(self) -> Bool {
+  @harbor.wind == 0.0
+    and @harbor.currents.are_still()
     and @gauge.rhythm.period is none
     and not @is_paused
 }
@@ -46,21 +66,52 @@ pub fn Session.new(layout: Layout) -> Session {
     gauge: Gauge(harbor.basin),
     plan: harbor.basin.beds,
     harbor,
-    history: undo.History<List<Int>>.new(max_steps: 200),
+    history: empty_history(),
   }
 }
 
-// Undo can bring back the bottom from before a reset, but not that of another harbor.
-pub fn Session.start_over(edit self, chosen: Layout) {
-  claim @is_fresh(chosen)
+fn empty_history() -> History { History.new(max_steps: 200) }
 
-  @history.change(edit @plan, it => it = chosen.basin().beds)
-  if chosen != @layout { @history.clear() }
+// Any of the four harbors as it is now, whether or not it's on show.
+pub fn Session.snapshot(self, layout: Layout) -> Snapshot {
+  claim result.basin.depths.sum() == layout.basin().depths.sum()
+
+  if layout == @layout { return Snapshot { basin: @harbor.basin, plan: @plan } }
+  @left.get(layout)?.snapshot else Snapshot.original(layout)
+}
+
+pub fn Session.choose(edit self, chosen: Layout) {
+  claim @layout == chosen
+  claim if chosen == old @layout { identical(self, old self) } else { @is_calm() }
+
+  // Leaving a harbor and coming back changes no column's mud or water.
+  claim Snapshot { basin: @harbor.basin, plan: @plan } == old @snapshot(chosen)
+  claim @snapshot(old @layout) == Snapshot { basin: old @harbor.basin, plan: old @plan }
+
+  if chosen == @layout { return }
+  leaving = LeftHarbor { snapshot: @snapshot(@layout), history: @history }
+  found = @snapshot(chosen)
+  @history = @left.swap_remove(chosen)?.history else empty_history()
+  @left[@layout] = leaving
   @layout = chosen
-  @harbor = Harbor(chosen)
+  @harbor = Harbor.resumed(chosen, found.basin)
+  @gauge = Gauge(found.basin)
+  @plan = found.plan
+  @before_stroke = none
+  @is_paused = false
+}
+
+// Undo can bring back the bottom from before a reset.
+pub fn Session.reset(edit self) {
+  claim @is_fresh(old @layout)
+
+  @harbor = Harbor(@layout)
+  @history.change(edit @plan, it => it = copy @harbor.basin.beds)
   @gauge = Gauge(@harbor.basin)
   @is_paused = false
 }
+
+pub fn Session.set_paused(edit self, pauses: Bool) { @is_paused = pauses }
 
 pub fn Session.advance(edit self, seconds: F64, wind: F64) {
   claim @plan == old @plan and @layout == old @layout and @is_paused == old @is_paused
@@ -82,6 +133,7 @@ pub fn Session.advance(edit self, seconds: F64, wind: F64) {
 
   // The harbor is only changed by its own steps, so their claims about pools hold here too.
   claim never uses Harbor.new
+  claim never uses Harbor.resumed
 
   if @is_paused { return }
   @spare_seconds += seconds

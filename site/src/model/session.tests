@@ -16,21 +16,25 @@ test "the harbor takes the same steps at any frame rate" {
 
 test "the time that passes in a pause isn't made up afterward" {
   var session = Session(:old_harbor)
-  session.is_paused = true
+  session.set_paused(true)
   session.advance(0.25, 1.0)
-  session.is_paused = false
+  session.set_paused(false)
   session.advance(0.02, 1.0)
   expect session.harbor.steps == 2
 }
 
 type Move = drag(from: u8, to: u8, height: u8) | undo | reset | choose(Layout) | frame
 
-test "Undo and Reset agree with a plain stack of bottoms, and the mud gets there" (
+test "Undo and Reset agree with a plain stack of bottoms for each harbor, and the mud gets there" (
   moves: [Move; 12],
 ) {
   var session = Session(:old_harbor), layout = Layout.old_harbor
-  var bottom = layout.basin().beds, earlier = List<List<Int>>()
+  var bottoms = Layout.all.map(harbor => harbor.basin().beds)
+  var stacks = List.filled(4, List<List<Int>>())
   for move in moves {
+    if move is :choose(chosen) { layout = chosen }
+    edit bottom = bottoms[Int(layout)]
+    edit earlier = stacks[Int(layout)]
     before = copy bottom
     match move {
       :drag(from, to, height) => {
@@ -46,13 +50,12 @@ test "Undo and Reset agree with a plain stack of bottoms, and the mud gets there
         session.undo_stroke()
         bottom = earlier.pop() else before
       }
-      :reset | :choose(_) => {
-        chosen = if move is :choose(other) { other } else { layout }
-        session.start_over(chosen)
-        bottom = chosen.basin().beds
-        if chosen != layout { earlier.clear() } else if bottom != before { earlier.push(before) }
-        layout = chosen
+      :reset => {
+        session.reset()
+        bottom = layout.basin().beds
+        if bottom != before { earlier.push(before) }
       }
+      :choose(chosen) => session.choose(chosen)
       :frame => session.advance(0.25, 1.0)
     }
 
@@ -60,5 +63,23 @@ test "Undo and Reset agree with a plain stack of bottoms, and the mud gets there
   }
 
   session.advance(2.0, 0.0)
-  expect session.harbor.basin.beds == bottom
+  expect session.harbor.basin.beds == bottoms[Int(layout)]
+}
+
+test "water that was left piled up rocks from where it lay, under boats on the same lines" {
+  layout = each(Layout.all)
+  var session = Session(layout)
+  session.advance(4.0, 1.0)
+  before = copy session.harbor
+  session.choose(Layout.all[(Int(layout) + 1) % 4])
+  session.advance(2.0, -1.0)
+  session.choose(layout)
+  expect session.harbor.basin == before.basin
+  for i, boat in session.harbor.boats {
+    expect boat.west_line.length == before.boats[i].west_line.length
+    expect boat.east_line.length == before.boats[i].east_line.length
+  }
+
+  session.advance(5.0, 0.0)
+  expect session.harbor.basin.surface(200) < before.basin.surface(200) - 300
 }
