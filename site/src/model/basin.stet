@@ -3,6 +3,7 @@
 //
 // Columns are counted from the west. Gap `g` is on the west side of column `g`, so the first and
 // the last gap are the basin's end walls.
+import json { Json }
 
 pub const column_count = 240
 
@@ -12,6 +13,9 @@ pub type Gap = Int where 0 <= it <= column_count
 pub type Basin { pub readonly beds: List<Int>, pub readonly depths: List<Int> }
   claim @beds.size == column_count and @depths.size == column_count
   claim every depth in @depths { depth >= 0 }
+
+// A text that breaks either claim can't be read.
+pub Basin is Json
 
 // Fills every column whose bed is below `level` up to that level.
 pub fn Basin.new(beds: [Int], level: Int) -> Basin {

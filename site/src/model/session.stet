@@ -4,7 +4,7 @@ import extra/undo
 import ./gauge { Gauge, steps_per_reading }
 import ./harbor { Harbor, follows_plan }
 import ./layouts { Layout }
-import ./snapshot { Snapshot }
+import ./snapshot { Snapshot, is_sound }
 import ./spade
 import ./units { Point, step_seconds }
 
@@ -38,7 +38,7 @@ pub type Session {
     }
   }
   // The spade and Undo don't touch the water, the mud, the boats or the tags. Only time does.
-  claim every method except [advance, reset, choose] {
+  claim every method except [advance, reset, choose, restore] {
     identical(@harbor, old @harbor) and @layout == old @layout
   }
 
@@ -97,6 +97,26 @@ pub fn Session.choose(edit self, chosen: Layout) {
   @harbor = Harbor.resumed(chosen, found.basin)
   @gauge = Gauge(found.basin)
   @plan = found.plan
+  @before_stroke = none
+  @is_paused = false
+}
+
+// Takes up a saved version of the harbor on show, unless it's damaged.
+pub fn Session.restore(edit self, saved: Snapshot) {
+  claim @layout == old @layout
+  claim if is_sound(saved, @layout) {
+    @harbor.basin == saved.basin and @plan == saved.plan and @is_calm()
+  } else {
+    identical(self, old self)
+  }
+
+  if not saved.fits(@layout) { return }
+
+  // If it was dug in another tab, an Undo here would throw all of that away.
+  if saved.plan != @plan { @history.clear() }
+  @harbor = Harbor.resumed(@layout, saved.basin)
+  @gauge = Gauge(saved.basin)
+  @plan = saved.plan
   @before_stroke = none
   @is_paused = false
 }

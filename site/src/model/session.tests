@@ -59,6 +59,7 @@ test "Undo and Reset agree with a plain stack of bottoms for each harbor, and th
       :frame => session.advance(0.25, 1.0)
     }
 
+    expect session.snapshot(layout).fits(layout)
     expect session.plan == bottom and session.history.can_undo() == not earlier.is_empty()
   }
 

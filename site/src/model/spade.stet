@@ -4,8 +4,12 @@ import ./units { Point, column_middle, column_width, millimeters, mix }
 
 const lowest_mud = 0.5
 const highest_mud = 7.5
+const lowest_bed = millimeters(lowest_mud)
+const highest_bed = millimeters(highest_mud)
 const steepest_slope = 1.7
 const tip_radius = 0.7
+
+pub fn can_reach(bed: Int) -> Bool { lowest_bed <= bed <= highest_bed }
 
 // Heaps the mud up or digs it out until its surface passes through `tip`. The quays are stone.
 pub fn shaped(plan: [Int], tip: Point) -> List<Int> {
