@@ -15,7 +15,7 @@ const longest_frame = 0.25
 fn animate(canvas: HTMLCanvasElement) {
   // No frame swaps the harbor for a new one. The exception is the one that the page opens with.
   claim never uses Harbor.new except [world.current]
-  claim never uses Harbor.resumed
+  claim never uses Harbor.resumed except [world.current]
 
   var last_frame = await Window.next_frame()
   var scenery = Scenery(canvas.width)

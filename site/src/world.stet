@@ -1,20 +1,42 @@
 // The session that's on the page. It's all in one var, so that no handler can get round its claims.
 import ./model/layouts { Layout }
 import ./model/session { Session }
-import ./model/units { Point }
+import ./model/units { Point, steps_per_second }
+import ./store
 
-pub var current = Session(:old_harbor)
+pub var current = store.open()
 
-pub fn set_paused(pauses: Bool) { @current.set_paused(pauses) }
+var is_touched = false
+var steps_until_save = steps_per_second
 
-pub fn choose(chosen: Layout) { @current.choose(chosen) }
+pub fn set_paused(pauses: Bool) { act(it => it.set_paused(pauses)) }
 
-pub fn reset() { @current.reset() }
+pub fn choose(chosen: Layout) {
+  act(it => it.choose(chosen))
+  store.save_choice(chosen)
+}
 
-pub fn advance(seconds: F64, wind: F64) { @current.advance(seconds, wind) }
+pub fn reset() { act(it => it.reset()) }
 
-pub fn begin_stroke(at: Point) { @current.begin_stroke(at) }
+pub fn begin_stroke(at: Point) { act(it => it.begin_stroke(at)) }
 
-pub fn continue_stroke(from: Point, to: Point) { @current.continue_stroke(from, to) }
+pub fn continue_stroke(from: Point, to: Point) { act(it => it.continue_stroke(from, to)) }
 
-pub fn undo_stroke() { @current.undo_stroke() }
+pub fn undo_stroke() { act(it => it.undo_stroke()) }
+
+// What the person does is saved at once.
+fn act(change: fn(edit Session)) {
+  @is_touched = true
+  change(edit @current)
+  store.save(@current)
+}
+
+// What the water and the mud do is saved every second.
+pub fn advance(seconds: F64, wind: F64) {
+  steps_before = @current.harbor.steps
+  @current.advance(seconds, wind)
+  @steps_until_save -= @current.harbor.steps - steps_before
+  if @steps_until_save > 0 { return }
+  @steps_until_save = steps_per_second
+  if @is_touched { store.save(@current) }
+}
