@@ -98,6 +98,7 @@ pub fn lift_mud(height: F64) {
 pub fn undo() {
   // Undo doesn't pour the water afresh, as Reset does.
   claim never uses Harbor.new except [world.current]
+  claim never uses Harbor.resumed except [world.current, world.catch_up]
 
   end_gesture()
   world.undo_stroke()

@@ -1,5 +1,5 @@
 // Saves the harbors in the browser. Each has its own key, so that damage to one spares the others.
-import json
+import json { Json }
 import ./model/layouts { Layout }
 import ./model/session { Session }
 import ./model/snapshot { Snapshot }
@@ -8,6 +8,10 @@ const chosen_key = "chosen-harbor"
 
 // What the browser held for a harbor when this tab last read it or wrote it.
 data Entry { text: Text?, snapshot: Snapshot }
+
+// How far a harbor has got in a tab that hasn't been touched, from the text that the tab opened.
+data Watched { from: Text?, snapshot: Snapshot }
+Watched is Json { is_saved = true }
 
 var entries = Map.of(Layout.all, layout => (layout, entry_of(layout, stored_text(layout))))
 
@@ -25,6 +29,11 @@ pub fn open() -> Session {
   for layout, entry in @entries {
     session.choose(layout)
     session.restore(entry.snapshot)
+    if Storage.get(:session, key_of(layout)) is some(text)
+        and json.try_decode<Watched>(text) is some(watched)
+        and watched.from == entry.text {
+      session.restore(watched.snapshot)
+    }
   }
 
   session.choose(Layout.from_name(Storage.get(:local, chosen_key) else "") else :old_harbor)
@@ -33,12 +42,32 @@ pub fn open() -> Session {
 
 pub fn save_choice(layout: Layout) { _ = Storage.set(:local, chosen_key, layout.name) }
 
-// Saves each harbor that has changed. If the browser refuses one, the next call tries it again.
+// What another tab has saved of a harbor since this one last read it or wrote it.
+pub fn take_news(layout: Layout) -> Snapshot? {
+  text = stored_text(layout)
+  if text == @entries[layout].text { return none }
+  @entries[layout] = entry_of(layout, text)
+  json.try_decode<Snapshot>(try text)
+}
+
+// Saves each harbor that has changed, unless another tab has saved it meanwhile. If the browser
+// refuses one, the next call tries it again.
 pub fn save(session: Session) {
   for layout in Layout.all {
-    snapshot = session.snapshot(layout)
-    if snapshot == @entries[layout].snapshot { continue }
+    (entry, snapshot) = (@entries[layout], session.snapshot(layout))
+    if snapshot == entry.snapshot { continue }
     text = json.encode(snapshot)
-    if Storage.set(:local, key_of(layout), text) { @entries[layout] = Entry { text, snapshot } }
+    if Storage.set_if_unchanged(:local, key_of(layout), entry.text, text) {
+      @entries[layout] = Entry { text, snapshot }
+      _ = Storage.set(:session, key_of(layout), none)
+    }
   }
+}
+
+// Saves the harbor on show where only this tab will find it, after a reload.
+pub fn save_for_this_tab(session: Session) {
+  (entry, snapshot) = (@entries[session.layout], session.snapshot(session.layout))
+  if snapshot == entry.snapshot { return }
+  text = json.encode(Watched { from: entry.text, snapshot })
+  _ = Storage.set(:session, key_of(session.layout), text)
 }

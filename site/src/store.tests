@@ -148,3 +148,61 @@ test "the harbors are kept while the browser refuses to save, and saved once it 
   wait(400ms)
   expect shows_water(tab, 22.0, 0.75)
 }
+
+fn all_stored(tab: BrowserTab) -> List<(Text, Text?)> {
+  tab.stored_keys(:local).map(key => (key, tab.stored(:local, key)))
+}
+
+test "an untouched tab overwrites nothing as its dam rises, and its own reload loses none of that" {
+  set_time_limit(2m)
+  first = open_harbor()
+  first.store(:local, "logbook", `{"done":["ground","perch"]}`)
+  build_dam(first)
+  first.hide()
+  before = all_stored(first)
+  second = open_harbor()
+  expect not has_dam(second)
+  wait(3s)
+  reload(second)
+  expect has_dam(second) and all_stored(second) == before
+
+  // What it watched gives way to anything that's saved afterward.
+  first.show()
+  first.click("Reset")
+  reload(second)
+  wait(2s)
+  expect shows_water(second, 27.0, 2.3)
+}
+
+test "a tab that was left behind goes on from the other's digging, whatever is done in it" {
+  set_time_limit(3m)
+  (first, second) = (open_harbor(), open_harbor())
+  drag(second, (20.0, 3.0), (20.0, 4.0))
+  build_dam(first)
+  dredge(first)
+  for key in each(["right", "right"], ["w", "ctrl+z"], ["ctrl+z", "ctrl+z"], ["a", "d"]) {
+    second.press(key)
+  }
+
+  second.click("Deep Dock")
+  first.close()
+  wait(1s)
+  expect shows_water(second, 22.0, 0.75)
+  reload(second)
+  second.click("Old Harbor")
+  wait(2s)
+  expect has_dam(second) and shows_mud(second, 20.0, 3.8)
+}
+
+test "of two tabs that blow on one harbor at the same time, the one touched last is saved" {
+  set_time_limit(3m)
+  (first, second) = (open_harbor(), open_harbor())
+  first.click("Blow east")
+  wait(600ms)
+  second.click("Blow west")
+  wait(7s)
+  second.close()
+  wait(2s)
+  reload(first)
+  expect shows_water(first, 4.6, 7.0) and not shows_water(first, 33.5, 5.7)
+}

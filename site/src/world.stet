@@ -12,7 +12,8 @@ var steps_until_save = steps_per_second
 pub fn set_paused(pauses: Bool) { act(it => it.set_paused(pauses)) }
 
 pub fn choose(chosen: Layout) {
-  act(it => it.choose(chosen))
+  @current.choose(chosen)
+  act(_ => {})
   store.save_choice(chosen)
 }
 
@@ -27,8 +28,17 @@ pub fn undo_stroke() { act(it => it.undo_stroke()) }
 // What the person does is saved at once.
 fn act(change: fn(edit Session)) {
   @is_touched = true
+  catch_up()
   change(edit @current)
   store.save(@current)
+
+  // Saving the very next step too stops another tab, where the water still rocks, from saving first.
+  @steps_until_save = 1
+}
+
+// Play goes on from what another tab has made of this harbor, so that none of that is lost.
+pub fn catch_up() {
+  if store.take_news(@current.layout) is some(saved) { @current.restore(saved) }
 }
 
 // What the water and the mud do is saved every second.
@@ -38,5 +48,5 @@ pub fn advance(seconds: F64, wind: F64) {
   @steps_until_save -= @current.harbor.steps - steps_before
   if @steps_until_save > 0 { return }
   @steps_until_save = steps_per_second
-  if @is_touched { store.save(@current) }
+  if @is_touched { store.save(@current) } else { store.save_for_this_tab(@current) }
 }
