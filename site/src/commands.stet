@@ -48,6 +48,8 @@ pub view Help() {
       <p>
         <strong>"Drag the sky"</strong>
         " to blow, or hold ← or →. A longer drag blows harder. Let go, and the wind drops."
+        " The arrows blow a gale, or a breeze of 12 kn while you hold Shift."
+        " Press or release Shift as you blow to change between them."
       </p>
       <p>
         <strong>"Drag the mud"</strong>

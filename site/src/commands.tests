@@ -48,6 +48,7 @@ test "the help lists the keys, and leaves none stuck down" {
   tab.key_down("right")
   tab.click("Help")
   expect tab.has_text(role(:dialog), "Heap the mud up")
+  expect tab.has_text(role(:dialog), "a breeze of 12 kn while you hold Shift")
   tab.key_up("right")
   tab.click("Close")
   wait(2s)

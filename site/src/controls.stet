@@ -11,6 +11,9 @@ pub table Heading | wind: F64 | arrow_key: Str {
   east            | 1.0       | "ArrowRight"
 }
 
+// With Shift, an arrow blows 12 kn of a gale's 40.
+const breeze = 0.3
+
 pub type Gesture = idle | blowing(Gust) | digging(Point)
 
 pub var gesture = Gesture.idle
@@ -22,6 +25,7 @@ pub var spade: Point? = none
 // Only the pointer that began a gesture can move it or end it.
 var dragging_pointer: Int? = none
 var held_keys = Set<Text>()
+var holds_shift = false
 
 // An arrow that was pressed in one harbor mustn't go on to blow in the next.
 var ignores_repeats = false
@@ -30,7 +34,8 @@ var ignores_repeats = false
 pub fn wanted_wind() -> F64 {
   if @gesture is :blowing(gust) { return gust.wind() }
   held = Heading.all.filter(heading => @held_keys.has(heading.arrow_key))
-  if held.is_empty() { @steady_wind?.wind else 0.0 } else { held.sum(heading => heading.wind) }
+  if held.is_empty() { return @steady_wind?.wind else 0.0 }
+  held.sum(heading => heading.wind) * (if @holds_shift { breeze } else { 1.0 })
 }
 
 pub fn toggle_steady_wind(heading: Heading) {
@@ -140,6 +145,7 @@ fn place_of(event: PointerEvent) -> Point {
 }
 
 pub fn press_key(event: KeyEvent) {
+  @holds_shift = event.shift
   if event.ctrl or event.meta or event.alt or event.in_text_field { return }
   if Heading.all.any(heading => heading.arrow_key == event.code) {
     event.prevent_default()
@@ -150,7 +156,10 @@ pub fn press_key(event: KeyEvent) {
   }
 }
 
-pub fn release_key(event: KeyEvent) { @held_keys.swap_remove(event.code) }
+pub fn release_key(event: KeyEvent) {
+  @holds_shift = event.shift
+  @held_keys.swap_remove(event.code)
+}
 
 // A key or a button that's let go in another window is never reported.
 task let_go_on_blur {

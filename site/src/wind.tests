@@ -33,6 +33,35 @@ test "the arrow keys blow while they're held, and cancel each other" {
   expect wind_shown(tab) == "Calm"
 }
 
+test "Shift makes an arrow's gale a breeze, whether it's pressed before the arrow or after" {
+  set_time_limit(2m)
+  (key, arrow) = each(("right", "→"), ("left", "←"))
+  tab = open_harbor()
+  tab.key_down("shift")
+  tab.key_down(key)
+  wait(1s)
+  expect wind_shown(tab) == "Fresh breeze, 12 kn {arrow}"
+  tab.key_up("shift")
+  wait(1s)
+  expect wind_shown(tab) == "Gale, 40 kn {arrow}"
+  tab.key_down("shift")
+  wait(1s)
+  expect wind_shown(tab) == "Fresh breeze, 12 kn {arrow}"
+  tab.key_up("shift")
+  wait(1s)
+  tab.key_up(key)
+  wait(2s)
+  expect wind_shown(tab) == "Calm"
+}
+
+test "Shift alone doesn't weaken a button's gale" {
+  tab = open_harbor()
+  tab.click("Blow east")
+  tab.key_down("shift")
+  wait(1s)
+  expect wind_shown(tab) == "Gale, 40 kn →"
+}
+
 test "a button keeps the wind up until it's pressed again, or a drag takes over" {
   tab = open_harbor()
   tab.click("Blow east")
