@@ -10,7 +10,7 @@ test "a feat is announced once, moves the hint on, and outlasts a reset and a re
   tab.click("Blow east")
   wait(4s)
   expect tab.count(css(".toast"), showing: "Logged: Put a boat on the mud") == 1
-  expect tab.has_text(css(".hint"), "Now let go")
+  expect tab.has_text(css(".hint"), "Blow, then let go")
   tab.click("Reset")
   tab.reload()
   expect tab.texts(css(".score")) == ["1 of 8"]

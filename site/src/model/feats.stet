@@ -16,7 +16,7 @@ pub table Feat | title: Str {
 
 pub table hint(feat: Feat) -> Str {
   :ground  => "Drag across the sky and hold, until the water piles up."
-  :time    => "Now let go, and leave the whole harbor to rock."
+  :time    => "Blow, then let go, and leave the whole harbor to rock."
   :perch   => "Send a surge over a high bank, and some of it will stay behind."
   :trap    => "Drag the mud up out of the water to build a bank."
   :flood   => "Blow to and fro in time with the water, as you'd push a swing."
