@@ -128,12 +128,12 @@ h1 {
 .chart {
   display: flex;
   gap: 0.5rem;
-  height: 8.2rem;
+  height: 7.1rem;
 }
 
 .chart svg { flex: 1; min-width: 0; height: 100%; }
-.chart .scale { display: grid; align-items: center; }
-.chart .scale, .legend { color: var(--faded-ink); font-size: 0.75rem; }
+.chart .scale { display: grid; align-items: center; line-height: 1; }
+.chart .scale, .times, .legend { color: var(--faded-ink); font-size: 0.75rem; }
 
 .chart path {
   fill: none;
@@ -144,7 +144,10 @@ h1 {
 }
 
 .chart .rule { color: #e0d5bd; stroke-width: 1; }
-.legend { display: flex; justify-content: space-between; padding-inline-start: 1.8rem; }
+.times { display: flex; justify-content: space-between; padding-inline-start: 1.8rem; }
+.legend { display: flex; justify-content: end; gap: 1.25rem; }
+.legend > span { display: flex; align-items: center; gap: 0.4rem; }
+.legend .sample { width: 1.4rem; border-top: 2px solid; }
 .west { color: #b34a2e; font-weight: 600; }
 .east { color: #14657f; font-weight: 600; }
 

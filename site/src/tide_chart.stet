@@ -19,6 +19,10 @@ pub view TideChart() {
         }
       </p>
     </header>
+    <p class="legend">
+      <span class="west"><span class="sample"></span>"Under Curlew"</span>
+      <span class="east"><span class="sample"></span>"Under Dunlin"</span>
+    </p>
     <div class="chart">
       <div class="scale" aria-hidden="true">
         for height in @scale.marks() { <span>"{height} m"</span> }
@@ -34,12 +38,7 @@ pub view TideChart() {
         <path class="east" d={path_through(@east)}/>
       </svg>
     </div>
-    <p class="legend">
-      <span>"A minute ago"</span>
-      <span class="west">"Under Curlew"</span>
-      <span class="east">"Under Dunlin"</span>
-      <span>"Now"</span>
-    </p>
+    <p class="times"><span>"A minute ago"</span><span>"Now"</span></p>
   </section>
 }
 

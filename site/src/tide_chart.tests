@@ -81,3 +81,14 @@ test "the chart still shows the water when the whole bottom is dredged or heaped
   expect tab.texts(css(".scale span"))
     == List.filled_by(7, row => "{(-top - span * (2 * row + 1) / 14) / 100} m")
 }
+
+test "the key is above the chart with a sample of each line, and the time axis has only times" {
+  tab = open_harbor()
+  expect tab.texts(css(".times span")) == ["A minute ago", "Now"]
+  chart = tab.bounding_box(css(".chart"))
+  for (line, name) in [("west", "Under Curlew"), ("east", "Under Dunlin")] {
+    expect tab.texts(css(".legend .{line}")) == [name]
+    sample = tab.bounding_box(css(".legend .{line} .sample"))
+    expect sample.width >= 20.0 and sample.height == 2.0 and sample.y < chart.y
+  }
+}
