@@ -15,7 +15,7 @@ pub view TideChart() {
         if world.current.gauge.rhythm.period is some(period) {
           "Rhythm: " <strong>"{period.to_fixed(1)} s"</strong> " there and back"
         } else {
-          "Blow, then let go and wait, to time its rhythm"
+          "Blow, then let go, to time its rhythm"
         }
       </p>
     </header>

@@ -29,7 +29,7 @@ test "in a wind toward the east, the chart falls under Curlew and rises under Du
 
 test "the deep dock's rhythm is Merian's, and is forgotten when its bottom changes" {
   set_time_limit(2m)
-  untimed: List<Text> = ["Blow, then let go and wait, to time its rhythm"]
+  untimed: List<Text> = ["Blow, then let go, to time its rhythm"]
   tab = open_harbor()
   tab.click("Deep Dock")
   drag_sky(tab, 20.0, 22.0)
@@ -53,7 +53,7 @@ test "after a long gale the saltings show no rhythm while they're choppy, and th
   wait(6s)
   tab.click("Blow east")
   wait(20s)
-  expect tab.texts(css(".rhythm")) == ["Blow, then let go and wait, to time its rhythm"]
+  expect tab.texts(css(".rhythm")) == ["Blow, then let go, to time its rhythm"]
   wait(40s)
   expect tab.texts(css(".rhythm")) == ["Rhythm: 23.1 s there and back"]
   expect tab.has_text(css(".feats .done"), "Slow the rhythm")
