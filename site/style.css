@@ -169,7 +169,7 @@ h1 {
 .feats .done, .feats .done svg { color: #1f6b52; }
 .toasts { --toasts-inset: 1rem 1rem auto auto; }
 
-.turn-sideways { display: none; }
+.pool-levels, .turn-sideways { display: none; }
 
 @media (max-width: 70rem) {
   .panels { grid-template-columns: minmax(0, 3fr) minmax(15rem, 2fr); }
@@ -187,6 +187,25 @@ h1 {
 }
 
 @media (max-width: 40rem) and (orientation: portrait) {
+  /* A row is as high with no pools as with some, so that the buttons below stay put. */
+  .pool-levels {
+    display: flex;
+    flex-wrap: wrap;
+    justify-content: center;
+    gap: 0.3rem;
+    margin: 0.5rem 0.5rem 0;
+    font-size: 0.8rem;
+    line-height: 1.4rem;
+  }
+
+  .pool-levels span {
+    padding-inline: 0.5rem;
+    border-radius: 0.7rem;
+    color: #c9f5ee;
+    background: var(--ink);
+    font-weight: 600;
+  }
+
   .turn-sideways {
     display: block;
     margin: 0.5rem 0 0;

@@ -4,7 +4,7 @@ import ./commands
 import ./controls
 import ./fleet_list { FleetList }
 import ./logbook { Hint, Logbook }
-import ./stage { Stage }
+import ./stage { PoolLevels, Stage }
 import ./tide_chart { TideChart }
 import ./toolbar { Toolbar }
 
@@ -17,6 +17,7 @@ view Page() {
         <Hint/>
       </header>
     </div>
+    <PoolLevels/>
     <p class="turn-sideways">"Turn your phone sideways for a bigger harbor."</p>
     <Toolbar/>
     <div class="panels">

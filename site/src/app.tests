@@ -1,5 +1,5 @@
 import test_tabs { css, wait }
-import ./helpers { open_harbor, shows_mud, shows_water, wind_shown }
+import ./helpers { build_dam, open_harbor, shows_mud, shows_water, wind_shown }
 
 with test_tabs
 
@@ -33,6 +33,30 @@ test "the page fits a phone, and the harbor is painted again at the new size" {
   wait(400ms)
   expect not tab.overflows_horizontally(css("html"))
   expect shows_water(tab, 22.0, 5.5) and not shows_water(tab, 22.0, 6.5)
+}
+
+test "an upright phone lists the pools under the picture, and a dam's hint says to blow" {
+  set_time_limit(3m)
+  tab = open_harbor()
+  expect not tab.is_visible("6.00 m")
+  tab.resize(390, 800)
+  wait(400ms)
+  expect tab.is_visible("6.00 m")
+  build_dam(tab)
+  wait(3s)
+  expect tab.texts(css(".hint")) == ["Blow, then let go, and leave the whole harbor to rock."]
+  wait(57s)
+  levels = css(".pool-levels span")
+  expect tab.texts(levels) == ["6.55 m", "6.68 m"]
+  picture = tab.bounding_box(css("canvas"))
+  boxes = tab.bounding_boxes(levels)
+  expect not boxes[0].overlaps(boxes[1])
+  for box in boxes {
+    expect 0.0 <= box.x <= 390.0 - box.width and 0.0 <= box.y - picture.y - picture.height <= 16.0
+
+    // Six letters of 11 pixels are about 34 wide, and the padding is 16.
+    expect box.width > 52.0
+  }
 }
 
 test "random use doesn't break the page" {

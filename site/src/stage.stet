@@ -65,3 +65,17 @@ pub view Stage() {
     on.pointerleave={controls.put_spade_away()}
   ></canvas>
 }
+
+// The styles show this only on an upright phone, where the picture's tags are too small to read.
+pub view PoolLevels() {
+  live pools = world.current.harbor.pools
+
+  <p class="pool-levels">
+    match @pools.size {
+      0 => "No pools"
+      1 => "Pool"
+      else => "Pools, west to east"
+    }
+    for i, pool in @pools key i { <span>{pool.level_text()}</span> }
+  </p>
+}
