@@ -15,10 +15,7 @@ pub view Toolbar() {
     </div>
     <div class="segmented" role="group" aria-label="Harbor">
       for layout in Layout.all {
-        <button
-          aria-pressed={world.current.layout == layout}
-          on.click={controls.choose(layout)}
-        >
+        <button aria-pressed={world.current.layout == layout} on.click={controls.choose(layout)}>
           {layout.title}
         </button>
       }

@@ -32,7 +32,7 @@ fn act(change: fn(edit Session)) {
   change(edit @current)
   store.save(@current)
 
-  // Saving the very next step too stops another tab, where the water still rocks, from saving first.
+  // The next step is saved too, or another tab where the water still rocks might save first.
   @steps_until_save = 1
 }
 

@@ -32,11 +32,7 @@ pub type Session {
     left.snapshot.basin.depths.sum() == layout.basin().depths.sum()
   }
   // Nothing that's done in one harbor changes another, and no time passes there.
-  claim every method {
-    every other: Layout {
-      if other != old @layout { @snapshot(other) == old @snapshot(other) }
-    }
-  }
+  claim every method except [choose] { @layout == old @layout and identical(@left, old @left) }
   // The spade and Undo don't touch the water, the mud, the boats or the tags. Only time does.
   claim every method except [advance, reset, choose, restore] {
     identical(@harbor, old @harbor) and @layout == old @layout
@@ -87,6 +83,11 @@ pub fn Session.choose(edit self, chosen: Layout) {
   // Leaving a harbor and coming back changes no column's mud or water.
   claim Snapshot { basin: @harbor.basin, plan: @plan } == old @snapshot(chosen)
   claim @snapshot(old @layout) == Snapshot { basin: old @harbor.basin, plan: old @plan }
+  claim every other: Layout {
+    if other != chosen and other != old @layout {
+      identical(@left.get(other), (old @left).get(other))
+    }
+  }
 
   if chosen == @layout { return }
   leaving = LeftHarbor { snapshot: @snapshot(@layout), history: @history }

@@ -48,3 +48,8 @@ pub spec fn is_sound_bottom(beds: [Int], layout: Layout) -> Bool {
     if 20 <= column < 220 { 500 <= bed <= 7500 } else { bed == layout.basin().beds[column] }
   }
 }
+
+// Saving a harbor and reading it again changes no column.
+pub proof fn reads_back(snapshot: Snapshot) {
+  claim json.try_decode<Snapshot>(json.encode(snapshot)) == snapshot
+}
