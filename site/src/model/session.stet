@@ -38,7 +38,7 @@ pub type Session {
     identical(@harbor, old @harbor) and @layout == old @layout
   }
 
-// It's just as it is when the harbor is first chosen, and the mud has nowhere to go.
+// It's just as it is before anything is done in it, and the mud has nowhere to go.
 spec fn Session.is_fresh(self, layout: Layout) -> Bool {
   @layout == layout
     and @harbor.basin == layout.basin()
