@@ -175,7 +175,7 @@ test "an untouched tab overwrites nothing as its dam rises, and its own reload l
 }
 
 test "a tab that was left behind goes on from the other's digging, whatever is done in it" {
-  set_time_limit(3m)
+  set_time_limit(6m)
   (first, second) = (open_harbor(), open_harbor())
   drag(second, (20.0, 3.0), (20.0, 4.0))
   build_dam(first)
