@@ -17,7 +17,7 @@ pub view FleetList() {
 
 fn describe(boat: Boat) -> Text {
   if boat.footing.is_aground {
-    return "aground, tilted {boat.tilt.abs().to_degrees().to_fixed(0)}°"
+    return "aground, tilted {boat.angle().abs().to_degrees().to_fixed(0)}°"
   }
 
   if boat.west_line.is_taut or boat.east_line.is_taut { "tugging at her line" } else { "afloat" }

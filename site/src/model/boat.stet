@@ -1,27 +1,30 @@
-// A moored boat. The forces here only drift it and tilt it. Its height is always left to `settle`.
+// A boat. The forces here only propose how it should drift and tilt. It goes only where it has
+// room, and its height is always left to `settle`.
 import ./basin { Basin }
 import ./fleet { Vessel }
 import ./footing { Footing, Offset, bed_at, height_on_mud, is_right, settle, surface_at }
 import ./mooring { Line }
+import ./room { Span, between_quays, span_of }
 import ./units { Point, gravity, meters, millimeters, mix, ramp, step_seconds }
 
-const steepest_tilt = 0.6
+// A tilt is in millionths of a radian, counterclockwise. It's a whole number, as a place is, so
+// that a hull which had room when it was saved has just the same when it's read.
+const steepest_tilt = 600_000
+pub type Tilt = Int where -steepest_tilt <= it <= steepest_tilt
+
 const mud_grip = 0.7
 
 // Water that has come to rest keeps steps of a millimeter, and currents too slow to move a unit.
 // Together they push less than this, in m/s², and mustn't carry a boat off.
 const least_push = 0.02
 
-// Fenders keep a hull this many meters from its quay or post, whatever its lines allow.
-const fender = 0.35
-
 pub type Boat {
   pub readonly vessel: Vessel,
   hull: List<Point>,
-  x: F64,
+  // How far it has drifted beyond its footing, which is in whole millimeters.
+  spare_meters: F64 = 0.0,
   pub readonly speed: F64 = 0.0,
-  // In radians, counterclockwise.
-  pub readonly tilt: F64 = 0.0,
+  pub readonly tilt: Tilt = 0,
   spin: F64 = 0.0,
   pub readonly footing: Footing,
   pub readonly west_line: Line,
@@ -32,9 +35,7 @@ pub type Boat {
 
 // Its footing is right for its own hull, at its own place and at the tilt at which it's drawn.
 pub spec fn Boat.is_settled(self, basin: Basin) -> Bool {
-  is_right(@footing, basin)
-    and @footing.x == millimeters(@x)
-    and is_turned_from(@footing.hull, @hull, @tilt)
+  is_right(@footing, basin) and is_turned_from(@footing.hull, @hull, @angle())
 }
 
 // Every point has been turned counterclockwise about the middle of the waterline.
@@ -54,7 +55,6 @@ pub fn Boat.new(vessel: Vessel, basin: Basin) -> Boat {
   Boat {
     vessel,
     hull,
-    x: vessel.berth(),
     footing,
     west_line: Line(vessel.west_ring, west),
     east_line: Line(vessel.east_ring, east),
@@ -63,6 +63,13 @@ pub fn Boat.new(vessel: Vessel, basin: Basin) -> Boat {
 
 // The middle of the waterline.
 pub fn Boat.place(self) -> Point { Point(meters(@footing.x), meters(@footing.y)) }
+
+// The tilt in radians.
+pub fn Boat.angle(self) -> F64 { radians(@tilt) }
+
+fn radians(tilt: Tilt) -> F64 { F64(tilt) / 1e6 }
+
+pub fn Boat.span(self) -> Span { span_of(@footing.x, @footing.hull) }
 
 // Where the west and the east line are made fast.
 pub fn cleats(footing: Footing) -> (Point, Point) {
@@ -73,19 +80,47 @@ fn hull_point(footing: Footing, index: Int) -> Point {
   Point(meters(footing.x + footing.hull[index].x), meters(footing.y + footing.hull[index].y))
 }
 
-pub fn Boat.step(edit self, basin: Basin, current: F64, wind: F64) {
+// `bump` is how hard its fenders push it east, in m/s².
+pub fn Boat.step(
+  edit self,
+  basin: Basin,
+  current: F64,
+  wind: F64,
+  room: Span = between_quays,
+  bump: F64 = 0.0,
+) {
   claim @is_settled(basin)
+  claim if (old @span()).fits_in(room) { @span().fits_in(room) }
 
   on_mud = @weight_on_mud(basin)
   @pitch(basin, on_mud, wind)
-  @drift(basin, on_mud, current, wind)
-  @resettle(basin)
+  @drift(basin, on_mud, current, wind, bump)
+  @move_within(basin, room)
+}
+
+// Goes on at its speed and its spin, or stops whichever of them it has no room for.
+fn Boat.move_within(edit self, basin: Basin, room: Span) {
+  wanted = @spare_meters + @speed * step_seconds
+  var x = @footing.x + millimeters(wanted)
+  @spare_meters = wanted - meters(millimeters(wanted))
+  if not span_of(x, @footing.hull).fits_in(room) { (x, @speed) = (@footing.x, 0.0) }
+
+  tilt =
+    (F64(@tilt) + 1e6 * @spin * step_seconds).round().to_int_clamped(-steepest_tilt, steepest_tilt)
+  turned = tilted(@hull, radians(tilt))
+  if span_of(x, turned).fits_in(room) {
+    @tilt = tilt
+    @footing = settle(basin, x, turned)
+  } else {
+    @spin = 0.0
+    @footing = settle(basin, x, tilted(@hull, @angle()))
+  }
 }
 
 pub fn Boat.resettle(edit self, basin: Basin) {
   claim @is_settled(basin)
 
-  @footing = settle(basin, millimeters(@x), tilted(@hull, @tilt))
+  @footing = settle(basin, @footing.x, tilted(@hull, @angle()))
 }
 
 // The share of the boat's weight that the mud bears, which grows as the water falls away.
@@ -95,10 +130,9 @@ fn Boat.weight_on_mud(self, basin: Basin) -> F64 {
 
 // Afloat, a boat lies along the water. Aground, it topples whichever way lets it sit lower.
 fn Boat.pitch(edit self, basin: Basin, on_mud: F64, wind: F64) {
-  righting = 22.0 * (@water_slope(basin).atan() - 0.03 * wind - @tilt)
+  righting = 22.0 * (@water_slope(basin).atan() - 0.03 * wind - @angle())
   toppling = if on_mud > 0.0 { @lift_of_ends(basin) - 5.0 * @rise_per_radian(basin) } else { 0.0 }
   @spin += (mix(righting, toppling, on_mud) - mix(2.5, 9.0, on_mud) * @spin) * step_seconds
-  @tilt = (@tilt + @spin * step_seconds).clamp(-steepest_tilt, steepest_tilt)
 }
 
 // An end that topples into the water is held up by it.
@@ -113,30 +147,19 @@ fn immersion(basin: Basin, cleat: Point, freeboard: F64) -> F64 {
   meters(max(surface_at(basin, x) - waterline, 0))
 }
 
-fn Boat.drift(edit self, basin: Basin, on_mud: F64, current: F64, wind: F64) {
+fn Boat.drift(edit self, basin: Basin, on_mud: F64, current: F64, wind: F64, bump: F64) {
   (west, east) = cleats(@footing)
   pull = @west_line.step(west, @speed) + @east_line.step(east, @speed)
   push = 1.1 * current - 0.5 * gravity * @water_slope(basin)
   carried = (if push.abs() < least_push { 0.0 } else { push }) - 1.1 * @speed
   sliding = if on_mud > 0.0 { -gravity * @rise_per_meter(basin) } else { 0.0 }
-  @speed += (pull + wind * @vessel.windage + mix(carried, sliding, on_mud)) * step_seconds
+  @speed += (pull + bump + wind * @vessel.windage + mix(carried, sliding, on_mud)) * step_seconds
 
   grip = mud_grip * gravity * on_mud * step_seconds
   @speed -= @speed.clamp(-grip, grip)
 
   // The cleats are above the water, so a line that snatches makes the boat nod.
   @spin -= 0.22 * pull * (1.0 - on_mud) * step_seconds
-  @move_within_berth()
-}
-
-fn Boat.move_within_berth(edit self) {
-  half_length = (@hull[@hull.size - 1].x - @hull[0].x) / 2.0
-  wanted = @x + @speed * step_seconds
-  @x = wanted.clamp(
-    @vessel.west_ring + half_length + fender,
-    @vessel.east_ring - half_length - fender,
-  )
-  if @x != wanted { @speed = 0.0 }
 }
 
 fn Boat.water_slope(self, basin: Basin) -> F64 {
@@ -144,8 +167,8 @@ fn Boat.water_slope(self, basin: Basin) -> F64 {
 }
 
 fn Boat.rise_per_radian(self, basin: Basin) -> F64 {
-  more = height_on_mud(basin, @footing.x, tilted(@hull, @tilt + 0.02))
-  less = height_on_mud(basin, @footing.x, tilted(@hull, @tilt - 0.02))
+  more = height_on_mud(basin, @footing.x, tilted(@hull, @angle() + 0.02))
+  less = height_on_mud(basin, @footing.x, tilted(@hull, @angle() - 0.02))
   meters(more - less) / 0.04
 }
 

@@ -14,17 +14,17 @@ test "in still water a boat lies level in its berth, on slack lines" {
   var boat = Boat(vessel, filled_to(6000))
   lie(edit boat, filled_to(6000), 3)
   expect boat.footing.x == millimeters(vessel.berth()) and boat.footing.y == 6000
-  expect boat.tilt == 0.0 and not boat.west_line.is_taut and not boat.east_line.is_taut
+  expect boat.tilt == 0 and not boat.west_line.is_taut and not boat.east_line.is_taut
 }
 
 test "the sloop dries out on her keel, tips onto her bow, and rights herself when she refloats" {
   var boat = Boat(:sloop, filled_to(6000))
   lie(edit boat, filled_to(0), 5)
-  expect boat.footing.is_aground and boat.tilt < -0.3
+  expect boat.footing.is_aground and boat.angle() < -0.3
   expect boat.footing.hull.map(point => boat.footing.y + point.y).min() == 4000
 
   lie(edit boat, filled_to(6000), 8)
-  expect not boat.footing.is_aground and boat.tilt.abs() < 0.01
+  expect not boat.footing.is_aground and boat.angle().abs() < 0.01
 }
 
 test "a gale can't shift a boat that has dried out" {
@@ -40,7 +40,7 @@ test "a current carries a boat off until the upstream line snatches and holds it
   lie(edit boat, filled_to(6000), 6, current: 2.0)
   expect boat.west_line.is_taut and boat.west_line.steps_since_snatch is not none
   expect boat.east_line.steps_since_snatch is none
-  expect 0.5 < boat.x - boat.vessel.berth() < 1.0
+  expect 0.5 < boat.place().x - boat.vessel.berth() < 1.0
 }
 
 test "a boat that grounds by the stern on a steep bank doesn't dive under the water" {
@@ -48,12 +48,12 @@ test "a boat that grounds by the stern on a steep bank doesn't dive under the wa
   var boat = Boat(:sloop, filled_to(6000))
   lie(edit boat, Basin(slope, 5400), 6)
   (_, bow) = cleats(boat.footing)
-  expect boat.footing.is_aground and boat.tilt < -0.15 and bow.y > 5.9
+  expect boat.footing.is_aground and boat.angle() < -0.15 and bow.y > 5.9
 }
 
 // This turns the outline by bearing and distance, so that it shares no sums with the footing.
 fn drawn_place(boat: Boat, along: F64, up: F64) -> Point {
-  (distance, bearing) = (along.hypot(up), up.atan2(along * boat.vessel.facing) + boat.tilt)
+  (distance, bearing) = (along.hypot(up), up.atan2(along * boat.vessel.facing) + boat.angle())
   Point(boat.place().x + distance * bearing.cos(), boat.place().y + distance * bearing.sin())
 }
 
@@ -117,4 +117,16 @@ test "over any jagged bed, the drawn hull is clear of the mud, and touches it if
   clearance = least_clearance(boat, beds)
   expect clearance > -0.004
   if boat.footing.is_aground { expect clearance < 0.008 }
+}
+
+test "a boat goes only as far as it has room, whether it's driven or it topples" {
+  (level, current) = each((6000, 3.0), (6000, -3.0), (0, 0.0))
+  var boat = Boat(:sloop, filled_to(6000))
+  room = Span { west: boat.span().west - 150, east: boat.span().east + 150 }
+  for _ in 0..3 * steps_per_second {
+    boat.step(filled_to(level), current, 0.0, room: room)
+    expect boat.footing.hull.all(corner => 12_650 <= boat.footing.x + corner.x <= 18_200)
+  }
+
+  expect boat.span().west < 12_660 or boat.span().east > 18_190
 }

@@ -3,6 +3,7 @@ import ./basin { Basin, column_count, crossed, keeps_pools, only_spills }
 import ./boat { Boat }
 import ./currents { Currents }
 import ./fleet { Vessel }
+import ./flotilla { all_have_room, are_apart }
 import ./layouts { Layout }
 import ./pool_rules
 import ./pools { Pool }
@@ -27,6 +28,8 @@ pub type Harbor {
   claim @boats.map(boat => boat.vessel) == [Vessel.dinghy, :sloop, :trawler, :launch]
   // A boat rests on the mud whenever the water is too shallow for its hull, and otherwise floats.
   claim every boat in @boats { boat.is_settled(@basin) }
+  // No two hulls overlap or pass each other, and none goes past the face of a quay.
+  claim all_have_room(@boats) and are_apart(@boats)
   claim every pool in @pools { pool_rules.is_right(@basin, pool) }
   // Every pool has a tag, and no water has two.
   claim pool_rules.are_all_tagged(@basin, @pools)
@@ -87,7 +90,7 @@ pub fn Harbor.step(edit self, wanted_wind: F64) {
   @wind = next_wind(@wind, wanted_wind)
   @wind_run += @wind * step_seconds
   @currents.step(edit @basin, @wind)
-  for edit boat in @boats { boat.step(@basin, @currents.speed_at(boat.place().x), @wind) }
+  flotilla.drift(edit @boats, @basin, @currents, @wind)
   @pools = pools.find(@basin, tagged: @pools)
   @steps += 1
 }

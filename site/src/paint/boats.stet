@@ -20,7 +20,7 @@ table livery(vessel: Vessel) -> Livery {
 }
 
 pub fn paint_boat(pen: Pen, boat: Boat, wind: F64, seconds: F64) {
-  pen.placed(boat.place(), boat.tilt, boat.vessel.facing, () => {
+  pen.placed(boat.place(), boat.angle(), boat.vessel.facing, () => {
     match boat.vessel {
       :dinghy => paint_dinghy(pen)
       :sloop => paint_sloop(pen)

@@ -1,0 +1,62 @@
+// The boats together, from west to east. Each has only the room that its neighbors leave it.
+import ./basin { Basin }
+import ./boat { Boat }
+import ./currents { Currents }
+import ./room { Span, between_quays, fender }
+import ./units { meters }
+
+const fender_stiffness = 300.0
+const fender_damping = 25.0
+
+// Every corner of every hull is between the quays' faces, and west of all the next boat's corners.
+pub spec fn are_apart(boats: [Boat]) -> Bool {
+  (every boat in boats {
+    every corner in boat.footing.hull { 4000 < boat.footing.x + corner.x < 44_000 }
+  })
+    and every i in 1..boats.size {
+      (west, east) = (boats[i - 1].footing, boats[i].footing)
+      every a in west.hull {
+        every b in east.hull { west.x + a.x < east.x + b.x }
+      }
+    }
+}
+
+pub fn all_have_room(boats: [Boat]) -> Bool {
+  for i, boat in boats {
+    if not boat.span().fits_in(room_of(boats, i)) { return false }
+  }
+
+  true
+}
+
+fn room_of(boats: [Boat], index: Int) -> Span {
+  Span {
+    west: if index == 0 { between_quays.west } else { boats[index - 1].span().east },
+    east: if index == boats.size - 1 { between_quays.east } else { boats[index + 1].span().west },
+  }
+}
+
+pub fn drift(edit boats: List<Boat>, basin: Basin, currents: Currents, wind: F64) {
+  // These are all found before any boat moves, so that two boats push each other equally hard.
+  bumps = List.filled_by(boats.size, i => bump_on(boats, i))
+  for i, bump in bumps {
+    (room, current) = (room_of(boats, i), currents.speed_at(boats[i].place().x))
+    boats[i].step(basin, current, wind, room: room, bump: bump)
+  }
+}
+
+// How hard a boat's fenders push her east, in m/s².
+fn bump_on(boats: [Boat], index: Int) -> F64 {
+  (span, speed, room) = (boats[index].span(), boats[index].speed, room_of(boats, index))
+
+  // Beyond the first boat and the last there's a quay, which stands still.
+  (west_speed, east_speed) =
+    (boats.get(index - 1)?.speed else 0.0, boats.get(index + 1)?.speed else 0.0)
+  fender_push(span.west - room.west, west_speed - speed)
+    - fender_push(room.east - span.east, speed - east_speed)
+}
+
+fn fender_push(gap: Int, closing_speed: F64) -> F64 {
+  if gap >= fender { return 0.0 }
+  max(fender_stiffness * meters(fender - gap) + fender_damping * closing_speed, 0.0)
+}
