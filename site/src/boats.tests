@@ -7,8 +7,8 @@ with test_tabs
 test "a gale grounds the upwind boat, and the slosh back floats her again" {
   set_time_limit(2m)
   tab = open_harbor()
-  expect tab.texts(css(".fleet li"))
-    == ["Pip afloat", "Curlew afloat", "Marigold afloat", "Dunlin afloat"]
+  expect tab.texts(css(".fleet li > span:first-child")) == ["Pip", "Curlew", "Marigold", "Dunlin"]
+  expect tab.texts(css(".fleet .state")) == ["afloat", "afloat", "afloat", "afloat"]
   tab.click("Blow west")
   wait(5s)
   expect tab.texts(css(".fleet li:has(.aground) span:first-child")) == ["Dunlin"]
@@ -23,7 +23,7 @@ test "the trawler is drawn on her waterline, and moves downwind until her line h
   expect color_at(tab, 23.9, 6.35).b < 70 and color_at(tab, 30.35, 6.8).b > 70
   tab.click("Blow east")
   wait(3s)
-  expect tab.texts(css(".fleet .trawler")) == ["Marigold tugging at her line"]
+  expect tab.texts(css(".fleet .trawler .state")) == ["tugging at her line"]
   expect color_at(tab, 23.9, 6.35).b > 70 and color_at(tab, 30.35, 6.8).b < 70
 }
 
@@ -43,4 +43,15 @@ test "the grounded sloop is drawn bow down, at the angle that the list gives" {
   lean = degrees.to_radians()
   sail = color_at(tab, middle.x + 4.4 * lean.sin(), middle.y + 4.4 * lean.cos())
   expect degrees > 10.0 and sail.r > sail.b + 80
+}
+
+test "a boat's button casts her off and makes her fast, and ends a pause" {
+  tab = open_harbor()
+  tab.click("Pause")
+  tab.click("Cast off Curlew")
+  expect tab.texts(css(".fleet .state")) == ["afloat", "adrift", "afloat", "afloat"]
+  expect tab.texts(css(".fleet .moor")) == ["Cast off", "Make fast", "Cast off", "Cast off"]
+  expect tab.attribute("Pause", "aria-pressed") == "false" and tab.is_focused("Make fast Curlew")
+  tab.click("Make fast Curlew")
+  expect tab.texts(css(".fleet .sloop .state")) == ["afloat"] and tab.is_disabled("Undo")
 }

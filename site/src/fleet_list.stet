@@ -1,4 +1,4 @@
-import ./model/boat { Boat }
+import ./model/boat { Boat, Order }
 import ./world
 
 pub view FleetList() {
@@ -9,10 +9,27 @@ pub view FleetList() {
         <li class={boat.vessel.name}>
           <span>{boat.vessel.title}</span>
           <span class="state" class.aground={boat.footing.is_aground}>{describe(boat)}</span>
+          <Handles boat={boat}/>
         </li>
       }
     </ul>
   </section>
+}
+
+view Handles(boat: Boat) {
+  (label, order) = if boat.is_fast() {
+    ("Cast off", Order.cast_off)
+  } else {
+    ("Make fast", Order.make_fast)
+  }
+
+  <button
+    class="small moor"
+    aria-label="{label} {boat.vessel.title}"
+    on.click={world.give_order(boat.vessel, order)}
+  >
+    {label}
+  </button>
 }
 
 fn describe(boat: Boat) -> Text {
@@ -20,5 +37,6 @@ fn describe(boat: Boat) -> Text {
     return "aground, tilted {boat.angle().abs().to_degrees().to_fixed(0)}°"
   }
 
-  if boat.west_line.is_taut or boat.east_line.is_taut { "tugging at her line" } else { "afloat" }
+  if not boat.is_fast() { return "adrift" }
+  if boat.is_tugging() { "tugging at her line" } else { "afloat" }
 }

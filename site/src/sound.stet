@@ -57,7 +57,7 @@ pub fn play(steps: Int) {
 fn snatched_lengths(harbor: Harbor, steps: Int) -> List<F64> {
   var lengths = List<F64>()
   for boat in harbor.boats {
-    for line in [boat.west_line, boat.east_line] {
+    for line in boat.lines() {
       if line.steps_since_snatch is some(age) and age < steps { lengths.push(line.length) }
     }
   }

@@ -1,4 +1,6 @@
 // The session that's on the page. It's all in one var, so that no handler can get round its claims.
+import ./model/boat { Order }
+import ./model/fleet { Vessel }
 import ./model/layouts { Layout }
 import ./model/session { Session }
 import ./model/units { Point, steps_per_second }
@@ -24,6 +26,8 @@ pub fn begin_stroke(at: Point) { act(it => it.begin_stroke(at)) }
 pub fn continue_stroke(from: Point, to: Point) { act(it => it.continue_stroke(from, to)) }
 
 pub fn undo_stroke() { act(it => it.undo_stroke()) }
+
+pub fn give_order(vessel: Vessel, order: Order) { act(it => it.give_order(vessel, order)) }
 
 // What the person does is saved at once.
 fn act(change: fn(edit Session)) {

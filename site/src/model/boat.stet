@@ -3,7 +3,7 @@
 import ./basin { Basin }
 import ./fleet { Vessel }
 import ./footing { Footing, Offset, bed_at, height_on_mud, is_right, settle, surface_at }
-import ./mooring { Line }
+import ./mooring { Line, most_stretch, ring_east_of, ring_west_of }
 import ./room { Span, between_quays, span_of }
 import ./units { Point, gravity, meters, millimeters, mix, ramp, step_seconds }
 
@@ -18,6 +18,11 @@ const mud_grip = 0.7
 // Together they push less than this, in m/s², and mustn't carry a boat off.
 const least_push = 0.02
 
+// Where a boat lay when it was made fast, which decides its lines' rings and lengths.
+pub data Berth { x: Int, y: Int, tilt: Tilt }
+
+pub data Mooring { berth: Berth, west_line: Line, east_line: Line }
+
 pub type Boat {
   pub readonly vessel: Vessel,
   hull: List<Point>,
@@ -27,8 +32,8 @@ pub type Boat {
   pub readonly tilt: Tilt = 0,
   spin: F64 = 0.0,
   pub readonly footing: Footing,
-  pub readonly west_line: Line,
-  pub readonly east_line: Line,
+  // A loose boat has none.
+  pub readonly mooring: Mooring?,
 }
   claim identical(@hull, @vessel.hull())
   claim every method { @vessel == old @vessel }
@@ -50,16 +55,45 @@ pub fn Boat.new(vessel: Vessel, basin: Basin) -> Boat {
   claim result.vessel == vessel and result.is_settled(basin)
 
   hull = vessel.hull()
-  footing = settle(basin, millimeters(vessel.berth()), tilted(hull, 0.0))
-  (west, east) = cleats(footing)
-  Boat {
-    vessel,
-    hull,
-    footing,
-    west_line: Line(vessel.west_ring, west),
-    east_line: Line(vessel.east_ring, east),
+  footing = settle(basin, millimeters(vessel.berth), tilted(hull, radians(0)))
+  mooring = Mooring(hull, Berth { x: footing.x, y: footing.y, tilt: 0 })
+  Boat { vessel, hull, footing, mooring }
+}
+
+fn Mooring.new(hull: [Point], berth: Berth) -> Mooring {
+  turned = tilted(hull, radians(berth.tilt))
+  (west, east) = (turned[0], turned[turned.size - 1])
+  (west_x, east_x) = (berth.x + west.x, berth.x + east.x)
+  Mooring {
+    berth,
+    west_line: Line(meters(ring_west_of(west_x)), Point(meters(west_x), meters(berth.y + west.y))),
+    east_line: Line(meters(ring_east_of(east_x)), Point(meters(east_x), meters(berth.y + east.y))),
   }
 }
+
+pub type Order = cast_off | make_fast
+
+// No order moves a boat by itself.
+pub fn Boat.obey(edit self, order: Order) {
+  claim @footing == old @footing and @tilt == old @tilt
+  claim @is_fast() == (order == :make_fast)
+
+  match order {
+    :cast_off => @mooring = none
+    :make_fast => if @mooring is none {
+      @mooring = Mooring(@hull, Berth { x: @footing.x, y: @footing.y, tilt: @tilt })
+    }
+  }
+}
+
+pub fn Boat.is_fast(self) -> Bool { @mooring is not none }
+
+// The west line and the east line, or none at all.
+pub fn Boat.lines(self) -> List<Line> {
+  if @mooring is some(mooring) { [mooring.west_line, mooring.east_line] } else { [] }
+}
+
+pub fn Boat.is_tugging(self) -> Bool { @lines().any(line => line.is_taut) }
 
 // The middle of the waterline.
 pub fn Boat.place(self) -> Point { Point(meters(@footing.x), meters(@footing.y)) }
@@ -101,9 +135,11 @@ pub fn Boat.step(
 // Goes on at its speed and its spin, or stops whichever of them it has no room for.
 fn Boat.move_within(edit self, basin: Basin, room: Span) {
   wanted = @spare_meters + @speed * step_seconds
-  var x = @footing.x + millimeters(wanted)
-  @spare_meters = wanted - meters(millimeters(wanted))
-  if not span_of(x, @footing.hull).fits_in(room) { (x, @speed) = (@footing.x, 0.0) }
+  distance = millimeters(wanted)
+  @spare_meters = wanted - meters(distance)
+  var x = @footing.x + @within_lines(distance, most_stretch)
+  if not span_of(x, @footing.hull).fits_in(room) { x = @footing.x }
+  if x != @footing.x + distance { @speed = 0.0 }
 
   tilt =
     (F64(@tilt) + 1e6 * @spin * step_seconds).round().to_int_clamped(-steepest_tilt, steepest_tilt)
@@ -115,6 +151,20 @@ fn Boat.move_within(edit self, basin: Basin, room: Span) {
     @spin = 0.0
     @footing = settle(basin, x, tilted(@hull, @angle()))
   }
+}
+
+// As much of a move east as stretches neither line by more than `stretch`.
+fn Boat.within_lines(self, distance: Int, stretch: F64) -> Int {
+  mooring = @mooring else return distance
+  (west, east) = cleats(@footing)
+  heading = if distance > 0 { 1.0 } else { -1.0 }
+  leeway = millimeters(
+    min(
+      mooring.west_line.leeway(west, heading, stretch),
+      mooring.east_line.leeway(east, heading, stretch),
+    )
+  )
+  max(min(distance, leeway), -leeway)
 }
 
 pub fn Boat.resettle(edit self, basin: Basin) {
@@ -148,8 +198,7 @@ fn immersion(basin: Basin, cleat: Point, freeboard: F64) -> F64 {
 }
 
 fn Boat.drift(edit self, basin: Basin, on_mud: F64, current: F64, wind: F64, bump: F64) {
-  (west, east) = cleats(@footing)
-  pull = @west_line.step(west, @speed) + @east_line.step(east, @speed)
+  pull = @pull_of_lines()
   push = 1.1 * current - 0.5 * gravity * @water_slope(basin)
   carried = (if push.abs() < least_push { 0.0 } else { push }) - 1.1 * @speed
   sliding = if on_mud > 0.0 { -gravity * @rise_per_meter(basin) } else { 0.0 }
@@ -160,6 +209,15 @@ fn Boat.drift(edit self, basin: Basin, on_mud: F64, current: F64, wind: F64, bum
 
   // The cleats are above the water, so a line that snatches makes the boat nod.
   @spin -= 0.22 * pull * (1.0 - on_mud) * step_seconds
+}
+
+fn Boat.pull_of_lines(edit self) -> F64 {
+  (west, east) = cleats(@footing)
+  if edit @mooring is some(mooring) {
+    mooring.west_line.step(west, @speed) + mooring.east_line.step(east, @speed)
+  } else {
+    0.0
+  }
 }
 
 fn Boat.water_slope(self, basin: Basin) -> F64 {

@@ -13,8 +13,8 @@ test "in still water a boat lies level in its berth, on slack lines" {
   vessel = each(Vessel.all)
   var boat = Boat(vessel, filled_to(6000))
   lie(edit boat, filled_to(6000), 3)
-  expect boat.footing.x == millimeters(vessel.berth()) and boat.footing.y == 6000
-  expect boat.tilt == 0 and not boat.west_line.is_taut and not boat.east_line.is_taut
+  expect boat.footing.x == millimeters(vessel.berth) and boat.footing.y == 6000
+  expect boat.tilt == 0 and boat.is_fast() and not boat.is_tugging()
 }
 
 test "the sloop dries out on her keel, tips onto her bow, and rights herself when she refloats" {
@@ -38,9 +38,10 @@ test "a gale can't shift a boat that has dried out" {
 test "a current carries a boat off until the upstream line snatches and holds it" {
   var boat = Boat(each(Vessel.all), filled_to(6000))
   lie(edit boat, filled_to(6000), 6, current: 2.0)
-  expect boat.west_line.is_taut and boat.west_line.steps_since_snatch is not none
-  expect boat.east_line.steps_since_snatch is none
-  expect 0.5 < boat.place().x - boat.vessel.berth() < 1.0
+  [west_line, east_line] = boat.lines() else panic("she should have two lines")
+  expect west_line.is_taut and west_line.steps_since_snatch is not none
+  expect east_line.steps_since_snatch is none
+  expect 0.5 < boat.place().x - boat.vessel.berth < 1.0
 }
 
 test "a boat that grounds by the stern on a steep bank doesn't dive under the water" {
@@ -61,14 +62,14 @@ test "a dried-out boat touches a slope at a corner of its outline as that's draw
   (vessel, slope) = (each(Vessel.all), each(-0.2, 0.0, 0.2))
   beds = List.filled_by(
     column_count,
-    column => millimeters(4.0 + slope * (0.2 * F64(column) + 0.1 - vessel.berth())),
+    column => millimeters(4.0 + slope * (0.2 * F64(column) + 0.1 - vessel.berth)),
   )
   var boat = Boat(vessel, filled_to(6000))
   for _ in 0..3 * steps_per_second {
     boat.step(Basin(beds, -9000), 0.0, 0.0)
     clearances = outline(vessel).map(((along, up)) => {
       corner = drawn_place(boat, along, up)
-      corner.y - (4.0 + slope * (corner.x - vessel.berth()))
+      corner.y - (4.0 + slope * (corner.x - vessel.berth))
     })
 
     // The footing is in whole millimeters.

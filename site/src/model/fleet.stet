@@ -1,16 +1,14 @@
 // The four boats' shapes and berths.
 import ./units { Point }
 
-// A boat lies halfway between its two mooring rings. `facing` is 1 if its bow is to the east, and
-// -1 if it's to the west. `windage` is how hard a gale pushes it, in m/s².
-pub table Vessel | title: Str | west_ring: F64 | east_ring: F64 | facing: F64 | windage: F64 {
-  dinghy         | "Pip"      | 4.0            | 9.8            | 1.0         | 1.6
-  sloop          | "Curlew"   | 10.2           | 20.6           | 1.0         | 1.0
-  trawler        | "Marigold" | 21.0           | 32.8           | 1.0         | 0.8
-  launch         | "Dunlin"   | 33.2           | 44.0           | -1.0        | 1.2
+// `berth` is where a boat's middle lies at first. `facing` is 1 if its bow is to the east, and -1
+// if it's to the west. `windage` is how hard a gale pushes it, in m/s².
+pub table Vessel | title: Str | berth: F64 | facing: F64 | windage: F64 {
+  dinghy         | "Pip"      | 6.9        | 1.0         | 1.6
+  sloop          | "Curlew"   | 15.4       | 1.0         | 1.0
+  trawler        | "Marigold" | 26.9       | 1.0         | 0.8
+  launch         | "Dunlin"   | 38.6       | -1.0        | 1.2
 }
-
-pub fn Vessel.berth(self) -> F64 { (@west_ring + @east_ring) / 2.0 }
 
 // The hull from the top of the stern, along the keel, to the top of the bow. It's in meters from
 // the middle of the waterline, with the bow to the east. The picture and the mud use the same one.

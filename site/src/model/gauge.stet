@@ -45,7 +45,7 @@ fn reading_of(basin: Basin) -> Reading {
 }
 
 fn level_under(basin: Basin, vessel: Vessel) -> Int? {
-  column = column_at(vessel.berth())
+  column = column_at(vessel.berth)
   if basin.depths[column] < 20 { none } else { basin.surface(column) }
 }
 

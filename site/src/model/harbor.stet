@@ -1,6 +1,6 @@
 // Everything that moves, and the one step that moves it.
 import ./basin { Basin, column_count, crossed, keeps_pools, only_spills }
-import ./boat { Boat }
+import ./boat { Boat, Order }
 import ./currents { Currents }
 import ./fleet { Vessel }
 import ./flotilla { all_have_room, are_apart }
@@ -93,6 +93,13 @@ pub fn Harbor.step(edit self, wanted_wind: F64) {
   flotilla.drift(edit @boats, @basin, @currents, @wind)
   @pools = pools.find(@basin, tagged: @pools)
   @steps += 1
+}
+
+pub fn Harbor.give_order(edit self, vessel: Vessel, order: Order) {
+  claim identical(self, Harbor { ..old self, boats: @boats })
+  claim every i, boat in @boats { boat.footing == (old @boats)[i].footing }
+
+  @boats[Int(vessel)].obey(order)
 }
 
 // Moves the mud a step toward `plan`. Moving it all at once would throw the water into the air.

@@ -96,7 +96,7 @@ fn expect_boats_to_settle(edit harbor: Harbor) {
   for _ in 0..30 * steps_per_second {
     harbor.step(0.0)
     for i, boat in harbor.boats {
-      expect boat.footing.is_aground or not (boat.west_line.is_taut or boat.east_line.is_taut)
+      expect boat.footing.is_aground or not boat.is_tugging()
       expect boat.footing.is_aground == settled[i].footing.is_aground
     }
   }

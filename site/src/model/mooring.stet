@@ -1,7 +1,12 @@
 // A rope from a ring to a boat's cleat, which hangs slack until the boat reaches its end.
+import ./room { between_quays }
 import ./units { Point }
 
 pub const ring_height = 8.0
+
+// The middle of each post, in millimeters. It has a ring on either side.
+pub const posts = [10_000, 20_800, 33_000]
+const post_radius = 200
 
 const spare_rope = 0.55
 const stiffness = 70.0
@@ -10,8 +15,42 @@ const damping = 4.0
 // A cleat's place is in whole millimeters, so a stretch this small may be only rounding.
 const least_stretch = 0.0015
 
+// However hard a boat is driven, her line stretches no further than this.
+pub const most_stretch = 0.3
+
 // A line snatches if the boat is going this fast, in m/s, when it comes taut.
 const snatch_speed = 0.6
+
+// The ring on the nearest post or quay that's west of a hull's end.
+pub fn ring_west_of(end: Int) -> Int {
+  claim result
+    == if end > 33_000 {
+      33_200
+    } else if end > 20_800 {
+      21_000
+    } else if end > 10_000 {
+      10_200
+    } else {
+      4000
+    }
+
+  posts.last_where(post => post < end).map(post => post + post_radius) else between_quays.west
+}
+
+pub fn ring_east_of(end: Int) -> Int {
+  claim result
+    == if end < 10_000 {
+      9800
+    } else if end < 20_800 {
+      20_600
+    } else if end < 33_000 {
+      32_800
+    } else {
+      44_000
+    }
+
+  posts.first_where(post => post > end).map(post => post - post_radius) else between_quays.east
+}
 
 pub type Line {
   pub readonly ring: Point,
@@ -43,6 +82,12 @@ pub fn Line.step(edit self, cleat: Point, speed: F64) -> F64 {
   } else {
     0.0
   }
+}
+
+// How much further a cleat can go, east if `heading` is 1 and west if it's -1, before the line is
+// stretched by `stretch`.
+pub fn Line.leeway(self, cleat: Point, heading: F64, stretch: F64) -> F64 {
+  max(@reach(cleat.y) + stretch - heading * (cleat.x - @ring.x), 0.0)
 }
 
 // How far sideways the line lets a cleat go. It gives when the boat is very low, so that no boat is

@@ -1,6 +1,8 @@
 // The harbor that's being played, with its gauge, its clock and the plan of its bottom, and the
 // other harbors as they were left.
 import extra/undo
+import ./boat { Order }
+import ./fleet { Vessel }
 import ./gauge { Gauge, steps_per_reading }
 import ./harbor { Harbor, follows_plan }
 import ./layouts { Layout }
@@ -34,7 +36,7 @@ pub type Session {
   // Nothing that's done in one harbor changes another, and no time passes there.
   claim every method except [choose] { @layout == old @layout and identical(@left, old @left) }
   // The spade and Undo don't touch the water, the mud, the boats or the tags. Only time does.
-  claim every method except [advance, reset, choose, restore] {
+  claim every method except [advance, reset, choose, restore, give_order] {
     identical(@harbor, old @harbor) and @layout == old @layout
   }
 
@@ -177,6 +179,15 @@ pub fn Session.advance(edit self, seconds: F64, wind: F64) {
     @harbor.step(wind)
     if @harbor.steps % steps_per_reading == 0 { @gauge.record(@harbor) }
   }
+}
+
+pub fn Session.give_order(edit self, vessel: Vessel, order: Order) {
+  // It moves no water or mud, and gives Undo nothing to take back.
+  claim @harbor.basin == old @harbor.basin and identical(@harbor.currents, old @harbor.currents)
+  claim identical(self, Session { ..old self, harbor: @harbor, is_paused: false })
+
+  @is_paused = false
+  @harbor.give_order(vessel, order)
 }
 
 pub fn Session.begin_stroke(edit self, at: Point) {

@@ -77,8 +77,7 @@ test "water that was left piled up rocks from where it lay, under boats on the s
   session.choose(layout)
   expect session.harbor.basin == before.basin
   for i, boat in session.harbor.boats {
-    expect boat.west_line.length == before.boats[i].west_line.length
-    expect boat.east_line.length == before.boats[i].east_line.length
+    expect boat.lines().map(line => line.length) == before.boats[i].lines().map(line => line.length)
   }
 
   session.advance(5.0, 0.0)

@@ -1,16 +1,14 @@
 import ../model/basin { Basin }
 import ../model/boat { Boat, cleats }
-import ../model/fleet { Vessel }
-import ../model/mooring { Line, ring_height }
+import ../model/mooring { Line, posts, ring_height }
 import ../model/units { Point, column_at, gravity, meters, mix, step_seconds }
 import ./pen { Pen, scatter }
 
 const spray_seconds = 0.8
 
-// A post stands between each berth and the next.
 pub fn paint_posts(pen: Pen) {
-  for vessel in Vessel.all[1..] {
-    x = vessel.west_ring - 0.4
+  for post in posts {
+    x = meters(post) - 0.2
     pen.box("#5c4331", x, 0.0, 0.4, ring_height + 0.6)
     pen.box("#7d5c40", x, 0.0, 0.14, ring_height + 0.6)
     pen.box("rgb(35 60 40 / 0.55)", x, 0.0, 0.4, 6.2)
@@ -20,9 +18,10 @@ pub fn paint_posts(pen: Pen) {
 }
 
 pub fn paint_lines(pen: Pen, basin: Basin, boat: Boat) {
+  mooring = boat.mooring else return
   (west, east) = cleats(boat.footing)
-  paint_line(pen, basin, boat.west_line, west)
-  paint_line(pen, basin, boat.east_line, east)
+  paint_line(pen, basin, mooring.west_line, west)
+  paint_line(pen, basin, mooring.east_line, east)
 }
 
 // A slack line hangs in a parabola, as far as the mud. One that has just snatched quivers.
