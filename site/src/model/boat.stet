@@ -4,7 +4,7 @@ import ./basin { Basin }
 import ./fleet { Vessel }
 import ./footing { Footing, Offset, bed_at, height_on_mud, is_right, settle, surface_at }
 import ./mooring { Line, most_stretch, ring_east_of, ring_west_of }
-import ./room { Span, between_quays, span_of }
+import ./room { Span, between_quays, fender, span_of }
 import ./units { Point, gravity, meters, millimeters, mix, ramp, step_seconds }
 
 // A tilt is in millionths of a radian, counterclockwise. It's a whole number, as a place is, so
@@ -17,6 +17,12 @@ const mud_grip = 0.7
 // Water that has come to rest keeps steps of a millimeter, and currents too slow to move a unit.
 // Together they push less than this, in m/s², and mustn't carry a boat off.
 const least_push = 0.02
+
+// A hand on a boat holds it this stiffly against its lines and its fenders.
+const hand_drag = 30.0
+
+// A haul stretches a line by this many meters, which is just enough to keep it taut.
+const hauled_stretch = 0.01
 
 // Where a boat lay when it was made fast, which decides its lines' rings and lengths.
 pub data Berth { x: Int, y: Int, tilt: Tilt }
@@ -114,7 +120,8 @@ fn hull_point(footing: Footing, index: Int) -> Point {
   Point(meters(footing.x + footing.hull[index].x), meters(footing.y + footing.hull[index].y))
 }
 
-// `bump` is how hard its fenders push it east, in m/s².
+// `bump` is how hard its fenders push it east, in m/s². The wind and the current can't carry off a
+// boat that's held.
 pub fn Boat.step(
   edit self,
   basin: Basin,
@@ -122,13 +129,14 @@ pub fn Boat.step(
   wind: F64,
   room: Span = between_quays,
   bump: F64 = 0.0,
+  is_held: Bool = false,
 ) {
   claim @is_settled(basin)
   claim if (old @span()).fits_in(room) { @span().fits_in(room) }
 
   on_mud = @weight_on_mud(basin)
   @pitch(basin, on_mud, wind)
-  @drift(basin, on_mud, current, wind, bump)
+  @drift(basin, on_mud, current, wind, bump, is_held)
   @move_within(basin, room)
 }
 
@@ -151,6 +159,38 @@ fn Boat.move_within(edit self, basin: Basin, room: Span) {
     @spin = 0.0
     @footing = settle(basin, x, tilted(@hull, @angle()))
   }
+}
+
+// Moves it up to `distance` millimeters east. It's given no speed, which could carry it up the mud
+// once it was let go.
+pub fn Boat.haul(edit self, basin: Basin, distance: Int, room: Span) {
+  proved require @is_settled(basin)
+  claim @is_settled(basin)
+  claim if (old @span()).fits_in(room) { @span().fits_in(room) }
+  claim if @footing.is_aground { @footing.y <= old @footing.y }
+
+  (to_west, to_east) = (@span().west - room.west - fender, room.east - @span().east - fender)
+  var tried = @within_lines(distance.clamp(-max(to_west, 0), max(to_east, 0)), hauled_stretch)
+  would_climb = @footing.is_aground and @has_rise_ahead(basin, distance.sign())
+  while tried != 0 {
+    footing = settle(basin, @footing.x + tried, @footing.hull)
+    if not footing.is_aground or (footing.y <= @footing.y and not would_climb) {
+      @footing = footing
+      if @speed * F64(tried) < 0.0 { @speed = 0.0 }
+      return
+    }
+
+    tried /= 2
+  }
+}
+
+// A grounded hull rocks a little between the two places where it touches. Both have to be looked at,
+// or it could be walked up a bank in the moments when its leading end was clear.
+fn Boat.has_rise_ahead(self, basin: Basin, heading: Int) -> Bool {
+  [-0.005, 0.005].any(rock => {
+    hull = tilted(@hull, @angle() + rock)
+    height_on_mud(basin, @footing.x + 100 * heading, hull) > height_on_mud(basin, @footing.x, hull)
+  })
 }
 
 // As much of a move east as stretches neither line by more than `stretch`.
@@ -197,12 +237,18 @@ fn immersion(basin: Basin, cleat: Point, freeboard: F64) -> F64 {
   meters(max(surface_at(basin, x) - waterline, 0))
 }
 
-fn Boat.drift(edit self, basin: Basin, on_mud: F64, current: F64, wind: F64, bump: F64) {
+fn Boat.drift(edit self, basin: Basin, on_mud: F64, current: F64, wind: F64, bump: F64, is_held: Bool) {
   pull = @pull_of_lines()
   push = 1.1 * current - 0.5 * gravity * @water_slope(basin)
   carried = (if push.abs() < least_push { 0.0 } else { push }) - 1.1 * @speed
   sliding = if on_mud > 0.0 { -gravity * @rise_per_meter(basin) } else { 0.0 }
-  @speed += (pull + bump + wind * @vessel.windage + mix(carried, sliding, on_mud)) * step_seconds
+  driven = if is_held {
+    sliding * on_mud - hand_drag * @speed
+  } else {
+    wind * @vessel.windage + mix(carried, sliding, on_mud)
+  }
+
+  @speed += (pull + bump + driven) * step_seconds
 
   grip = mud_grip * gravity * on_mud * step_seconds
   @speed -= @speed.clamp(-grip, grip)

@@ -2,11 +2,18 @@
 import ./basin { Basin }
 import ./boat { Boat }
 import ./currents { Currents }
+import ./fleet { Vessel }
 import ./room { Span, between_quays, fender }
-import ./units { meters }
+import ./units { meters, steps_per_second }
 
 const fender_stiffness = 300.0
 const fender_damping = 25.0
+
+// A haul goes about 2 m/s, which is this many millimeters in a step.
+const haul_step = 2000.ceil_div(steps_per_second)
+
+// A hand that's hauling a boat, and where it wants her middle to be.
+pub data Hold { vessel: Vessel, x: Int }
 
 // Every corner of every hull is between the quays' faces, and west of all the next boat's corners.
 pub spec fn are_apart(boats: [Boat]) -> Bool {
@@ -36,13 +43,36 @@ fn room_of(boats: [Boat], index: Int) -> Span {
   }
 }
 
-pub fn drift(edit boats: List<Boat>, basin: Basin, currents: Currents, wind: F64) {
+pub fn step(edit boats: List<Boat>, basin: Basin, currents: Currents, wind: F64, hold: Hold?) {
+  drift(edit boats, basin, currents, wind, hold)
+  if hold is some(hand) {
+    index = Int(hand.vessel)
+    haul(edit boats, basin, index, (hand.x - boats[index].footing.x).clamp(-haul_step, haul_step))
+  }
+}
+
+fn drift(edit boats: List<Boat>, basin: Basin, currents: Currents, wind: F64, hold: Hold?) {
   // These are all found before any boat moves, so that two boats push each other equally hard.
   bumps = List.filled_by(boats.size, i => bump_on(boats, i))
   for i, bump in bumps {
     (room, current) = (room_of(boats, i), currents.speed_at(boats[i].place().x))
-    boats[i].step(basin, current, wind, room: room, bump: bump)
+    is_held = hold?.vessel == boats[i].vessel
+    boats[i].step(basin, current, wind, room: room, bump: bump, is_held: is_held)
   }
+}
+
+// Any boat that's in the way is pushed first, as far as it will go.
+fn haul(edit boats: List<Boat>, basin: Basin, index: Int, distance: Int) {
+  (span, room) = (boats[index].span(), room_of(boats, index))
+  (to_west, to_east) =
+    (max(span.west - room.west - fender, 0), max(room.east - span.east - fender, 0))
+  if distance > to_east and index + 1 < boats.size {
+    haul(edit boats, basin, index + 1, distance - to_east)
+  } else if -distance > to_west and index > 0 {
+    haul(edit boats, basin, index - 1, distance + to_west)
+  }
+
+  boats[index].haul(basin, distance, room_of(boats, index))
 }
 
 // How hard a boat's fenders push her east, in m/s².

@@ -3,7 +3,7 @@ import ./basin { Basin, column_count, crossed, keeps_pools, only_spills }
 import ./boat { Boat, Order }
 import ./currents { Currents }
 import ./fleet { Vessel }
-import ./flotilla { all_have_room, are_apart }
+import ./flotilla { Hold, all_have_room, are_apart }
 import ./layouts { Layout }
 import ./pool_rules
 import ./pools { Pool }
@@ -84,13 +84,13 @@ pub fn Harbor.resumed(layout: Layout, basin: Basin) -> Harbor {
 
 pub fn Harbor.seconds(self) -> F64 { F64(@steps) * step_seconds }
 
-pub fn Harbor.step(edit self, wanted_wind: F64) {
+pub fn Harbor.step(edit self, wanted_wind: F64, hold: Hold? = none) {
   claim @basin.beds == old @basin.beds and @steps == old @steps + 1
 
   @wind = next_wind(@wind, wanted_wind)
   @wind_run += @wind * step_seconds
   @currents.step(edit @basin, @wind)
-  flotilla.drift(edit @boats, @basin, @currents, @wind)
+  flotilla.step(edit @boats, @basin, @currents, @wind, hold)
   @pools = pools.find(@basin, tagged: @pools)
   @steps += 1
 }

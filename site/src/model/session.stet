@@ -3,6 +3,7 @@
 import extra/undo
 import ./boat { Order }
 import ./fleet { Vessel }
+import ./flotilla { Hold }
 import ./gauge { Gauge, steps_per_reading }
 import ./harbor { Harbor, follows_plan }
 import ./layouts { Layout }
@@ -136,7 +137,7 @@ pub fn Session.reset(edit self) {
 
 pub fn Session.set_paused(edit self, pauses: Bool) { @is_paused = pauses }
 
-pub fn Session.advance(edit self, seconds: F64, wind: F64) {
+pub fn Session.advance(edit self, seconds: F64, wind: F64, hold: Hold? = none) {
   claim @plan == old @plan and @layout == old @layout and @is_paused == old @is_paused
   claim if @harbor.steps == old @harbor.steps {
     identical(@harbor, old @harbor)
@@ -176,7 +177,7 @@ pub fn Session.advance(edit self, seconds: F64, wind: F64) {
 
     @spare_seconds -= step_seconds
     @harbor.shift_mud(@plan)
-    @harbor.step(wind)
+    @harbor.step(wind, hold: hold)
     if @harbor.steps % steps_per_reading == 0 { @gauge.record(@harbor) }
   }
 }
