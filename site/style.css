@@ -29,7 +29,9 @@ main {
   user-select: none;
 }
 
+.stage canvas.grabbable { cursor: grab; }
 .stage canvas.digging { cursor: crosshair; }
+.stage canvas.hauling { cursor: grabbing; }
 
 .stage header {
   position: absolute;

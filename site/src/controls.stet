@@ -1,9 +1,11 @@
 // What the person's hands are doing: the drag, the held keys and the steady wind.
 import ./model/basin { column_count }
+import ./model/boat { Boat }
+import ./model/flotilla { Hold }
 import ./model/gust { Gust }
 import ./model/harbor { Harbor }
 import ./model/layouts { Layout, is_quay, quay_columns }
-import ./model/units { Point, column_at, column_middle, harbor_width, meters }
+import ./model/units { Point, column_at, column_middle, harbor_width, meters, millimeters }
 import ./world
 
 pub table Heading | wind: F64 | arrow_key: Str {
@@ -14,13 +16,16 @@ pub table Heading | wind: F64 | arrow_key: Str {
 // With Shift, an arrow blows 12 kn of a gale's 40.
 const breeze = 0.3
 
-pub type Gesture = idle | blowing(Gust) | digging(Point)
+// A hull was taken hold of `grip` millimeters east of its middle.
+pub type Gesture = idle | blowing(Gust) | digging(Point) | hauling(hold: Hold, grip: Int)
 
 pub var gesture = Gesture.idle
 pub var steady_wind: Heading? = none
 
 // Where the spade is shown, if it is.
 pub var spade: Point? = none
+
+pub var is_over_hull = false
 
 // Only the pointer that began a gesture can move it or end it.
 var dragging_pointer: Int? = none
@@ -36,6 +41,10 @@ pub fn wanted_wind() -> F64 {
   held = Heading.all.filter(heading => @held_keys.has(heading.arrow_key))
   if held.is_empty() { return @steady_wind?.wind else 0.0 }
   held.sum(heading => heading.wind) * (if @holds_shift { breeze } else { 1.0 })
+}
+
+pub fn hold() -> Hold? {
+  if @gesture is :hauling(hand, _) { hand } else { none }
 }
 
 pub fn toggle_steady_wind(heading: Heading) {
@@ -54,7 +63,12 @@ pub fn press(event: PointerEvent) {
   @dragging_pointer = event.id
 
   place = place_of(event)
-  if can_dig(place) {
+  if boat_at(place) is some(boat) {
+    x = boat.footing.x
+    @gesture = :hauling(Hold { vessel: boat.vessel, x }, millimeters(place.x) - x)
+    @spade = none
+    world.set_paused(false)
+  } else if can_dig(place) {
     @gesture = :digging(place)
     @spade = place
     world.begin_stroke(place)
@@ -68,7 +82,14 @@ pub fn move(event: PointerEvent) {
   if @dragging_pointer is some(id) and id != event.id { return }
   place = place_of(event)
   match edit @gesture {
-    :idle => @spade = if can_dig(place) and not event.touch { place } else { none }
+    :idle => {
+      @is_over_hull = boat_at(place) is not none
+      @spade = if can_dig(place) and not @is_over_hull and not event.touch { place } else { none }
+    }
+    :hauling(hand, grip) => {
+      hand.x = millimeters(place.x) - grip
+      world.touch()
+    }
     :blowing(gust) => gust.pull_to(place)
     :digging(last) => {
       world.continue_stroke(last, place)
@@ -78,7 +99,11 @@ pub fn move(event: PointerEvent) {
   }
 }
 
-// Everything between the quays and under the air belongs to the spade.
+fn boat_at(place: Point) -> Boat? {
+  world.current.harbor.boats.first_where(boat => boat.covers(place))
+}
+
+// Everything else between the quays and under the air belongs to the spade.
 fn can_dig(place: Point) -> Bool {
   column = column_at(place.x)
   not is_quay(column) and place.y <= meters(world.current.harbor.basin.surface(column)) + 0.2
@@ -135,6 +160,8 @@ pub fn release(event: PointerEvent) {
 }
 
 fn end_gesture() {
+  // This saves where the haul has left the boats.
+  if @gesture is :hauling(_, _) { world.touch() }
   @gesture = :idle
   @dragging_pointer = none
 }

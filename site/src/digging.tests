@@ -1,6 +1,6 @@
 import test_tabs { becomes_true, css, wait }
 import ./helpers {
-  color_at, drag, open_harbor, point_at, pools_shown, shows_mud, shows_water, wind_shown,
+  color_at, drag, haul, open_harbor, point_at, pools_shown, shows_mud, shows_water, wind_shown,
 }
 
 with test_tabs
@@ -109,6 +109,13 @@ test "a surge behind the bar gets no tag or feat, and the pool that it leaves is
 test "the tags of two pools that are close together are both drawn whole" {
   set_time_limit(2m)
   tab = open_harbor()
+
+  // Curlew has to be out of the way, since a press on her hull would haul her.
+  for name in ["Curlew", "Marigold"] { tab.click("Cast off {name}") }
+  haul(tab, 15.4, 24.5)
+  wait(5s)
+  tab.pointer_up()
+  tab.click("Make fast Curlew")
   for x in [14.0, 16.0, 18.0] {
     drag(tab, (x, 5.8), (x, 7.5))
     wait(3s)

@@ -61,3 +61,12 @@ pub fn pools_shown(tab: BrowserTab) -> Text {
 pub fn build_dam(tab: BrowserTab) { drag(tab, (27.0, 2.0), (27.0, 7.5)) }
 
 pub fn has_dam(tab: BrowserTab) -> Bool { shows_mud(tab, 27.0, 7.4) and shows_mud(tab, 27.0, 4.0) }
+
+// Presses a hull amidships, moves the pointer, and keeps holding.
+pub fn haul(tab: BrowserTab, from: F64, to: F64) {
+  point_at(tab, from, 6.2)
+  tab.pointer_down()
+  point_at(tab, to, 6.2)
+}
+
+pub fn states(tab: BrowserTab) -> List<Text> { tab.texts(css(".fleet .state")) }

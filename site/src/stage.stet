@@ -26,7 +26,7 @@ fn animate(canvas: HTMLCanvasElement) {
     now = await Window.next_frame()
     seconds = min((now - last_frame) / 1000.0, longest_frame)
     steps_before = world.current.harbor.steps
-    world.advance(seconds, controls.wanted_wind())
+    world.advance(seconds, controls.wanted_wind(), controls.hold())
     sound.play(world.current.harbor.steps - steps_before)
     logbook.tick_off_feats()
     last_frame = now
@@ -57,6 +57,8 @@ pub view Stage() {
     role="img"
     aria-label="The harbor, from the side.{@pool_levels.join("")}"
     class.digging={controls.spade is not none}
+    class.grabbable={controls.is_over_hull}
+    class.hauling={controls.gesture is :hauling(_, _)}
     on.mount={await animate(element)}
     on.pointerdown={controls.press(event)}
     on.pointermove={controls.move(event)}

@@ -1,6 +1,7 @@
 // The session that's on the page. It's all in one var, so that no handler can get round its claims.
 import ./model/boat { Order }
 import ./model/fleet { Vessel }
+import ./model/flotilla { Hold }
 import ./model/layouts { Layout }
 import ./model/session { Session }
 import ./model/units { Point, steps_per_second }
@@ -15,7 +16,7 @@ pub fn set_paused(pauses: Bool) { act(it => it.set_paused(pauses)) }
 
 pub fn choose(chosen: Layout) {
   @current.choose(chosen)
-  act(_ => {})
+  touch()
   store.save_choice(chosen)
 }
 
@@ -28,6 +29,8 @@ pub fn continue_stroke(from: Point, to: Point) { act(it => it.continue_stroke(fr
 pub fn undo_stroke() { act(it => it.undo_stroke()) }
 
 pub fn give_order(vessel: Vessel, order: Order) { act(it => it.give_order(vessel, order)) }
+
+pub fn touch() { act(_ => {}) }
 
 // What the person does is saved at once.
 fn act(change: fn(edit Session)) {
@@ -46,9 +49,9 @@ pub fn catch_up() {
 }
 
 // What the water and the mud do is saved every second.
-pub fn advance(seconds: F64, wind: F64) {
+pub fn advance(seconds: F64, wind: F64, hold: Hold?) {
   steps_before = @current.harbor.steps
-  @current.advance(seconds, wind)
+  @current.advance(seconds, wind, hold: hold)
   @steps_until_save -= @current.harbor.steps - steps_before
   if @steps_until_save > 0 { return }
   @steps_until_save = steps_per_second

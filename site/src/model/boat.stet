@@ -111,6 +111,13 @@ fn radians(tilt: Tilt) -> F64 { F64(tilt) / 1e6 }
 
 pub fn Boat.span(self) -> Span { span_of(@footing.x, @footing.hull) }
 
+// Whether a place in the picture is on its hull.
+pub fn Boat.covers(self, place: Point) -> Bool {
+  (east, up) = (place.x - @place().x, place.y - @place().y)
+  (sin, cos) = (@angle().sin(), @angle().cos())
+  @vessel.covers(Point((east * cos + up * sin) * @vessel.facing, up * cos - east * sin))
+}
+
 // Where the west and the east line are made fast.
 pub fn cleats(footing: Footing) -> (Point, Point) {
   (hull_point(footing, 0), hull_point(footing, footing.hull.size - 1))
@@ -184,8 +191,8 @@ pub fn Boat.haul(edit self, basin: Basin, distance: Int, room: Span) {
   }
 }
 
-// A grounded hull rocks a little between the two places where it touches. Both have to be looked at,
-// or it could be walked up a bank in the moments when its leading end was clear.
+// A grounded hull rocks a little between the two places where it touches. Both have to be looked
+// at, or it could be walked up a bank in the moments when its leading end was clear.
 fn Boat.has_rise_ahead(self, basin: Basin, heading: Int) -> Bool {
   [-0.005, 0.005].any(rock => {
     hull = tilted(@hull, @angle() + rock)
@@ -237,7 +244,15 @@ fn immersion(basin: Basin, cleat: Point, freeboard: F64) -> F64 {
   meters(max(surface_at(basin, x) - waterline, 0))
 }
 
-fn Boat.drift(edit self, basin: Basin, on_mud: F64, current: F64, wind: F64, bump: F64, is_held: Bool) {
+fn Boat.drift(
+  edit self,
+  basin: Basin,
+  on_mud: F64,
+  current: F64,
+  wind: F64,
+  bump: F64,
+  is_held: Bool,
+) {
   pull = @pull_of_lines()
   push = 1.1 * current - 0.5 * gravity * @water_slope(basin)
   carried = (if push.abs() < least_push { 0.0 } else { push }) - 1.1 * @speed

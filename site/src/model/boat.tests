@@ -131,3 +131,15 @@ test "a boat goes only as far as it has room, whether it's driven or it topples"
 
   expect boat.span().west < 12_660 or boat.span().east > 18_190
 }
+
+test "a tilted boat covers her hull as it's drawn, and not her mast or the water under her" {
+  vessel = each(Vessel.all)
+  var boat = Boat(vessel, filled_to(6000))
+  lie(edit boat, filled_to(0), 5)
+  for (along, up) in outline(vessel) {
+    expect boat.covers(drawn_place(boat, 0.9 * along, 0.8 * up))
+    expect not boat.covers(drawn_place(boat, 1.05 * along, up - 0.05))
+  }
+
+  expect boat.covers(drawn_place(boat, 0.0, 0.45)) and not boat.covers(drawn_place(boat, 0.5, 1.3))
+}

@@ -1,5 +1,7 @@
 // The four boats' shapes and berths.
-import ./units { Point }
+import ./units { Point, mix, ramp }
+
+pub const rail_width = 0.13
 
 // `berth` is where a boat's middle lies at first. `facing` is 1 if its bow is to the east, and -1
 // if it's to the west. `windage` is how hard a gale pushes it, in m/s².
@@ -28,6 +30,33 @@ pub table outline(vessel: Vessel) -> List<(F64, F64)> {
     (-2.3, 0.65), (-2.2, -0.15), (-1.5, -0.4), (-1.3, -0.8), (-0.4, -0.75), (1.1, -0.45),
     (1.9, 0.05), (2.35, 0.95),
   ]
+}
+
+// The top of a hull from the bow to the stern, which dips between them.
+pub fn sheer(vessel: Vessel) -> List<(F64, F64)> {
+  corners = outline(vessel)
+  (bow, stern) = (corners[corners.size - 1], corners[0])
+  List.filled_by(11, i => {
+    along = F64(i) / 10.0
+    dip = 0.15 * (bow.0 - stern.0) * along * (1.0 - along)
+    (mix(bow.0, stern.0, along), mix(bow.1, stern.1, along) - dip)
+  })
+}
+
+// Whether a point, measured as the outline is, is on the hull or its rail.
+pub fn Vessel.covers(self, point: Point) -> Bool {
+  keel = height_at(outline(self), point.x) else return false
+  top = height_at(sheer(self).reversed(), point.x) else return false
+  keel <= point.y <= top + rail_width / 2.0
+}
+
+fn height_at(corners: [(F64, F64)], x: F64) -> F64? {
+  for i in 1..corners.size {
+    (aft, fore) = (corners[i - 1], corners[i])
+    if aft.0 <= x <= fore.0 { return mix(aft.1, fore.1, ramp(x, aft.0, fore.0)) }
+  }
+
+  none
 }
 
 // The outline as it faces in the harbor, from its west end to its east end.

@@ -1,9 +1,9 @@
 // Each boat is drawn with its bow to the east and its waterline at 0, and then put in place.
 import ../model/boat { Boat }
-import ../model/fleet { Vessel, outline }
-import ../model/units { Point, mix }
+import ../model/fleet { Vessel, outline, rail_width, sheer }
+import ../model/units { Point }
 import ./flags { paint_pennant }
-import ./pen { Corner, Pen }
+import ./pen { Pen }
 
 const wood = "#8a5a33"
 const cream = "#fbf3df"
@@ -44,7 +44,7 @@ table masthead(vessel: Vessel) -> Point {
 fn paint_hull(pen: Pen, vessel: Vessel) {
   colors = livery(vessel)
   underside = outline(vessel)
-  rail = sheer(underside[underside.size - 1], underside[0])
+  rail = sheer(vessel)
   hull = underside + rail
   pen.shape(colors.sides, hull)
   pen.inside(hull, () => {
@@ -57,16 +57,7 @@ fn paint_hull(pen: Pen, vessel: Vessel) {
     pen.shade(["rgb(20 10 20 / 0.35)", "rgb(20 10 20 / 0)"], -1.5, 0.2, hull)
   })
 
-  pen.line(colors.rail, 0.13, rail)
-}
-
-// The top of a hull, which dips between the bow and the stern.
-fn sheer(bow: Corner, stern: Corner) -> List<Corner> {
-  List.filled_by(11, i => {
-    along = F64(i) / 10.0
-    dip = 0.15 * (bow.0 - stern.0) * along * (1.0 - along)
-    (mix(bow.0, stern.0, along), mix(bow.1, stern.1, along) - dip)
-  })
+  pen.line(colors.rail, rail_width, rail)
 }
 
 fn paint_name(pen: Pen, vessel: Vessel) {

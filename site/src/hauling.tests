@@ -1,0 +1,67 @@
+import test_tabs { BrowserTab, css, wait }
+import ./helpers { color_at, haul, open_harbor, point_at, states, wind_shown }
+
+with test_tabs
+
+fn open_dock() -> BrowserTab {
+  tab = open_harbor()
+  tab.click("Deep Dock")
+  tab
+}
+
+// Her sides are yellow.
+fn shows_marigold(tab: BrowserTab, x: F64) -> Bool {
+  color = color_at(tab, x, 6.4)
+  color.r > 180 and color.b < 70
+}
+
+test "a hull keeps the part that was taken hold of under the pointer" {
+  tab = open_dock()
+  tab.click("Cast off Marigold")
+  haul(tab, 29.5, 29.5)
+  wait(1s)
+  expect shows_marigold(tab, 23.7) and not shows_marigold(tab, 23.3)
+  point_at(tab, 27.5, 14.0)
+  wait(2s)
+  expect shows_marigold(tab, 21.7) and not shows_marigold(tab, 21.3)
+  expect wind_shown(tab) == "Calm" and tab.is_disabled("Undo")
+}
+
+test "a haul leaves a steady gale blowing, and goes against it" {
+  tab = open_dock()
+  tab.click("Cast off Marigold")
+  tab.click("Blow east")
+  haul(tab, 26.9, 23.0)
+  wait(2200ms)
+  expect wind_shown(tab) == "Gale, 40 kn →" and not shows_marigold(tab, 27.0)
+  expect shows_marigold(tab, 24.5)
+}
+
+test "a sail is sky, and a drag that began elsewhere passes through a hull" {
+  (x, y, wind, digs) = each((14.5, 9.0, "Gale, 40 kn →", false), (14.5, 1.5, "Calm", true))
+  tab = open_dock()
+  tab.click("Cast off Marigold")
+  point_at(tab, x, y)
+  tab.pointer_down()
+  for along in [26.9, 35.0] { point_at(tab, along, 6.2) }
+  wait(400ms)
+  expect wind_shown(tab) == wind and tab.is_enabled("Undo") == digs
+  expect tab.count(css("canvas.hauling")) == 0
+}
+
+test "a haul ends a pause, and is ended by leaving the window or the harbor" {
+  tab = open_dock()
+  tab.click("Pause")
+  haul(tab, 15.4, 30.0)
+  wait(1s)
+  expect states(tab)[1] == "tugging at her line" and tab.count(css("canvas.hauling")) == 1
+  if each(true, false) {
+    tab.hide()
+    tab.show()
+  } else {
+    tab.press_in("Old Harbor", "enter")
+  }
+
+  wait(2s)
+  expect states(tab)[1] == "afloat" and tab.count(css("canvas.hauling")) == 0
+}
