@@ -74,8 +74,8 @@ h1 {
 
 .panels {
   display: grid;
-  grid-template-columns: minmax(0, 5fr) minmax(15rem, 2.4fr) minmax(0, 5fr);
-  gap: 1.25rem 2.25rem;
+  grid-template-columns: minmax(0, 5fr) minmax(23rem, 3fr) minmax(0, 6fr);
+  gap: 1.25rem 1.75rem;
   padding: 0.9rem 1.25rem 1rem;
 }
 
@@ -113,6 +113,7 @@ h1 {
 /* A little hull, in the boat's own color. */
 .fleet li::before {
   content: "";
+  flex: none;
   width: 1.3rem;
   height: 0.6rem;
   border: 1px solid rgb(0 0 0 / 0.3);
@@ -124,8 +125,11 @@ h1 {
 .fleet .sloop { --hull: #fffaf0; }
 .fleet .trawler { --hull: #f2b02e; }
 .fleet .launch { --hull: #23705a; }
-.fleet .state { margin-inline-start: auto; color: #14657f; }
+.fleet .state { margin-inline-start: auto; color: #14657f; text-align: end; line-height: 1.1; }
 .fleet .aground { color: #8a4a14; font-weight: 600; }
+.panels .fleet li { padding-block: 0.3rem; }
+.handles { display: flex; flex: none; gap: 0.25rem; }
+.handles .moor { width: 4.8rem; padding-inline: 0; }
 
 .chart {
   display: flex;
@@ -173,14 +177,19 @@ h1 {
 
 .pool-levels, .turn-sideways { display: none; }
 
-@media (max-width: 70rem) {
-  .panels { grid-template-columns: minmax(0, 3fr) minmax(15rem, 2fr); }
+@media (max-width: 78rem) {
+  .panels { grid-template-columns: minmax(0, 3fr) minmax(21rem, 2fr); }
   .panels > :last-child { grid-column: 1 / -1; }
+}
+
+@media (max-width: 70rem) {
   .toolbar { justify-content: center; }
 }
 
 @media (max-width: 40rem) {
   .panels { grid-template-columns: minmax(0, 1fr); padding-inline: 1rem; }
+  /* The boats' buttons come first, so that the picture is in view while they're pressed. */
+  .panels > :has(.fleet) { order: -1; }
   .feats { display: block; }
   .toolbar { padding-inline: 0.5rem; --gap: 0.25rem; }
   .toolbar button { padding-inline: 0.5rem; font-size: 0.85rem; }

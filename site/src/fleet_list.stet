@@ -1,4 +1,6 @@
+import icons { Icon }
 import ./model/boat { Boat, Order }
+import ./model/fleet { Vessel }
 import ./world
 
 pub view FleetList() {
@@ -17,18 +19,33 @@ pub view FleetList() {
 }
 
 view Handles(boat: Boat) {
-  (label, order) = if boat.is_fast() {
-    ("Cast off", Order.cast_off)
-  } else {
-    ("Make fast", Order.make_fast)
-  }
+  (label, order) =
+    if boat.is_fast() { ("Cast off", Order.cast_off) } else { ("Make fast", Order.make_fast) }
+  <div class="handles">
+    <HaulButton vessel={boat.vessel} order={:haul_west} way="west">
+      <Icon name={icons.chevron_left}/>
+    </HaulButton>
+    <button
+      class="small moor"
+      aria-label="{label} {boat.vessel.title}"
+      on.click={world.give_order(boat.vessel, order)}
+    >
+      {label}
+    </button>
+    <HaulButton vessel={boat.vessel} order={:haul_east} way="east">
+      <Icon name={icons.chevron_right}/>
+    </HaulButton>
+  </div>
+}
 
+view HaulButton(vessel: Vessel, order: Order, way: Str, children: view()) {
   <button
-    class="small moor"
-    aria-label="{label} {boat.vessel.title}"
-    on.click={world.give_order(boat.vessel, order)}
+    class="small icon"
+    aria-label="Haul {vessel.title} {way}"
+    data-tip="Haul a meter {way}"
+    on.click={world.give_order(vessel, order)}
   >
-    {label}
+    children()
   </button>
 }
 

@@ -65,3 +65,14 @@ test "a haul ends a pause, and is ended by leaving the window or the harbor" {
   wait(2s)
   expect states(tab)[1] == "afloat" and tab.count(css("canvas.hauling")) == 0
 }
+
+test "the buttons haul a boat from the keyboard, a meter for each press" {
+  tab = open_dock()
+  tab.click("Cast off Marigold")
+  for _ in 0..3 { tab.press_in("Haul Marigold west", "enter") }
+  wait(2s)
+  expect shows_marigold(tab, 20.7) and not shows_marigold(tab, 20.3)
+  tab.press_in("Haul Marigold east", "enter")
+  wait(1s)
+  expect shows_marigold(tab, 21.7) and not shows_marigold(tab, 21.3)
+}

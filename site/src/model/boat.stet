@@ -24,6 +24,10 @@ const hand_drag = 30.0
 // A haul stretches a line by this many meters, which is just enough to keep it taut.
 const hauled_stretch = 0.01
 
+// A haul, in millimeters to the east. No boat can go further than from one quay to the other.
+const longest_haul = between_quays.east - between_quays.west
+pub type Haul = Int where -longest_haul <= it <= longest_haul
+
 // Where a boat lay when it was made fast, which decides its lines' rings and lengths.
 pub data Berth { x: Int, y: Int, tilt: Tilt }
 
@@ -40,6 +44,8 @@ pub type Boat {
   pub readonly footing: Footing,
   // A loose boat has none.
   pub readonly mooring: Mooring?,
+  // What's left of the hauls that have been ordered.
+  pub readonly haul_to_go: Haul = 0,
 }
   claim identical(@hull, @vessel.hull())
   claim every method { @vessel == old @vessel }
@@ -77,20 +83,25 @@ fn Mooring.new(hull: [Point], berth: Berth) -> Mooring {
   }
 }
 
-pub type Order = cast_off | make_fast
+pub type Order = cast_off | make_fast | haul_west | haul_east
 
 // No order moves a boat by itself.
 pub fn Boat.obey(edit self, order: Order) {
   claim @footing == old @footing and @tilt == old @tilt
-  claim @is_fast() == (order == :make_fast)
+  claim @is_fast() == (order == :make_fast or (order != :cast_off and old @is_fast()))
 
   match order {
     :cast_off => @mooring = none
     :make_fast => if @mooring is none {
       @mooring = Mooring(@hull, Berth { x: @footing.x, y: @footing.y, tilt: @tilt })
+      @haul_to_go = 0
     }
+    :haul_west => @haul_to_go = max(@haul_to_go - 1000, -longest_haul)
+    :haul_east => @haul_to_go = min(@haul_to_go + 1000, longest_haul)
   }
 }
+
+pub fn Boat.set_haul_to_go(edit self, distance: Haul) { @haul_to_go = distance }
 
 pub fn Boat.is_fast(self) -> Bool { @mooring is not none }
 

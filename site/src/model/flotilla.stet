@@ -45,10 +45,19 @@ fn room_of(boats: [Boat], index: Int) -> Span {
 
 pub fn step(edit boats: List<Boat>, basin: Basin, currents: Currents, wind: F64, hold: Hold?) {
   drift(edit boats, basin, currents, wind, hold)
-  if hold is some(hand) {
-    index = Int(hand.vessel)
-    haul(edit boats, basin, index, (hand.x - boats[index].footing.x).clamp(-haul_step, haul_step))
+  for i in 0..boats.size {
+    (start, to_go) = (boats[i].footing.x, boats[i].haul_to_go)
+    hand = hand_on(boats[i], hold)
+    distance = (hand.map(x => x - start) else to_go).clamp(-haul_step, haul_step)
+    if distance != 0 { haul(edit boats, basin, i, distance) }
+    is_over = hand is not none or boats[i].footing.x == start
+    boats[i].set_haul_to_go(if is_over { 0 } else { to_go - distance })
   }
+}
+
+// Where a hand wants this boat to be, if one has hold of her.
+fn hand_on(boat: Boat, hold: Hold?) -> Int? {
+  if hold is some(hand) and hand.vessel == boat.vessel { hand.x } else { none }
 }
 
 fn drift(edit boats: List<Boat>, basin: Basin, currents: Currents, wind: F64, hold: Hold?) {
@@ -56,7 +65,7 @@ fn drift(edit boats: List<Boat>, basin: Basin, currents: Currents, wind: F64, ho
   bumps = List.filled_by(boats.size, i => bump_on(boats, i))
   for i, bump in bumps {
     (room, current) = (room_of(boats, i), currents.speed_at(boats[i].place().x))
-    is_held = hold?.vessel == boats[i].vessel
+    is_held = hand_on(boats[i], hold) is not none or boats[i].haul_to_go != 0
     boats[i].step(basin, current, wind, room: room, bump: bump, is_held: is_held)
   }
 }

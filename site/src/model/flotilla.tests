@@ -1,3 +1,4 @@
+import ./boat { Order }
 import ./harbor { Harbor }
 import ./layouts { Layout }
 import ./units { millimeters }
@@ -190,4 +191,35 @@ test "a boat that's held against a bank is hauled over it on a surge" {
   expect harbor.boats[0].footing.x < 8100
   drag(edit harbor, :dinghy, 14.0, 12, wind: -1.0)
   expect harbor.boats[0].footing.x > 11_000
+}
+
+test "each order hauls a meter, and orders to several boats are carried out together" {
+  var harbor = all_loose(:deep_dock)
+  for _ in 0..3 { harbor.give_order(:trawler, :haul_west) }
+  harbor.give_order(:launch, :haul_east)
+  for order in [Order.haul_east, :haul_west] { harbor.give_order(:dinghy, order) }
+  blow(edit harbor, 0.0, 5)
+  expect harbor.boats.map(boat => boat.footing.x) == [6900, 15_400, 23_900, 39_600]
+}
+
+test "a haul that's stopped, or whose boat is made fast, isn't taken up again later" {
+  var harbor = all_loose(:deep_dock)
+  for _ in 0..50 { harbor.give_order(:dinghy, :haul_west) }
+  for order in [Order.haul_east, :make_fast] { harbor.give_order(:trawler, order) }
+  blow(edit harbor, 0.0, 1)
+  expect gaps(harbor)[0] == 350 and harbor.boats[2].footing.x == 26_900
+  harbor.give_order(:dinghy, :haul_east)
+  blow(edit harbor, 0.0, 1)
+  expect gaps(harbor)[0] == 1350
+}
+
+test "two boats that are hauled at each other stop, and drift again" {
+  var harbor = all_loose(:deep_dock)
+  for _ in 0..5 {
+    harbor.give_order(:sloop, :haul_east)
+    harbor.give_order(:trawler, :haul_west)
+  }
+
+  blow(edit harbor, 0.0, 3)
+  expect gaps(harbor)[2] <= 600 and harbor.boats.all(boat => boat.haul_to_go == 0)
 }
