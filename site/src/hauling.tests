@@ -1,19 +1,7 @@
-import test_tabs { BrowserTab, css, wait }
-import ./helpers { color_at, haul, open_harbor, point_at, states, wind_shown }
+import test_tabs { css, wait }
+import ./helpers { haul, open_dock, point_at, shows_marigold, states, wind_shown }
 
 with test_tabs
-
-fn open_dock() -> BrowserTab {
-  tab = open_harbor()
-  tab.click("Deep Dock")
-  tab
-}
-
-// Her sides are yellow.
-fn shows_marigold(tab: BrowserTab, x: F64) -> Bool {
-  color = color_at(tab, x, 6.4)
-  color.r > 180 and color.b < 70
-}
 
 test "a hull keeps the part that was taken hold of under the pointer" {
   tab = open_dock()

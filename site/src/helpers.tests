@@ -1,5 +1,6 @@
 // Steps and questions for the page's tests. Places are in the harbor's meters.
 import test_tabs { BrowserTab, TestColor, css, open_tab, wait }
+import ./model/snapshot { Snapshot }
 
 // A small window and few frames keep the tests quick. The harbor takes the same steps at any rate.
 pub fn open_harbor() -> BrowserTab {
@@ -8,6 +9,18 @@ pub fn open_harbor() -> BrowserTab {
   tab.set_frame_rate(5)
   wait(400ms)
   tab
+}
+
+pub fn open_dock() -> BrowserTab {
+  tab = open_harbor()
+  tab.click("Deep Dock")
+  tab
+}
+
+pub fn reload(tab: BrowserTab) {
+  tab.reload()
+  tab.set_frame_rate(5)
+  wait(400ms)
 }
 
 pub fn pixel_of(tab: BrowserTab, x: F64, y: F64) -> (F64, F64) {
@@ -70,3 +83,34 @@ pub fn haul(tab: BrowserTab, from: F64, to: F64) {
 }
 
 pub fn states(tab: BrowserTab) -> List<Text> { tab.texts(css(".fleet .state")) }
+
+// Her sides are yellow.
+pub fn shows_marigold(tab: BrowserTab, x: F64) -> Bool {
+  color = color_at(tab, x, 6.4)
+  color.r > 180 and color.b < 70
+}
+
+pub fn saved(tab: BrowserTab, harbor: Str = "deep_dock") -> Snapshot {
+  text = tab.stored(:local, "harbor/{harbor}") else panic("it wasn't saved")
+  Snapshot.read(text) else panic("it can't be read")
+}
+
+// Where each boat's middle was last saved, in millimeters.
+pub fn places(tab: BrowserTab, harbor: Str = "deep_dock") -> List<Int> {
+  saved(tab, harbor: harbor).boats.map(boat => boat.x)
+}
+
+// A line ends in a dark ring, which is `x` along and 8 m up.
+pub fn shows_ring(tab: BrowserTab, x: F64) -> Bool {
+  color = color_at(tab, x, 7.98)
+  color.r < 75 and color.b > color.r
+}
+
+// Marigold is cast off, hauled to 23 m and made fast across the middle post.
+pub fn shift_marigold(tab: BrowserTab) {
+  tab.click("Cast off Marigold")
+  haul(tab, 26.9, 23.0)
+  wait(5s)
+  tab.pointer_up()
+  tab.click("Make fast Marigold")
+}

@@ -1,5 +1,6 @@
 // Saves the harbors in the browser. Each has its own key, so that damage to one spares the others.
 import json { Json }
+import ./model/harbor { possible_boats }
 import ./model/layouts { Layout }
 import ./model/session { Session }
 import ./model/snapshot { Snapshot }
@@ -20,8 +21,11 @@ fn key_of(layout: Layout) -> Text { "harbor/{layout.name}" }
 fn stored_text(layout: Layout) -> Text? { Storage.get(:local, key_of(layout)) }
 
 fn entry_of(layout: Layout, text: Text?) -> Entry {
-  snapshot = if text is some(found) { json.try_decode<Snapshot>(found) } else { none }
-  Entry { text, snapshot: snapshot else Snapshot.original(layout) }
+  read = if text is some(found) { Snapshot.read(found) } else { none }
+  snapshot = read else Snapshot.original(layout)
+
+  // These are the boats that the harbor opens with, so that opening it isn't a change to save.
+  Entry { text, snapshot: Snapshot { ..snapshot, boats: possible_boats(snapshot.boats, layout) } }
 }
 
 pub fn open() -> Session {
@@ -47,7 +51,7 @@ pub fn take_news(layout: Layout) -> Snapshot? {
   text = stored_text(layout)
   if text == @entries[layout].text { return none }
   @entries[layout] = entry_of(layout, text)
-  json.try_decode<Snapshot>(try text)
+  Snapshot.read(try text)
 }
 
 // Saves each harbor that has changed, unless another tab has saved it meanwhile. If the browser

@@ -1,15 +1,9 @@
 import test_tabs { BrowserTab, css, wait }
 import ./helpers {
-  build_dam, drag, has_dam, open_harbor, pools_shown, shows_mud, shows_water, wind_shown,
+  build_dam, drag, has_dam, open_harbor, pools_shown, reload, shows_mud, shows_water, wind_shown,
 }
 
 with test_tabs
-
-fn reload(tab: BrowserTab) {
-  tab.reload()
-  tab.set_frame_rate(5)
-  wait(400ms)
-}
 
 fn chosen(tab: BrowserTab) -> Text { tab.texts(css(`.segmented [aria-pressed="true"]`)).join("") }
 

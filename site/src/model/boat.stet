@@ -5,6 +5,7 @@ import ./fleet { Vessel }
 import ./footing { Footing, Offset, bed_at, height_on_mud, is_right, settle, surface_at }
 import ./mooring { Line, most_stretch, ring_east_of, ring_west_of }
 import ./room { Span, between_quays, fender, span_of }
+import ./spade { lowest_bed }
 import ./units { Point, gravity, meters, millimeters, mix, ramp, step_seconds }
 
 // A tilt is in millionths of a radian, counterclockwise. It's a whole number, as a place is, so
@@ -28,8 +29,14 @@ const hauled_stretch = 0.01
 const longest_haul = between_quays.east - between_quays.west
 pub type Haul = Int where -longest_haul <= it <= longest_haul
 
+// No surge lifts a boat this many millimeters above the basin's floor.
+const highest_berth = 25_000
+
 // Where a boat lay when it was made fast, which decides its lines' rings and lengths.
 pub data Berth { x: Int, y: Int, tilt: Tilt }
+
+// What's kept of a boat. A loose one has no berth.
+pub data SavedBoat { x: Int, tilt: Tilt, berth: Berth?, haul_to_go: Haul = 0 }
 
 pub data Mooring { berth: Berth, west_line: Line, east_line: Line }
 
@@ -70,6 +77,52 @@ pub fn Boat.new(vessel: Vessel, basin: Basin) -> Boat {
   footing = settle(basin, millimeters(vessel.berth), tilted(hull, radians(0)))
   mooring = Mooring(hull, Berth { x: footing.x, y: footing.y, tilt: 0 })
   Boat { vessel, hull, footing, mooring }
+}
+
+// The boat as it was saved, at rest.
+pub fn Boat.restored(vessel: Vessel, saved: SavedBoat, basin: Basin) -> Boat {
+  claim result.vessel == vessel and result.is_settled(basin)
+  claim result.saved() == saved and result.span() == span_at(vessel, saved.x, saved.tilt)
+
+  hull = vessel.hull()
+  Boat {
+    vessel,
+    hull,
+    tilt: saved.tilt,
+    footing: settle(basin, saved.x, tilted(hull, radians(saved.tilt))),
+    mooring: saved.berth.map(berth => Mooring(hull, berth)),
+    haul_to_go: saved.haul_to_go,
+  }
+}
+
+pub fn Boat.saved(self) -> SavedBoat {
+  SavedBoat { x: @footing.x, tilt: @tilt, berth: @mooring?.berth, haul_to_go: @haul_to_go }
+}
+
+pub fn span_at(vessel: Vessel, x: Int, tilt: Tilt) -> Span {
+  span_of(x, tilted(vessel.hull(), radians(tilt)))
+}
+
+// Whether play could have left a boat so, if there were no others.
+pub fn SavedBoat.is_possible(self, vessel: Vessel) -> Bool {
+  if not is_between_quays(vessel, @x, @tilt) { return false }
+  berth = @berth else return true
+  if not is_between_quays(vessel, berth.x, berth.tilt) { return false }
+  if not (lowest_bed <= berth.y <= highest_berth) { return false }
+  hull = vessel.hull()
+  mooring = Mooring(hull, berth)
+  could_reach(mooring.west_line, hull[0], @x) and could_reach(mooring.east_line, hull[hull.size - 1], @x)
+}
+
+fn is_between_quays(vessel: Vessel, x: Int, tilt: Tilt) -> Bool {
+  // A huge place is refused before it can overflow.
+  between_quays.west < x < between_quays.east and span_at(vessel, x, tilt).fits_in(between_quays)
+}
+
+// Whether a line could let a boat's middle get to `x`, at any height and tilt. The last centimeter
+// is for rounding.
+fn could_reach(line: Line, cleat: Point, x: Int) -> Bool {
+  (meters(x) - line.ring.x).abs() <= line.length + most_stretch + cleat.x.hypot(cleat.y) + 0.01
 }
 
 fn Mooring.new(hull: [Point], berth: Berth) -> Mooring {

@@ -1,6 +1,6 @@
 // The boats together, from west to east. Each has only the room that its neighbors leave it.
 import ./basin { Basin }
-import ./boat { Boat }
+import ./boat { Boat, SavedBoat, span_at }
 import ./currents { Currents }
 import ./fleet { Vessel }
 import ./room { Span, between_quays, fender }
@@ -28,12 +28,28 @@ pub spec fn are_apart(boats: [Boat]) -> Bool {
     }
 }
 
-pub fn all_have_room(boats: [Boat]) -> Bool {
-  for i, boat in boats {
-    if not boat.span().fits_in(room_of(boats, i)) { return false }
+// Each span keeps its distance from the next, and from both quays.
+pub fn leave_room(spans: [Span]) -> Bool {
+  for i, span in spans {
+    west = if i == 0 { between_quays.west } else { spans[i - 1].east }
+    if not span.fits_in(Span { west, east: between_quays.east }) { return false }
   }
 
   true
+}
+
+pub spec fn all_have_room(boats: [Boat]) -> Bool { leave_room(boats.map(boat => boat.span())) }
+
+// Whether play could have left the boats so. Saved ones may have been damaged.
+pub fn are_possible(saved: [SavedBoat]) -> Bool {
+  if saved.size != Vessel.all.size { return false }
+  var spans = List<Span>()
+  for i, vessel in Vessel.all {
+    if not saved[i].is_possible(vessel) { return false }
+    spans.push(span_at(vessel, saved[i].x, saved[i].tilt))
+  }
+
+  leave_room(spans)
 }
 
 fn room_of(boats: [Boat], index: Int) -> Span {

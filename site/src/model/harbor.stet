@@ -1,6 +1,6 @@
 // Everything that moves, and the one step that moves it.
 import ./basin { Basin, column_count, crossed, keeps_pools, only_spills }
-import ./boat { Boat, Order }
+import ./boat { Boat, Order, SavedBoat }
 import ./currents { Currents }
 import ./fleet { Vessel }
 import ./flotilla { Hold, all_have_room, are_apart }
@@ -64,23 +64,36 @@ spec fn is_undisturbed(pool: Pool, before: Basin, after: Basin) -> Bool {
 }
 
 pub fn Harbor.new(layout: Layout) -> Harbor {
+  claim result.saved_boats() == original_boats(layout)
   claim every pool in result.pools { pool_rules.deserves_tag(result.basin, result.pools, pool) }
 
   basin = layout.basin()
   Harbor { basin, boats: Vessel.all.map(vessel => Boat(vessel, basin)), pools: pools.find(basin) }
 }
 
-// A harbor with the mud and the water that were left in it, and no wind or current.
-pub fn Harbor.resumed(layout: Layout, basin: Basin) -> Harbor {
+// A harbor with the mud, the water and the boats that were left in it, and no wind or current.
+pub fn Harbor.resumed(layout: Layout, basin: Basin, saved: [SavedBoat]) -> Harbor {
   claim result.basin == basin and result.wind == 0.0 and result.currents.are_still()
+  claim result.saved_boats() == possible_boats(saved, layout)
   claim every pool in result.pools { pool_rules.deserves_tag(result.basin, result.pools, pool) }
 
-  // The boats are moored in the original harbor, since that sets the lengths of their lines.
-  original = layout.basin()
-  var boats = Vessel.all.map(vessel => Boat(vessel, original))
-  for edit boat in boats { boat.resettle(basin) }
+  possible = possible_boats(saved, layout)
+  boats = List.filled_by(Vessel.all.size, i => Boat.restored(Vessel.all[i], possible[i], basin))
   Harbor { basin, boats, pools: pools.find(basin) }
 }
+
+// Boats that play couldn't have left so are all put back in their original berths.
+pub fn possible_boats(saved: [SavedBoat], layout: Layout) -> List<SavedBoat> {
+  if flotilla.are_possible(saved) { saved } else { original_boats(layout) }
+}
+
+// They're moored in the original harbor, since that sets the lengths of their lines.
+pub fn original_boats(layout: Layout) -> List<SavedBoat> {
+  basin = layout.basin()
+  Vessel.all.map(vessel => Boat(vessel, basin).saved())
+}
+
+pub fn Harbor.saved_boats(self) -> List<SavedBoat> { @boats.map(boat => boat.saved()) }
 
 pub fn Harbor.seconds(self) -> F64 { F64(@steps) * step_seconds }
 

@@ -5,7 +5,7 @@ import ./boat { Order }
 import ./fleet { Vessel }
 import ./flotilla { Hold }
 import ./gauge { Gauge, steps_per_reading }
-import ./harbor { Harbor, follows_plan }
+import ./harbor { Harbor, follows_plan, original_boats, possible_boats }
 import ./layouts { Layout }
 import ./snapshot { Snapshot, is_sound }
 import ./spade
@@ -46,6 +46,7 @@ spec fn Session.is_fresh(self, layout: Layout) -> Bool {
   @layout == layout
     and @harbor.basin == layout.basin()
     and @plan == @harbor.basin.beds
+    and @harbor.saved_boats() == original_boats(layout)
     and @is_calm()
 }
 
@@ -75,7 +76,10 @@ fn empty_history() -> History { History.new(max_steps: 200) }
 pub fn Session.snapshot(self, layout: Layout) -> Snapshot {
   claim result.basin.depths.sum() == layout.basin().depths.sum()
 
-  if layout == @layout { return Snapshot { basin: @harbor.basin, plan: @plan } }
+  if layout == @layout {
+    return Snapshot { basin: @harbor.basin, plan: @plan, boats: @harbor.saved_boats() }
+  }
+
   @left.get(layout)?.snapshot else Snapshot.original(layout)
 }
 
@@ -83,9 +87,12 @@ pub fn Session.choose(edit self, chosen: Layout) {
   claim @layout == chosen
   claim if chosen == old @layout { identical(self, old self) } else { @is_calm() }
 
-  // Leaving a harbor and coming back changes no column's mud or water.
-  claim Snapshot { basin: @harbor.basin, plan: @plan } == old @snapshot(chosen)
-  claim @snapshot(old @layout) == Snapshot { basin: old @harbor.basin, plan: old @plan }
+  // Leaving a harbor and coming back changes no column's mud or water, and no boat.
+  spec kept = old @snapshot(chosen)
+  claim @harbor.basin == kept.basin and @plan == kept.plan
+  claim if chosen != old @layout { @harbor.saved_boats() == possible_boats(kept.boats, chosen) }
+  claim @snapshot(old @layout)
+    == Snapshot { basin: old @harbor.basin, plan: old @plan, boats: old @harbor.saved_boats() }
   claim every other: Layout {
     if other != chosen and other != old @layout {
       identical(@left.get(other), (old @left).get(other))
@@ -98,7 +105,7 @@ pub fn Session.choose(edit self, chosen: Layout) {
   @history = @left.swap_remove(chosen)?.history else empty_history()
   @left[@layout] = leaving
   @layout = chosen
-  @harbor = Harbor.resumed(chosen, found.basin)
+  @harbor = Harbor.resumed(chosen, found.basin, found.boats)
   @gauge = Gauge(found.basin)
   @plan = found.plan
   @before_stroke = none
@@ -109,7 +116,10 @@ pub fn Session.choose(edit self, chosen: Layout) {
 pub fn Session.restore(edit self, saved: Snapshot) {
   claim @layout == old @layout
   claim if is_sound(saved, @layout) {
-    @harbor.basin == saved.basin and @plan == saved.plan and @is_calm()
+    @harbor.basin == saved.basin
+      and @plan == saved.plan
+      and @is_calm()
+      and @harbor.saved_boats() == possible_boats(saved.boats, @layout)
   } else {
     identical(self, old self)
   }
@@ -118,7 +128,7 @@ pub fn Session.restore(edit self, saved: Snapshot) {
 
   // If it was dug in another tab, an Undo here would throw all of that away.
   if saved.plan != @plan { @history.clear() }
-  @harbor = Harbor.resumed(@layout, saved.basin)
+  @harbor = Harbor.resumed(@layout, saved.basin, saved.boats)
   @gauge = Gauge(saved.basin)
   @plan = saved.plan
   @before_stroke = none

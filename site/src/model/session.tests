@@ -83,3 +83,42 @@ test "water that was left piled up rocks from where it lay, under boats on the s
   session.advance(5.0, 0.0)
   expect session.harbor.basin.surface(200) < before.basin.surface(200) - 300
 }
+
+// Some digging, an order to each boat, and then a wind and a drag for three seconds.
+data Turn { dig: (u8, u8)?, orders: [Order?; 4], wind: i8, drag: (Vessel, u8)? }
+
+test "no play leaves boats that would be refused, and a visit elsewhere changes none of them" (
+  layout: Layout,
+  turns: [Turn; 4],
+) {
+  set_time_limit(4m)
+  var session = Session(layout), untended = Session(layout)
+  for turn in turns {
+    if turn.dig is some((x, y)) {
+      tip = Point(F64(x) / 5.0, F64(y) / 30.0)
+      session.begin_stroke(tip)
+      untended.begin_stroke(tip)
+    }
+
+    for i, vessel in Vessel.all {
+      if turn.orders[i] is some(order) { session.give_order(vessel, order) }
+    }
+
+    hold = turn.drag.map(((vessel, x)) => Hold { vessel, x: 200 * Int(x) })
+    for _ in 0..30 {
+      session.advance(0.1, F64(turn.wind) / 128.0, hold: hold)
+      untended.advance(0.1, F64(turn.wind) / 128.0)
+      expect flotilla.are_possible(session.harbor.saved_boats())
+      expect session.harbor.basin == untended.harbor.basin
+    }
+  }
+
+  before = copy session.harbor.boats
+  session.choose(Layout.all[(Int(layout) + 1) % 4])
+  session.choose(layout)
+  for i, boat in session.harbor.boats {
+    expect boat.footing == before[i].footing
+    expect boat.lines().map(line => (line.ring, line.length))
+      == before[i].lines().map(line => (line.ring, line.length))
+  }
+}

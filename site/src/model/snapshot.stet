@@ -1,18 +1,33 @@
-// What's kept of a harbor while it isn't on show: its mud, its water and where the mud is going.
+// What's kept of a harbor while it isn't on show: its mud, its water, where the mud is going and
+// its boats.
 import json { Json }
 import ./basin { Basin, column_count }
+import ./boat { SavedBoat }
+import ./harbor { original_boats }
 import ./layouts { Layout, is_quay }
 import ./spade
 
-pub data Snapshot { basin: Basin, plan: List<Int> }
+// One that was saved before the boats could be handled has none.
+pub data Snapshot { basin: Basin, plan: List<Int>, boats: List<SavedBoat> = [] }
 pub Snapshot is Json { is_saved = true }
+
+data Boatless { basin: Basin, plan: List<Int> }
+Boatless is Json { is_saved = true }
+
+// Boats that can't be read are left out, so that the mud and the water are kept.
+pub fn Snapshot.read(text: Str) -> Snapshot? {
+  if json.try_decode<Snapshot>(text) is some(whole) { return whole }
+  Boatless { basin, plan } = try json.try_decode<Boatless>(text)
+  Snapshot { basin, plan }
+}
 
 pub fn Snapshot.original(layout: Layout) -> Snapshot {
   basin = layout.basin()
-  Snapshot { plan: basin.beds, basin }
+  Snapshot { plan: basin.beds, basin, boats: original_boats(layout) }
 }
 
-// Whether this harbor could have been left so. A saved snapshot may have been damaged.
+// Whether this harbor's mud and water could have been left so. A saved snapshot may have been
+// damaged.
 pub fn Snapshot.fits(self, layout: Layout) -> Bool {
   claim result == is_sound(self, layout)
 
@@ -49,7 +64,7 @@ pub spec fn is_sound_bottom(beds: [Int], layout: Layout) -> Bool {
   }
 }
 
-// Saving a harbor and reading it again changes no column.
+// Saving a harbor and reading it again changes no column and no boat.
 pub proof fn reads_back(snapshot: Snapshot) {
-  claim json.try_decode<Snapshot>(json.encode(snapshot)) == snapshot
+  claim Snapshot.read(json.encode(snapshot)) == snapshot
 }

@@ -1,3 +1,5 @@
+import ./boat { Berth }
+import ./fleet { Vessel }
 import ./session { Session }
 
 // A snapshot's saved form, with none of its rules.
@@ -15,7 +17,7 @@ fn opened(columns: Columns) -> Session {
   Columns { beds, depths, plan } = columns
   text = json.fill(`{"basin": {"beds": ?, "depths": ?}, "plan": ?}`, beds, depths, plan)
   var session = Session(:deep_dock)
-  if json.try_decode<Snapshot>(text) is some(saved) { session.restore(saved) }
+  if Snapshot.read(text) is some(saved) { session.restore(saved) }
   session
 }
 
@@ -69,4 +71,75 @@ test "a harbor that was saved with all its water in one column still plays" {
   expect session.harbor.basin.depths == saved.depths
   session.advance(20.0, 0.0)
   expect session.snapshot(:deep_dock).fits(:deep_dock)
+}
+
+// Dug, with Pip loose, and Marigold hauled three meters west and made fast again.
+fn handled_dock() -> Snapshot {
+  var session = opened(dug_dock())
+  for vessel in [Vessel.dinghy, :trawler] { session.give_order(vessel, :cast_off) }
+  for _ in 0..3 { session.give_order(:trawler, :haul_west) }
+  session.advance(2.0, 0.0)
+  session.give_order(:trawler, :make_fast)
+  session.snapshot(:deep_dock)
+}
+
+fn reopened(text: Str) -> Snapshot {
+  var session = Session(:deep_dock)
+  session.restore(Snapshot.read(text) else panic("it can't be read"))
+  session.snapshot(:deep_dock)
+}
+
+test "handled boats open as they were saved" {
+  saved = handled_dock()
+  expect reopened(json.encode(saved)) == saved and saved.boats != original_boats(:deep_dock)
+}
+
+type Misplacing =
+  | none_saved
+  | three
+  | five
+  | on_dunlin
+  | on_curlew
+  | touching
+  | tilted_into_quay
+  | on_quay
+  | huge_place
+  | beyond_her_line
+  | fast_on_quay
+  | fast_in_the_sky
+  | fast_under_the_floor
+
+test "boats that play couldn't have left so go back to their berths, and the mud and water stay" {
+  var saved = handled_dock()
+  berth = saved.boats[2].berth else panic("Marigold should be fast")
+  match each(Misplacing.all) {
+    :none_saved => saved.boats.clear()
+    :three => saved.boats.truncate(3)
+    :five => saved.boats.push(copy saved.boats[3])
+    :on_dunlin => saved.boats[0].x = 38_600
+    :on_curlew => saved.boats[0].x = 13_000
+    :touching => saved.boats[0].x = saved.boats[1].x - 2700 - 1350 - 20
+    :tilted_into_quay => (saved.boats[0].x, saved.boats[0].tilt) = (5420, 300_000)
+    :on_quay => saved.boats[0].x = 2000
+    :huge_place => saved.boats[0].x = Int.max_value()
+    :beyond_her_line => saved.boats[2].x = 27_000
+    :fast_on_quay => saved.boats[2].berth = Berth { ..berth, x: Int.min_value() }
+    :fast_in_the_sky => saved.boats[2].berth = Berth { ..berth, y: Int.max_value() }
+    :fast_under_the_floor => saved.boats[2].berth = Berth { ..berth, y: 0 }
+  }
+
+  expect reopened(json.encode(saved)) == Snapshot { ..saved, boats: original_boats(:deep_dock) }
+}
+
+test "boats that can't be read go back to their berths, and the mud and water stay" {
+  saved = handled_dock()
+  (sound, damaged) = each(
+    (`"boats":[`, `"boats":"gone","was":[`),
+    (`"boats":[`, `"boats":[null,`),
+    (`"x":`, `"x":0.5,"was":`),
+    (`"tilt":`, `"tilt":600001,"was":`),
+    (`"haul_to_go":0`, `"haul_to_go":1e99`),
+  )
+  expect reopened(json.encode(saved).replace(sound, damaged))
+    == Snapshot { ..saved, boats: original_boats(:deep_dock) }
 }

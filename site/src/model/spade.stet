@@ -4,7 +4,7 @@ import ./units { Point, column_middle, column_width, millimeters, mix }
 
 const lowest_mud = 0.5
 const highest_mud = 7.5
-const lowest_bed = millimeters(lowest_mud)
+pub const lowest_bed = millimeters(lowest_mud)
 const highest_bed = millimeters(highest_mud)
 const steepest_slope = 1.7
 const tip_radius = 0.7
