@@ -20,8 +20,8 @@ pub view TideChart() {
       </p>
     </header>
     <p class="legend">
-      <span class="west"><span class="sample"></span>"Under Curlew"</span>
-      <span class="east"><span class="sample"></span>"Under Dunlin"</span>
+      <span class="west"><span class="sample"></span>"West staff"</span>
+      <span class="east"><span class="sample"></span>"East staff"</span>
     </p>
     <div class="chart">
       <div class="scale" aria-hidden="true">
@@ -31,7 +31,7 @@ pub view TideChart() {
         viewBox="0 {-@scale.top_cm()} 600 {@scale.height_cm()}"
         preserveAspectRatio="none"
         role="img"
-        aria-label="The water's level in two berths over the last minute"
+        aria-label="The water's level at the two staffs over the last minute"
       >
         for height in @scale.marks() { <path class="rule" d="M0 {-100 * height}H600"/> }
         <path class="west" d={path_through(@west)}/>
@@ -42,7 +42,7 @@ pub view TideChart() {
   </section>
 }
 
-// The line breaks off wherever the berth was dry.
+// The line breaks off wherever the staff was dry.
 fn path_through(levels: [Int?]) -> Text {
   var path = "", command = "M"
   for i, level in levels {

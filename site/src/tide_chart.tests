@@ -1,5 +1,5 @@
 import test_tabs { BrowserTab, css, wait }
-import ./helpers { drag, drag_sky, open_harbor, point_at }
+import ./helpers { color_at, drag, drag_sky, open_dock, open_harbor, point_at }
 import ./model/harbor { Harbor }
 
 with test_tabs
@@ -10,7 +10,7 @@ fn latest(tab: BrowserTab, line: Str) -> Int {
   path.cut_last('-').1?.to_int() else panic("the path has another form")
 }
 
-test "in a wind toward the east, the chart falls under Curlew and rises under Dunlin" {
+test "in a wind toward the east, the chart falls at the west staff and rises at the east" {
   tab = open_harbor()
   expect latest(tab, "west") == 600 and latest(tab, "east") == 600
   tab.click("Blow east")
@@ -86,9 +86,28 @@ test "the key is above the chart with a sample of each line, and the time axis h
   tab = open_harbor()
   expect tab.texts(css(".times span")) == ["A minute ago", "Now"]
   chart = tab.bounding_box(css(".chart"))
-  for (line, name) in [("west", "Under Curlew"), ("east", "Under Dunlin")] {
+  for (line, name) in [("west", "West staff"), ("east", "East staff")] {
     expect tab.texts(css(".legend .{line}")) == [name]
     sample = tab.bounding_box(css(".legend .{line} .sample"))
     expect sample.width >= 20.0 and sample.height == 2.0 and sample.y < chart.y
   }
+}
+
+test "each staff is drawn in its line's color, and is read there when the boats have gone" {
+  tab = open_dock()
+  for name in ["Pip", "Curlew", "Marigold", "Dunlin"] { tab.click("Cast off {name}") }
+  for x in [15.4, 38.6] {
+    for y in [2.5, 6.5, 8.5] {
+      color = color_at(tab, x, y)
+      expect (color.r, color.g, color.b)
+        == if x < 24.0 { (0xb3, 0x4a, 0x2e) } else { (0x14, 0x65, 0x7f) }
+    }
+  }
+
+  tab.click("Blow west")
+  wait(6s)
+  var harbor = Harbor(:deep_dock)
+  for _ in 0..6 * 120 { harbor.step(-1.0) }
+  expect (latest(tab, "west") - harbor.basin.surface(77) / 10).abs() <= 3
+  expect (latest(tab, "east") - harbor.basin.surface(193) / 10).abs() <= 3
 }

@@ -1,6 +1,5 @@
-// The tide gauge records the water's level in two berths, and times the rhythm.
+// The tide gauge records the water's level at two staffs, and times the rhythm.
 import ./basin { Basin }
-import ./fleet { Vessel }
 import ./harbor { Harbor }
 import ./rhythm { Rhythm }
 import ./seiche
@@ -10,7 +9,11 @@ pub const readings_per_second = 10
 pub const steps_per_reading = steps_per_second / readings_per_second
 pub const most_readings = 60 * readings_per_second
 
-// The levels are in millimeters, and are none where the berth is dry.
+// The staffs stay at these places, wherever the boats go.
+pub const west_staff = 15.4
+pub const east_staff = 38.6
+
+// The levels are in millimeters, and are none where the staff is dry.
 pub data Reading { west: Int?, east: Int? }
 
 pub type Gauge {
@@ -41,11 +44,11 @@ pub fn Gauge.record(edit self, harbor: Harbor) {
 }
 
 fn reading_of(basin: Basin) -> Reading {
-  Reading { west: level_under(basin, :sloop), east: level_under(basin, :launch) }
+  Reading { west: level_at(basin, west_staff), east: level_at(basin, east_staff) }
 }
 
-fn level_under(basin: Basin, vessel: Vessel) -> Int? {
-  column = column_at(vessel.berth)
+fn level_at(basin: Basin, staff: F64) -> Int? {
+  column = column_at(staff)
   if basin.depths[column] < 20 { none } else { basin.surface(column) }
 }
 

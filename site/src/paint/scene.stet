@@ -8,6 +8,7 @@ import ./moorings
 import ./pen { Pen }
 import ./quayside
 import ./sky
+import ./staffs
 import ./town
 import ./water
 
@@ -39,6 +40,9 @@ pub fn paint(pen: Pen, scenery: Scenery, harbor: Harbor) {
   water.paint_water(pen, harbor)
   life.paint_specks(pen, harbor.basin)
   life.paint_fish(pen, harbor)
+
+  // These go in front, since each stands where a boat lies at first.
+  staffs.paint_staffs(pen)
   ground.paint_mud(pen, harbor.basin)
   scenery.quays.stamp(pen)
 }
