@@ -167,10 +167,11 @@ h1 {
   display: grid;
   grid-auto-flow: column;
   grid-auto-columns: 1fr;
-  grid-template-rows: repeat(4, auto);
+  grid-template-rows: repeat(5, auto);
   column-gap: 1rem;
 }
 
+.panels .feats li { padding-block: 0.3rem; }
 .feats svg { flex: none; color: #a3977c; }
 .feats .done, .feats .done svg { color: #1f6b52; }
 .toasts { --toasts-inset: 1rem 1rem auto auto; }

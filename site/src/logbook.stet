@@ -15,7 +15,9 @@ live remaining = Feat.all.filter(feat => not @saved.value.done.has(feat.name))
 
 pub fn tick_off_feats() {
   met = @remaining.filter(
-    feat => is_met(feat, world.current.harbor, world.current.gauge.rhythm.period)
+    feat => is_met(
+      feat, world.current.layout, world.current.harbor, world.current.gauge.rhythm.period,
+    )
   )
   for feat in met {
     @saved.change(it => it.done.push(feat.name))

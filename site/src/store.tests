@@ -121,7 +121,7 @@ test "an older logbook keeps its ticks, and an unknown choice opens Old Harbor" 
   tab.store(:local, "logbook", `{"done":["ground","flood"]}`)
   tab.store(:local, "chosen-harbor", "atlantis")
   reload(tab)
-  expect chosen(tab) == "Old Harbor" and tab.texts(css(".score")) == ["2 of 8"]
+  expect chosen(tab) == "Old Harbor" and tab.texts(css(".score")) == ["2 of 10"]
 }
 
 test "the harbors are kept while the browser refuses to save, and saved once it relents" {

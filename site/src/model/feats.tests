@@ -1,4 +1,5 @@
 // Each feat can be done by following its hint.
+import ./flotilla { Hold }
 import ./layouts { Layout }
 import ./play { Play }
 
@@ -57,4 +58,35 @@ test "the tide isn't timed while the wind blows" {
   var play = Play(:deep_dock)
   play.blow(0.2, 30)
   expect not play.done.has(:time)
+}
+
+test "a surge takes Pip out of her pool, which counts only in Old Harbor and once she's afloat" {
+  layout = each(Layout.old_harbor, Layout.deep_dock)
+  var play = Play(layout)
+  for vessel in [Vessel.dinghy, :sloop] { play.session.give_order(vessel, :cast_off) }
+  play.session.advance(15.0, -1.0, hold: Hold { vessel: :dinghy, x: 14_000 })
+  play.session.advance(15.0, 0.0, hold: Hold { vessel: :dinghy, x: 18_000 })
+  play.blow(0.0, 1)
+  expect play.session.harbor.boats[0].footing.x > 11_000
+  expect play.done.has(:free_pip) == (layout == :old_harbor)
+
+  x = play.session.harbor.boats[0].place().x
+  play.dig(x - 2.0, x + 2.0, 7.5)
+  play.blow(0.0, 5)
+  expect play.session.harbor.boats[0].footing.x > 11_000
+  expect not is_met(:free_pip, layout, play.session.harbor, none)
+}
+
+test "a raft has no more than a meter between any two boats" {
+  (gap, is_raft) = each((1000, true), (1001, false))
+  var play = Play(:deep_dock)
+  for vessel in Vessel.all { play.session.give_order(vessel, :cast_off) }
+  play.session.advance(12.0, 0.0, hold: Hold { vessel: :dinghy, x: 23_000 })
+
+  // Pip's bow is 1.35 m from her middle.
+  x = play.session.harbor.boats[1].span().west - gap - 1350
+  play.session.advance(1.0, 0.0, hold: Hold { vessel: :dinghy, x })
+  for vessel in Vessel.all { play.session.give_order(vessel, :make_fast) }
+  play.blow(0.0, 1)
+  expect play.done.has(:raft) == is_raft
 }
