@@ -163,6 +163,13 @@ h1 {
   text-wrap: balance;
 }
 
+.boat-hint { margin: 0.1rem 0 0; font-size: clamp(0.8rem, 1.15vw, 1rem); }
+
+/* A low sky has room for only one line above the masts. */
+@media (max-height: 38rem) and (orientation: landscape) {
+  .hint, .boat-hint { display: inline; margin-inline: 0.15em; font-size: clamp(0.8rem, 1.35vw, 1.2rem); }
+}
+
 .feats {
   display: grid;
   grid-auto-flow: column;

@@ -15,6 +15,7 @@ view Page() {
       <header>
         <h1>"Wind in the Harbor"</h1>
         <Hint/>
+        <p class="boat-hint">"You can drag the boats, too."</p>
       </header>
     </div>
     <PoolLevels/>

@@ -33,6 +33,8 @@ test "the page fits a phone, and the harbor is painted again at the new size" {
   wait(400ms)
   expect not tab.overflows_horizontally(css("html"))
   expect shows_water(tab, 22.0, 5.5) and not shows_water(tab, 22.0, 6.5)
+  expect tab.bounding_box(css("p", text: "You can drag the boats, too."))
+    .overlaps(tab.bounding_box(css("canvas")))
 }
 
 test "an upright phone lists the pools under the picture, and a dam's hint says to blow" {

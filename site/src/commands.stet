@@ -55,6 +55,17 @@ pub view Help() {
         <strong>"Drag the mud"</strong>
         ", or press in the water, and the bottom comes to meet the spade."
       </p>
+      <p>
+        <strong>"Drag a hull"</strong>
+        " to haul a boat, or press the arrows in her row to haul her a meter."
+        " She pushes any boat in her way, and comes off the mud or down it, but never up it."
+      </p>
+      <p>
+        <strong>"Cast off"</strong>
+        ", and she drifts with the wind and the current. Otherwise she goes only as far as her"
+        " lines reach. " <strong>"Make fast"</strong>
+        " ties her to the nearest posts or quays, wherever she lies."
+      </p>
       <shortcuts.Sheet commands={commands}/>
       <footer><button class="primary" on.click={@shows_help = false}>"Close"</button></footer>
     </dialog.Dialog>

@@ -49,6 +49,10 @@ test "the help lists the keys, and leaves none stuck down" {
   tab.click("Help")
   expect tab.has_text(role(:dialog), "Heap the mud up")
   expect tab.has_text(role(:dialog), "a breeze of 12 kn while you hold Shift")
+  for words in ["Drag a hull", "Cast off", "Make fast"] {
+    expect tab.has_text(role(:dialog), words)
+  }
+
   tab.key_up("right")
   tab.click("Close")
   wait(2s)
