@@ -205,7 +205,8 @@ h1 {
   .toasts { --toasts-inset: auto 1rem 1rem auto; }
 }
 
-@media (max-width: 40rem) and (orientation: portrait) {
+/* A tag's letters are under 11px in a picture narrower than 1148px. The rest is for a scroll bar. */
+@media (max-width: 1200px) {
   /* A row is as high with no pools as with some, so that the buttons below stay put. */
   .pool-levels {
     display: flex;
@@ -213,7 +214,7 @@ h1 {
     justify-content: center;
     gap: 0.3rem;
     margin: 0.5rem 0.5rem 0;
-    font-size: 0.8rem;
+    font-size: max(0.8rem, 11px);
     line-height: 1.4rem;
   }
 
@@ -224,7 +225,9 @@ h1 {
     background: var(--ink);
     font-weight: 600;
   }
+}
 
+@media (max-width: 40rem) and (orientation: portrait) {
   .turn-sideways {
     display: block;
     margin: 0.5rem 0 0;

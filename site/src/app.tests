@@ -37,9 +37,12 @@ test "the page fits a phone, and the harbor is painted again at the new size" {
     .overlaps(tab.bounding_box(css("canvas")))
 }
 
-test "an upright phone lists the pools under the picture, and a dam's hint says to blow" {
+test "a narrow window lists the pools under the picture, and a dam's hint says to blow" {
   set_time_limit(3m)
   tab = open_harbor()
+
+  // The tag's letters are 46 cm high, which is 11.5 pixels here.
+  tab.resize(1201, 700)
   expect not tab.is_visible("6.00 m")
   tab.resize(390, 800)
   wait(400ms)
@@ -50,14 +53,18 @@ test "an upright phone lists the pools under the picture, and a dam's hint says 
   wait(57s)
   levels = css(".pool-levels span")
   expect tab.texts(levels) == ["6.55 m", "6.68 m"]
-  picture = tab.bounding_box(css("canvas"))
-  boxes = tab.bounding_boxes(levels)
-  expect not boxes[0].overlaps(boxes[1])
-  for box in boxes {
-    expect 0.0 <= box.x <= 390.0 - box.width and 0.0 <= box.y - picture.y - picture.height <= 16.0
+  for (width, height) in [(390, 800), (800, 390), (1200, 700)] {
+    tab.resize(width, height)
+    picture = tab.bounding_box(css("canvas"))
+    boxes = tab.bounding_boxes(levels)
+    expect not boxes[0].overlaps(boxes[1])
+    for box in boxes {
+      expect 0.0 <= box.x <= F64(width) - box.width and box.y + box.height <= F64(height)
+      expect 0.0 <= box.y - picture.y - picture.height <= 16.0
 
-    // Six letters of 11 pixels are about 34 wide, and the padding is 16.
-    expect box.width > 52.0
+      // Six letters of 11 pixels are about 34 wide, and the padding is 16.
+      expect box.width > 52.0
+    }
   }
 }
 

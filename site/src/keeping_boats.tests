@@ -62,6 +62,7 @@ test "a dam is kept with the boats in their berths, if they're misplaced, unread
     reload(tab)
     expect has_dam(tab) and are_all_fast(tab)
     expect pools_shown(tab) == "A pool stands at 6.55 m. A pool stands at 6.68 m."
+    expect tab.is_visible("6.55 m") and tab.is_visible("6.68 m")
     tab.click("Pause")
     berths = saved(tab, harbor: "old_harbor").boats.filter_map(boat => boat.berth?.x)
     expect berths == [6900, 15_400, 26_900, 38_600]
