@@ -29,11 +29,10 @@ pub fn paint(pen: Pen, scenery: Scenery, harbor: Harbor) {
   sky.paint_gulls(pen, harbor)
   quayside.paint_quayside(pen, harbor)
   moorings.paint_posts(pen)
-  for boat in harbor.boats {
-    boats.paint_boat(pen, boat, harbor.wind, harbor.seconds())
-    moorings.paint_lines(pen, harbor.basin, boat)
-  }
+  for boat in harbor.boats { boats.paint_boat(pen, boat, harbor.wind, harbor.seconds()) }
 
+  // A line that went behind another boat would seem to be hers.
+  for boat in harbor.boats { moorings.paint_lines(pen, harbor.basin, boat) }
   sky.paint_streaks(pen, harbor)
   life.paint_weed(pen, harbor)
   life.paint_crabs(pen, harbor)
