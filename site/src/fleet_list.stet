@@ -19,8 +19,12 @@ pub view FleetList() {
 }
 
 view Handles(boat: Boat) {
-  (label, order) =
-    if boat.is_fast() { ("Cast off", Order.cast_off) } else { ("Make fast", Order.make_fast) }
+  (label, order) = if boat.is_fast() {
+    ("Cast off", Order.cast_off)
+  } else {
+    ("Make fast", Order.make_fast)
+  }
+
   <div class="handles">
     <HaulButton vessel={boat.vessel} order={:haul_west} way="west">
       <Icon name={icons.chevron_left}/>

@@ -30,7 +30,9 @@ pub fn undo_stroke() { act(it => it.undo_stroke()) }
 
 pub fn give_order(vessel: Vessel, order: Order) { act(it => it.give_order(vessel, order)) }
 
-pub fn touch() { act(_ => {}) }
+pub fn touch() {
+  act(_ => {})
+}
 
 // What the person does is saved at once.
 fn act(change: fn(edit Session)) {

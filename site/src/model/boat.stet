@@ -49,18 +49,19 @@ pub type Boat {
   pub readonly tilt: Tilt = 0,
   spin: F64 = 0.0,
   pub readonly footing: Footing,
+  pub readonly span: Span,
   // A loose boat has none.
   pub readonly mooring: Mooring?,
   // What's left of the hauls that have been ordered.
   pub readonly haul_to_go: Haul = 0,
 }
   claim identical(@hull, @vessel.hull())
+  // Its footing has its own hull, at the tilt at which it's drawn.
+  claim is_turned_from(@footing.hull, @hull, radians(@tilt))
+  claim @span.covers(@footing.x, @footing.hull)
   claim every method { @vessel == old @vessel }
 
-// Its footing is right for its own hull, at its own place and at the tilt at which it's drawn.
-pub spec fn Boat.is_settled(self, basin: Basin) -> Bool {
-  is_right(@footing, basin) and is_turned_from(@footing.hull, @hull, @angle())
-}
+pub spec fn Boat.is_settled(self, basin: Basin) -> Bool { is_right(@footing, basin) }
 
 // Every point has been turned counterclockwise about the middle of the waterline.
 spec fn is_turned_from(turned: [Offset], hull: [Point], angle: F64) -> Bool {
@@ -76,13 +77,13 @@ pub fn Boat.new(vessel: Vessel, basin: Basin) -> Boat {
   hull = vessel.hull()
   footing = settle(basin, millimeters(vessel.berth), tilted(hull, radians(0)))
   mooring = Mooring(hull, Berth { x: footing.x, y: footing.y, tilt: 0 })
-  Boat { vessel, hull, footing, mooring }
+  Boat { vessel, hull, span: span_of(footing.x, footing.hull), footing, mooring }
 }
 
 // The boat as it was saved, at rest.
 pub fn Boat.restored(vessel: Vessel, saved: SavedBoat, basin: Basin) -> Boat {
   claim result.vessel == vessel and result.is_settled(basin)
-  claim result.saved() == saved and result.span() == span_at(vessel, saved.x, saved.tilt)
+  claim result.saved() == saved and result.span == span_at(vessel, saved.x, saved.tilt)
 
   hull = vessel.hull()
   Boat {
@@ -90,6 +91,7 @@ pub fn Boat.restored(vessel: Vessel, saved: SavedBoat, basin: Basin) -> Boat {
     hull,
     tilt: saved.tilt,
     footing: settle(basin, saved.x, tilted(hull, radians(saved.tilt))),
+    span: span_at(vessel, saved.x, saved.tilt),
     mooring: saved.berth.map(berth => Mooring(hull, berth)),
     haul_to_go: saved.haul_to_go,
   }
@@ -111,7 +113,8 @@ pub fn SavedBoat.is_possible(self, vessel: Vessel) -> Bool {
   if not (lowest_bed <= berth.y <= highest_berth) { return false }
   hull = vessel.hull()
   mooring = Mooring(hull, berth)
-  could_reach(mooring.west_line, hull[0], @x) and could_reach(mooring.east_line, hull[hull.size - 1], @x)
+  could_reach(mooring.west_line, hull[0], @x)
+    and could_reach(mooring.east_line, hull[hull.size - 1], @x)
 }
 
 fn is_between_quays(vessel: Vessel, x: Int, tilt: Tilt) -> Bool {
@@ -140,8 +143,13 @@ pub type Order = cast_off | make_fast | haul_west | haul_east
 
 // No order moves a boat by itself.
 pub fn Boat.obey(edit self, order: Order) {
-  claim @footing == old @footing and @tilt == old @tilt
+  claim @footing == old @footing and @span == old @span and @tilt == old @tilt
   claim @is_fast() == (order == :make_fast or (order != :cast_off and old @is_fast()))
+  claim if @mooring is some(mooring) and not old @is_fast() {
+    (west, east) = (@footing.hull[0], @footing.hull[@footing.hull.size - 1])
+    identical(mooring.west_line.ring.x, meters(ring_west_of(@footing.x + west.x)))
+      and identical(mooring.east_line.ring.x, meters(ring_east_of(@footing.x + east.x)))
+  }
 
   match order {
     :cast_off => @mooring = none
@@ -173,8 +181,6 @@ pub fn Boat.angle(self) -> F64 { radians(@tilt) }
 
 fn radians(tilt: Tilt) -> F64 { F64(tilt) / 1e6 }
 
-pub fn Boat.span(self) -> Span { span_of(@footing.x, @footing.hull) }
-
 // Whether a place in the picture is on its hull.
 pub fn Boat.covers(self, place: Point) -> Bool {
   (east, up) = (place.x - @place().x, place.y - @place().y)
@@ -203,7 +209,7 @@ pub fn Boat.step(
   is_held: Bool = false,
 ) {
   claim @is_settled(basin)
-  claim if (old @span()).fits_in(room) { @span().fits_in(room) }
+  claim if (old @span).fits_in(room) { @span.fits_in(room) }
 
   on_mud = @weight_on_mud(basin)
   @pitch(basin, on_mud, wind)
@@ -217,18 +223,18 @@ fn Boat.move_within(edit self, basin: Basin, room: Span) {
   distance = millimeters(wanted)
   @spare_meters = wanted - meters(distance)
   var x = @footing.x + @within_lines(distance, most_stretch)
-  if not span_of(x, @footing.hull).fits_in(room) { x = @footing.x }
+  if not @span.moved(x - @footing.x).fits_in(room) { x = @footing.x }
   if x != @footing.x + distance { @speed = 0.0 }
 
   tilt =
     (F64(@tilt) + 1e6 * @spin * step_seconds).round().to_int_clamped(-steepest_tilt, steepest_tilt)
   turned = tilted(@hull, radians(tilt))
-  if span_of(x, turned).fits_in(room) {
-    @tilt = tilt
-    @footing = settle(basin, x, turned)
+  span = span_of(x, turned)
+  if span.fits_in(room) {
+    (@tilt, @span, @footing) = (tilt, span, settle(basin, x, turned))
   } else {
     @spin = 0.0
-    @footing = settle(basin, x, tilted(@hull, @angle()))
+    (@span, @footing) = (@span.moved(x - @footing.x), settle(basin, x, @footing.hull))
   }
 }
 
@@ -237,16 +243,18 @@ fn Boat.move_within(edit self, basin: Basin, room: Span) {
 pub fn Boat.haul(edit self, basin: Basin, distance: Int, room: Span) {
   proved require @is_settled(basin)
   claim @is_settled(basin)
-  claim if (old @span()).fits_in(room) { @span().fits_in(room) }
+  claim if (old @span).fits_in(room) { @span.fits_in(room) }
   claim if @footing.is_aground { @footing.y <= old @footing.y }
 
-  (to_west, to_east) = (@span().west - room.west - fender, room.east - @span().east - fender)
+  (to_west, to_east) = (@span.west - room.west - fender, room.east - @span.east - fender)
   var tried = @within_lines(distance.clamp(-max(to_west, 0), max(to_east, 0)), hauled_stretch)
   would_climb = @footing.is_aground and @has_rise_ahead(basin, distance.sign())
   while tried != 0 {
+    invariant -max(to_west, 0) <= tried <= max(to_east, 0)
+
     footing = settle(basin, @footing.x + tried, @footing.hull)
     if not footing.is_aground or (footing.y <= @footing.y and not would_climb) {
-      @footing = footing
+      (@span, @footing) = (@span.moved(tried), footing)
       if @speed * F64(tried) < 0.0 { @speed = 0.0 }
       return
     }
@@ -266,22 +274,22 @@ fn Boat.has_rise_ahead(self, basin: Basin, heading: Int) -> Bool {
 
 // As much of a move east as stretches neither line by more than `stretch`.
 fn Boat.within_lines(self, distance: Int, stretch: F64) -> Int {
+  claim min(distance, 0) <= result <= max(distance, 0)
+
   mooring = @mooring else return distance
   (west, east) = cleats(@footing)
   heading = if distance > 0 { 1.0 } else { -1.0 }
-  leeway = millimeters(
-    min(
-      mooring.west_line.leeway(west, heading, stretch),
-      mooring.east_line.leeway(east, heading, stretch),
-    )
+  leeway = min(
+    mooring.west_line.leeway(west, heading, stretch),
+    mooring.east_line.leeway(east, heading, stretch),
   )
-  max(min(distance, leeway), -leeway)
+  distance.sign() * min(distance.abs(), leeway)
 }
 
 pub fn Boat.resettle(edit self, basin: Basin) {
-  claim @is_settled(basin)
+  claim @is_settled(basin) and @span == old @span
 
-  @footing = settle(basin, @footing.x, tilted(@hull, @angle()))
+  @footing = settle(basin, @footing.x, @footing.hull)
 }
 
 // The share of the boat's weight that the mud bears, which grows as the water falls away.

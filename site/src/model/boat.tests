@@ -123,13 +123,13 @@ test "over any jagged bed, the drawn hull is clear of the mud, and touches it if
 test "a boat goes only as far as it has room, whether it's driven or it topples" {
   (level, current) = each((6000, 3.0), (6000, -3.0), (0, 0.0))
   var boat = Boat(:sloop, filled_to(6000))
-  room = Span { west: boat.span().west - 150, east: boat.span().east + 150 }
+  room = Span { west: boat.span.west - 150, east: boat.span.east + 150 }
   for _ in 0..3 * steps_per_second {
     boat.step(filled_to(level), current, 0.0, room: room)
     expect boat.footing.hull.all(corner => 12_650 <= boat.footing.x + corner.x <= 18_200)
   }
 
-  expect boat.span().west < 12_660 or boat.span().east > 18_190
+  expect boat.span.west < 12_660 or boat.span.east > 18_190
 }
 
 test "a tilted boat covers her hull as it's drawn, and not her mast or the water under her" {

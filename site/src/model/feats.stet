@@ -53,7 +53,7 @@ fn is_out_of_pool(pip: Boat) -> Bool { not pip.footing.is_aground and pip.footin
 // All are made fast, with no more than a meter between one's end and the next's.
 fn are_rafted(boats: [Boat]) -> Bool {
   for i in 1..boats.size {
-    if boats[i].span().west - boats[i - 1].span().east > 1000 { return false }
+    if boats[i].span.west - boats[i - 1].span.east > 1000 { return false }
   }
 
   boats.all(boat => boat.is_fast())

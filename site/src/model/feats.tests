@@ -84,7 +84,7 @@ test "a raft has no more than a meter between any two boats" {
   play.session.advance(12.0, 0.0, hold: Hold { vessel: :dinghy, x: 23_000 })
 
   // Pip's bow is 1.35 m from her middle.
-  x = play.session.harbor.boats[1].span().west - gap - 1350
+  x = play.session.harbor.boats[1].span.west - gap - 1350
   play.session.advance(1.0, 0.0, hold: Hold { vessel: :dinghy, x })
   for vessel in Vessel.all { play.session.give_order(vessel, :make_fast) }
   play.blow(0.0, 1)

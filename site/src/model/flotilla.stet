@@ -29,7 +29,7 @@ pub spec fn are_apart(boats: [Boat]) -> Bool {
 }
 
 // Each span keeps its distance from the next, and from both quays.
-pub fn leave_room(spans: [Span]) -> Bool {
+fn leave_room(spans: [Span]) -> Bool {
   for i, span in spans {
     west = if i == 0 { between_quays.west } else { spans[i - 1].east }
     if not span.fits_in(Span { west, east: between_quays.east }) { return false }
@@ -38,30 +38,54 @@ pub fn leave_room(spans: [Span]) -> Bool {
   true
 }
 
-pub spec fn all_have_room(boats: [Boat]) -> Bool { leave_room(boats.map(boat => boat.span())) }
+// These are the four boats from west to east, and each has room.
+pub spec fn are_in_order(boats: [Boat]) -> Bool {
+  boats.size == 4 and every i, boat in boats {
+    boat.vessel == Vessel.all[i] and boat.span.fits_in(room_of(boats, i))
+  }
+}
+
+pub proof fn order_keeps_them_apart(boats: [Boat]) {
+  require are_in_order(boats)
+  claim are_apart(boats)
+}
+
+pub spec fn are_sound(boats: [Boat], basin: Basin) -> Bool {
+  are_in_order(boats) and every boat in boats { boat.is_settled(basin) }
+}
 
 // Whether play could have left the boats so. Saved ones may have been damaged.
 pub fn are_possible(saved: [SavedBoat]) -> Bool {
-  if saved.size != Vessel.all.size { return false }
-  var spans = List<Span>()
-  for i, vessel in Vessel.all {
-    if not saved[i].is_possible(vessel) { return false }
-    spans.push(span_at(vessel, saved[i].x, saved[i].tilt))
+  if saved.size != 4 { return false }
+  for i, boat in saved {
+    if not boat.is_possible(Vessel.all[i]) { return false }
   }
 
-  leave_room(spans)
+  leave_room(List.filled_by(4, i => span_at(Vessel.all[i], saved[i].x, saved[i].tilt)))
+}
+
+pub fn restored(saved: [SavedBoat], basin: Basin) -> List<Boat> {
+  require are_possible(saved)
+  claim are_sound(result, basin) and result.map(boat => boat.saved()) == saved
+
+  List.filled_by(4, i => Boat.restored(Vessel.all[i], saved[i], basin))
 }
 
 fn room_of(boats: [Boat], index: Int) -> Span {
   Span {
-    west: if index == 0 { between_quays.west } else { boats[index - 1].span().east },
-    east: if index == boats.size - 1 { between_quays.east } else { boats[index + 1].span().west },
+    west: if index == 0 { between_quays.west } else { boats[index - 1].span.east },
+    east: if index == boats.size - 1 { between_quays.east } else { boats[index + 1].span.west },
   }
 }
 
 pub fn step(edit boats: List<Boat>, basin: Basin, currents: Currents, wind: F64, hold: Hold?) {
+  proved require are_in_order(boats)
+  claim are_sound(boats, basin)
+
   drift(edit boats, basin, currents, wind, hold)
   for i in 0..boats.size {
+    invariant are_sound(boats, basin)
+
     (start, to_go) = (boats[i].footing.x, boats[i].haul_to_go)
     hand = hand_on(boats[i], hold)
     distance = (hand.map(x => x - start) else to_go).clamp(-haul_step, haul_step)
@@ -77,9 +101,14 @@ fn hand_on(boat: Boat, hold: Hold?) -> Int? {
 }
 
 fn drift(edit boats: List<Boat>, basin: Basin, currents: Currents, wind: F64, hold: Hold?) {
+  proved require are_in_order(boats)
+  claim are_sound(boats, basin)
+
   // These are all found before any boat moves, so that two boats push each other equally hard.
   bumps = List.filled_by(boats.size, i => bump_on(boats, i))
   for i, bump in bumps {
+    invariant are_in_order(boats) and every done in 0..i { boats[done].is_settled(basin) }
+
     (room, current) = (room_of(boats, i), currents.speed_at(boats[i].place().x))
     is_held = hand_on(boats[i], hold) is not none or boats[i].haul_to_go != 0
     boats[i].step(basin, current, wind, room: room, bump: bump, is_held: is_held)
@@ -88,7 +117,21 @@ fn drift(edit boats: List<Boat>, basin: Basin, currents: Currents, wind: F64, ho
 
 // Any boat that's in the way is pushed first, as far as it will go.
 fn haul(edit boats: List<Boat>, basin: Basin, index: Int, distance: Int) {
-  (span, room) = (boats[index].span(), room_of(boats, index))
+  proved require are_sound(boats, basin) and 0 <= index < 4
+  claim are_sound(boats, basin)
+
+  // No boat is left any higher on the mud than she was, and none that's astern is moved.
+  claim every i, boat in boats {
+    if boat.footing.is_aground { boat.footing.y <= (old boats)[i].footing.y }
+  }
+
+  claim every i, boat in boats {
+    if (i < index and distance >= 0) or (i > index and distance <= 0) {
+      boat.footing == (old boats)[i].footing
+    }
+  }
+
+  (span, room) = (boats[index].span, room_of(boats, index))
   (to_west, to_east) =
     (max(span.west - room.west - fender, 0), max(room.east - span.east - fender, 0))
   if distance > to_east and index + 1 < boats.size {
@@ -102,7 +145,7 @@ fn haul(edit boats: List<Boat>, basin: Basin, index: Int, distance: Int) {
 
 // How hard a boat's fenders push her east, in m/s².
 fn bump_on(boats: [Boat], index: Int) -> F64 {
-  (span, speed, room) = (boats[index].span(), boats[index].speed, room_of(boats, index))
+  (span, speed, room) = (boats[index].span, boats[index].speed, room_of(boats, index))
 
   // Beyond the first boat and the last there's a quay, which stands still.
   (west_speed, east_speed) =

@@ -3,7 +3,7 @@ import ./basin { Basin, column_count, crossed, keeps_pools, only_spills }
 import ./boat { Boat, Order, SavedBoat }
 import ./currents { Currents }
 import ./fleet { Vessel }
-import ./flotilla { Hold, all_have_room, are_apart }
+import ./flotilla { Hold, are_apart, are_in_order }
 import ./layouts { Layout }
 import ./pool_rules
 import ./pools { Pool }
@@ -29,7 +29,7 @@ pub type Harbor {
   // A boat rests on the mud whenever the water is too shallow for its hull, and otherwise floats.
   claim every boat in @boats { boat.is_settled(@basin) }
   // No two hulls overlap or pass each other, and none goes past the face of a quay.
-  claim all_have_room(@boats) and are_apart(@boats)
+  claim are_in_order(@boats) and are_apart(@boats)
   claim every pool in @pools { pool_rules.is_right(@basin, pool) }
   // Every pool has a tag, and no water has two.
   claim pool_rules.are_all_tagged(@basin, @pools)
@@ -68,7 +68,11 @@ pub fn Harbor.new(layout: Layout) -> Harbor {
   claim every pool in result.pools { pool_rules.deserves_tag(result.basin, result.pools, pool) }
 
   basin = layout.basin()
-  Harbor { basin, boats: Vessel.all.map(vessel => Boat(vessel, basin)), pools: pools.find(basin) }
+  Harbor {
+    basin,
+    boats: flotilla.restored(original_boats(layout), basin),
+    pools: pools.find(basin),
+  }
 }
 
 // A harbor with the mud, the water and the boats that were left in it, and no wind or current.
@@ -77,8 +81,7 @@ pub fn Harbor.resumed(layout: Layout, basin: Basin, saved: [SavedBoat]) -> Harbo
   claim result.saved_boats() == possible_boats(saved, layout)
   claim every pool in result.pools { pool_rules.deserves_tag(result.basin, result.pools, pool) }
 
-  possible = possible_boats(saved, layout)
-  boats = List.filled_by(Vessel.all.size, i => Boat.restored(Vessel.all[i], possible[i], basin))
+  boats = flotilla.restored(possible_boats(saved, layout), basin)
   Harbor { basin, boats, pools: pools.find(basin) }
 }
 
@@ -100,17 +103,33 @@ pub fn Harbor.seconds(self) -> F64 { F64(@steps) * step_seconds }
 pub fn Harbor.step(edit self, wanted_wind: F64, hold: Hold? = none) {
   claim @basin.beds == old @basin.beds and @steps == old @steps + 1
 
+  // The water does just what it would if there were no boats.
+  claim identical((@basin, @currents), blown(old @basin, old @currents, @wind))
+  claim identical(@wind, next_wind(old @wind, wanted_wind))
+
   @wind = next_wind(@wind, wanted_wind)
   @wind_run += @wind * step_seconds
   @currents.step(edit @basin, @wind)
   flotilla.step(edit @boats, @basin, @currents, @wind, hold)
+  proof flotilla.order_keeps_them_apart(@boats)
   @pools = pools.find(@basin, tagged: @pools)
   @steps += 1
+}
+
+spec fn blown(basin: Basin, currents: Currents, wind: F64) -> (Basin, Currents) {
+  var water = basin, flow = currents
+  flow.step(edit water, wind)
+  (water, flow)
 }
 
 pub fn Harbor.give_order(edit self, vessel: Vessel, order: Order) {
   claim identical(self, Harbor { ..old self, boats: @boats })
   claim every i, boat in @boats { boat.footing == (old @boats)[i].footing }
+  claim every boat in @boats {
+    if boat.vessel == vessel and order is :cast_off | :make_fast {
+      boat.is_fast() == (order == :make_fast)
+    }
+  }
 
   @boats[Int(vessel)].obey(order)
 }
@@ -128,6 +147,7 @@ pub fn Harbor.shift_mud(edit self, plan: [Int]) {
   untouched = @pools.filter(pool => pool.has_same_ground(beds, shifted))
   @basin.reshape(shifted)
   for edit boat in @boats { boat.resettle(@basin) }
+  proof flotilla.order_keeps_them_apart(@boats)
   @pools = pools.find(@basin, tagged: untouched)
 }
 

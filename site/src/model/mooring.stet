@@ -1,6 +1,6 @@
 // A rope from a ring to a boat's cleat, which hangs slack until the boat reaches its end.
 import ./room { between_quays }
-import ./units { Point }
+import ./units { Point, millimeters }
 
 pub const ring_height = 8.0
 
@@ -84,10 +84,10 @@ pub fn Line.step(edit self, cleat: Point, speed: F64) -> F64 {
   }
 }
 
-// How much further a cleat can go, east if `heading` is 1 and west if it's -1, before the line is
-// stretched by `stretch`.
-pub fn Line.leeway(self, cleat: Point, heading: F64, stretch: F64) -> F64 {
-  max(@reach(cleat.y) + stretch - heading * (cleat.x - @ring.x), 0.0)
+// How many millimeters further a cleat can go, east if `heading` is 1 and west if it's -1, before
+// the line is stretched by `stretch`.
+pub fn Line.leeway(self, cleat: Point, heading: F64, stretch: F64) -> Int {
+  max(millimeters(@reach(cleat.y) + stretch - heading * (cleat.x - @ring.x)), 0)
 }
 
 // How far sideways the line lets a cleat go. It gives when the boat is very low, so that no boat is

@@ -22,7 +22,9 @@ pub fn Play.watch(edit self, wind: F64, seconds: Int, look: fn(Play)) {
     }
 
     for feat in Feat.all {
-      if is_met(feat, @session.layout, @session.harbor, @session.gauge.rhythm.period) { @done.add(feat) }
+      if is_met(feat, @session.layout, @session.harbor, @session.gauge.rhythm.period) {
+        @done.add(feat)
+      }
     }
   }
 }

@@ -20,13 +20,21 @@ pub const between_quays = Span {
 
 // From a tilted hull's westernmost corner to its easternmost.
 pub fn span_of(x: Int, hull: [Offset]) -> Span {
-  claim every corner in hull { result.west <= x + corner.x <= result.east }
+  claim result.covers(x, hull) and result.west <= result.east
 
   var west = hull[0].x, east = hull[0].x
   for corner in hull { (west, east) = (min(west, corner.x), max(east, corner.x)) }
   Span { west: x + west, east: x + east }
 }
 
+pub spec fn Span.covers(self, x: Int, hull: [Offset]) -> Bool {
+  every corner in hull { @west <= x + corner.x <= @east }
+}
+
 pub fn Span.fits_in(self, room: Span) -> Bool {
   room.west + least_gap <= @west and @east + least_gap <= room.east
+}
+
+pub fn Span.moved(self, distance: Int) -> Span {
+  Span { west: @west + distance, east: @east + distance }
 }
