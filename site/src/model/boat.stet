@@ -74,10 +74,14 @@ spec fn is_turned_from(turned: [Offset], hull: [Point], angle: F64) -> Bool {
 pub fn Boat.new(vessel: Vessel, basin: Basin) -> Boat {
   claim result.vessel == vessel and result.is_settled(basin)
 
-  hull = vessel.hull()
-  footing = settle(basin, millimeters(vessel.berth), tilted(hull, radians(0)))
-  mooring = Mooring(hull, Berth { x: footing.x, y: footing.y, tilt: 0 })
-  Boat { vessel, hull, span: span_of(footing.x, footing.hull), footing, mooring }
+  Boat.restored(vessel, SavedBoat.original(vessel, basin), basin)
+}
+
+// Made fast in its original berth.
+pub fn SavedBoat.original(vessel: Vessel, basin: Basin) -> SavedBoat {
+  x = millimeters(vessel.berth)
+  berth = Berth { x, y: settle(basin, x, tilted(vessel.hull(), 0.0)).y, tilt: 0 }
+  SavedBoat { x, tilt: 0, berth }
 }
 
 // The boat as it was saved, at rest.

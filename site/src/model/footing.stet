@@ -59,10 +59,12 @@ pub fn height_on_mud(basin: Basin, x: Int, hull: [Offset]) -> Int {
       highest + point.y >= between_columns(basin.beds, x + point.x)
     }
 
+    // It's no higher than it has to be.
     invariant every y: Int {
       if is_clear(basin, x, y, hull) { y >= highest }
     }
 
+    // It's high enough for each edge so far.
     invariant every y: Int {
       every done in 1..end {
         if y >= highest { is_edge_clear(basin, x, y, hull[done - 1], hull[done]) }

@@ -87,13 +87,22 @@ pub fn Harbor.resumed(layout: Layout, basin: Basin, saved: [SavedBoat]) -> Harbo
 
 // Boats that play couldn't have left so are all put back in their original berths.
 pub fn possible_boats(saved: [SavedBoat], layout: Layout) -> List<SavedBoat> {
+  claim if flotilla.are_possible(saved) {
+    result == saved
+  } else {
+    result == original_boats(layout)
+  }
+
   if flotilla.are_possible(saved) { saved } else { original_boats(layout) }
 }
 
 // They're moored in the original harbor, since that sets the lengths of their lines.
 pub fn original_boats(layout: Layout) -> List<SavedBoat> {
+  claim result.map(boat => boat.x) == [6900, 15_400, 26_900, 38_600]
+  claim every boat in result { boat.berth?.x == boat.x and boat.haul_to_go == 0 }
+
   basin = layout.basin()
-  Vessel.all.map(vessel => Boat(vessel, basin).saved())
+  Vessel.all.map(vessel => SavedBoat.original(vessel, basin))
 }
 
 pub fn Harbor.saved_boats(self) -> List<SavedBoat> { @boats.map(boat => boat.saved()) }
