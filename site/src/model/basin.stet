@@ -4,6 +4,7 @@
 // Columns are counted from the west. Gap `g` is on the west side of column `g`, so the first and
 // the last gap are the basin's end walls.
 import json { Json }
+import ./leveling
 
 pub const column_count = 240
 
@@ -34,6 +35,9 @@ pub fn Basin.spill(self, from: Column, to: Column) -> Int {
   (@surface(from) - @beds[to]).clamp(0, @depths[from])
 }
 
+// How deep the water is over a gap, on whichever side it's higher.
+pub fn Basin.depth_over(self, gap: Gap) -> Int { max(@spill(gap - 1, gap), @spill(gap, gap - 1)) }
+
 // The height that water has to top to cross a gap. Nothing tops an end wall.
 pub fn Basin.sill(self, gap: Gap) -> Int {
   if gap == 0 or gap == column_count { Int.max_value() } else { max(@beds[gap - 1], @beds[gap]) }
@@ -52,6 +56,22 @@ pub fn Basin.is_bank(self, gap: Gap) -> Bool {
   if gap == 0 or gap == column_count { return true }
   max(@surface(gap - 1), @surface(gap)) <= max(@beds[gap - 1], @beds[gap])
 }
+
+// Whether the water from each bank to the next is flat, as nearly as whole units allow.
+pub fn Basin.is_level(self) -> Bool {
+  var low = 0, high = 0
+  for column in 0..column_count {
+    surface = @surface(column)
+    if @is_bank(column) { (low, high) = (surface, surface) }
+    (low, high) = (min(low, surface), max(high, surface))
+    if high - low > 1 { return false }
+  }
+
+  true
+}
+
+// Lays each body of water flat. What one can't hold runs over its lower bank.
+pub fn Basin.level_out(edit self) { @depths = leveling.resting_depths(self) }
 
 // Moves up to `wanted[gap]` units across each gap, eastward if that's positive, and returns what
 // was moved. The claims hold whatever is asked for, so the physics that asks needs no proof.

@@ -50,7 +50,7 @@ fn Currents.next_speed(self, basin: Basin, gap: Int, wind: F64, exposure: F64) -
   west = @speeds[gap - 1]
   speed = @speeds[gap]
   east = @speeds[gap + 1]
-  depth = depth_over(basin, gap)
+  depth = meters(basin.depth_over(gap))
 
   blown = gale_push * wind * exposure
   carried = -speed * (if speed > 0.0 { speed - west } else { east - speed }) / column_width
@@ -70,10 +70,6 @@ fn surface_slope(basin: Basin, gap: Int) -> F64 {
   meters(max(basin.surface(gap), lowest) - max(basin.surface(gap - 1), lowest)) / column_width
 }
 
-fn depth_over(basin: Basin, gap: Int) -> F64 {
-  meters(max(basin.spill(gap - 1, gap), basin.spill(gap, gap - 1)))
-}
-
 fn units_carried(basin: Basin, gap: Int, speed: F64) -> Int {
   if speed.abs() < 0.004 { return 0 }
   spill = if speed > 0.0 { basin.spill(gap - 1, gap) } else { basin.spill(gap, gap - 1) }
@@ -86,7 +82,7 @@ fn units_carried(basin: Basin, gap: Int, speed: F64) -> Int {
 fn wind_exposures(basin: Basin) -> List<F64> {
   var exposures = List.filled(column_count + 1, 0.0), start = 0
   for end in 1..=column_count {
-    if end < column_count and depth_over(basin, end) >= open_depth { continue }
+    if end < column_count and meters(basin.depth_over(end)) >= open_depth { continue }
     exposure = ramp(F64(end - start) * column_width, sheltered_length, exposed_length)
     for gap in start + 1..end { exposures[gap] = exposure }
     start = end
