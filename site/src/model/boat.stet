@@ -54,6 +54,9 @@ pub type Boat {
   pub readonly mooring: Mooring?,
   // What's left of the hauls that have been ordered.
   pub readonly haul_to_go: Haul = 0,
+  // Stilling can leave a line stretched, which would fling it across its berth. So it's held, as if
+  // by a hand, until there's a wind or a current again.
+  is_stopped: Bool = false,
 }
   claim identical(@hull, @vessel.hull())
   // Its footing has its own hull, at the tilt at which it's drawn.
@@ -215,9 +218,10 @@ pub fn Boat.step(
   claim @is_settled(basin)
   claim if (old @span).fits_in(room) { @span.fits_in(room) }
 
+  if wind != 0.0 or current != 0.0 { @is_stopped = false }
   on_mud = @weight_on_mud(basin)
   @pitch(basin, on_mud, wind)
-  @drift(basin, on_mud, current, wind, bump, is_held)
+  @drift(basin, on_mud, current, wind, bump, is_held or @is_stopped)
   @move_within(basin, room)
 }
 
@@ -296,6 +300,13 @@ pub fn Boat.resettle(edit self, basin: Basin) {
   @footing = settle(basin, @footing.x, @footing.hull)
 }
 
+// It stays where it is, and rises or falls to the water that's there now.
+pub fn Boat.stop(edit self, basin: Basin) {
+  (@speed, @spin, @spare_meters, @haul_to_go) = (0.0, 0.0, 0.0, 0)
+  @is_stopped = true
+  @resettle(basin)
+}
+
 // The share of the boat's weight that the mud bears, which grows as the water falls away.
 fn Boat.weight_on_mud(self, basin: Basin) -> F64 {
   ramp(meters(@footing.y - surface_at(basin, @footing.x)), 0.0, 0.35)
@@ -345,7 +356,7 @@ fn Boat.drift(
   @speed -= @speed.clamp(-grip, grip)
 
   // The cleats are above the water, so a line that snatches makes the boat nod.
-  @spin -= 0.22 * pull * (1.0 - on_mud) * step_seconds
+  if not @is_stopped { @spin -= 0.22 * pull * (1.0 - on_mud) * step_seconds }
 }
 
 fn Boat.pull_of_lines(edit self) -> F64 {

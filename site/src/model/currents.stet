@@ -28,8 +28,10 @@ pub type Currents { speeds: List<F64> }
 
 pub fn Currents.new() -> Currents { Currents { speeds: List.filled(column_count + 1, 0.0) } }
 
-pub spec fn Currents.are_still(self) -> Bool {
-  every speed in @speeds { speed == 0.0 }
+pub fn Currents.are_still(self) -> Bool { @speeds.all(speed => speed == 0.0) }
+
+pub fn Currents.are_at_rest(self, basin: Basin, wind: F64) -> Bool {
+  wind == 0.0 and @are_still() and basin.is_level()
 }
 
 pub fn Currents.speed_at(self, x: F64) -> F64 { @speeds[column_at(x + column_width / 2.0)] }
@@ -38,6 +40,9 @@ pub fn Currents.speed_at(self, x: F64) -> F64 { @speeds[column_at(x + column_wid
 pub fn Currents.step(edit self, edit basin: Basin, wind: F64) {
   claim basin.beds == old basin.beds and basin.depths.sum() == old basin.depths.sum()
   claim keeps_pools(old basin, basin) and only_spills(old basin, basin)
+
+  // Level water can have a step of a millimeter in it, which would otherwise keep it trembling.
+  if @are_at_rest(basin, wind) { return }
 
   exposures = wind_exposures(basin)
   speeds = List.filled_by(column_count + 1, gap => @next_speed(basin, gap, wind, exposures[gap]))

@@ -143,6 +143,16 @@ pub fn Harbor.give_order(edit self, vessel: Vessel, order: Order) {
   @boats[Int(vessel)].obey(order)
 }
 
+pub fn Harbor.is_at_rest(self) -> Bool { @currents.are_at_rest(@basin, @wind) }
+
+pub fn Harbor.still(edit self) {
+  @basin.level_out()
+  @currents = Currents()
+  @wind = 0.0
+  for edit boat in @boats { boat.stop(@basin) }
+  @pools = pools.find(@basin, tagged: @pools)
+}
+
 // Moves the mud a step toward `plan`. Moving it all at once would throw the water into the air.
 pub fn Harbor.shift_mud(edit self, plan: [Int]) {
   require plan.size == column_count

@@ -1,0 +1,99 @@
+// What stilling does to a harbor's water and boats.
+import ./fleet { Vessel }
+import ./flotilla
+import ./harbor { Harbor }
+import ./layouts { Layout }
+import ./spade
+import ./units { Point, column_at, steps_per_second }
+
+fn blow(edit harbor: Harbor, wind: F64, seconds: Int) {
+  for _ in 0..seconds * steps_per_second { harbor.step(wind) }
+}
+
+fn places(harbor: Harbor) -> List<Int> { harbor.boats.map(boat => boat.footing.x) }
+
+test "a harbor that's at rest isn't changed" {
+  layout = each(Layout.all)
+  var harbor = Harbor(layout)
+  harbor.still()
+  expect harbor.basin == layout.basin() and harbor.pools == Harbor(layout).pools
+}
+
+test "a pool that a gale topped up keeps its water and its tag" {
+  var harbor = Harbor(:old_harbor)
+  blow(edit harbor, 1.0, 6)
+  blow(edit harbor, 0.0, 30)
+  pools = copy harbor.pools
+  harbor.still()
+  expect harbor.pools == pools and pools.map(pool => pool.level_text()) == ["6.52 m"]
+  expect (harbor.basin.surface(column_at(6.0)) - pools[0].level).abs() <= 1
+  expect harbor.basin.surface(column_at(27.0)) < 5950
+}
+
+test "a hump that a gale has only bared is covered again, and the pool behind it loses its tag" {
+  var harbor = Harbor(:saltings)
+  blow(edit harbor, 1.0, 20)
+  expect not harbor.pools.is_empty()
+  harbor.still()
+  expect harbor.basin == Layout.saltings.basin() and harbor.pools.is_empty()
+}
+
+test "a line that's left stretched draws its boat in, and doesn't fling her" {
+  var harbor = Harbor(:deep_dock)
+  blow(edit harbor, -1.0, 3)
+  harbor.still()
+
+  // The water has fallen by over a meter under Pip, whose line then reaches only to 6.21 m.
+  expect places(harbor)[0] < 5800
+  for _ in 0..10 * steps_per_second {
+    harbor.step(0.0)
+    expect places(harbor)[0] < 6250 and harbor.boats[0].angle().abs() < 0.1
+  }
+
+  expect places(harbor)[0] > 6200 and not harbor.boats.any(boat => boat.is_tugging())
+}
+
+test "a button's haul is dropped, and the boat answers to the next haul and the next wind" {
+  var harbor = Harbor(:deep_dock)
+  harbor.give_order(:trawler, :cast_off)
+  for _ in 0..4 { harbor.give_order(:trawler, :haul_west) }
+  blow(edit harbor, 0.0, 1)
+  harbor.still()
+  stopped = places(harbor)[2]
+  blow(edit harbor, 0.0, 5)
+  expect 24_800 < stopped < 25_000 and places(harbor)[2] == stopped
+  harbor.give_order(:trawler, :haul_east)
+  blow(edit harbor, 0.0, 2)
+  expect places(harbor)[2] == stopped + 1000
+  blow(edit harbor, 1.0, 3)
+  expect places(harbor)[2] > stopped + 3000
+}
+
+// A place to dig, a boat to cast off, and then a wind to blow for two seconds.
+data Turn { x: u8, y: u8, cast_off: Vessel?, wind: i8 }
+
+test "whatever was dug and blown, stilled water stays at rest, and the boats are as they were" (
+  layout: Layout,
+  turns: [Turn; 3],
+) {
+  set_time_limit(4m)
+  var harbor = Harbor(layout), plan = layout.basin().beds, last = Point(24.0, 3.0)
+  for turn in turns {
+    tip = Point(F64(turn.x) / 5.0, F64(turn.y) / 30.0)
+    spade.stroke(edit plan, last, tip)
+    last = tip
+    if turn.cast_off is some(vessel) { harbor.give_order(vessel, :cast_off) }
+    for _ in 0..2 * steps_per_second {
+      harbor.shift_mud(plan)
+      harbor.step(F64(turn.wind) / 128.0)
+    }
+
+    before = copy harbor
+    harbor.still()
+    expect harbor.saved_boats() == before.saved_boats()
+    stilled = copy harbor.basin
+    blow(edit harbor, 0.0, 1)
+    expect harbor.basin == stilled and harbor.currents.are_still()
+    expect flotilla.are_possible(harbor.saved_boats())
+  }
+}
