@@ -34,13 +34,24 @@ pub fn Gauge.new(basin: Basin) -> Gauge {
 pub fn Gauge.record(edit self, harbor: Harbor) {
   _ = @readings.remove(0)
   @readings.push(reading_of(harbor.basin))
-  if seiche.period(harbor.basin) is some(seconds) { @rhythm.look_for(seconds) }
+
+  // A figure stays while the water is at rest, even if stilling it sent some over a bank.
+  if not harbor.is_at_rest() and seiche.period(harbor.basin) is some(seconds) {
+    @rhythm.look_for(seconds)
+  }
+
   @rhythm.observe(center_of_mass(harbor.basin), harbor.seconds())
   if harbor.wind != 0.0 { @rhythm.interrupt(harbor.seconds()) }
   if harbor.basin.beds != @timed_beds {
     @timed_beds = harbor.basin.beds
     @rhythm.forget(harbor.seconds())
   }
+}
+
+// The stilled water shows at once. It takes the newest reading's place, since no time has passed.
+pub fn Gauge.cut_short(edit self, harbor: Harbor) {
+  @readings[most_readings - 1] = reading_of(harbor.basin)
+  @rhythm.interrupt(harbor.seconds())
 }
 
 fn reading_of(basin: Basin) -> Reading {

@@ -78,3 +78,40 @@ test "over one undivided water, every figure is the same, whatever the winds and
 
   expect first is not none
 }
+
+test "stilling changes only the chart's newest reading" {
+  var play = Play(:deep_dock)
+  play.blow(1.0, 3)
+  before = copy play.session.gauge.readings
+  play.session.still()
+  expect before[599].west is some(level) and level < 5600
+  expect play.session.gauge.readings == before[..599] + [Reading { west: 6000, east: 6000 }]
+}
+
+test "a swing that stilling cuts short isn't timed, however near its end it was" {
+  set_time_limit(2m)
+  var play = Play(:deep_dock)
+  play.blow(0.3, 3)
+  for _ in 0..30 {
+    if play.session.gauge.rhythm.period is not none { return }
+    var stilled = copy play
+    stilled.session.still()
+    stilled.blow(0.0, 2)
+    expect stilled.session.gauge.rhythm.period is none and not stilled.done.has(:time)
+    play.blow(0.0, 1)
+  }
+
+  panic("the swing was never timed")
+}
+
+test "a figure outlasts a stilling that changes the rhythm, until the water next moves" {
+  var play = Play(:saltings)
+  play.dig(11.0, 11.0, 6.7)
+  for (wind, seconds) in [(0.3, 3), (0.0, 50), (-1.0, 7)] { play.blow(wind, seconds) }
+  shown = play.session.gauge.rhythm.period else panic("there should be a figure")
+  play.session.still()
+  play.blow(0.0, 10)
+  expect play.session.gauge.rhythm.period == shown
+  play.blow(0.1, 1)
+  expect play.session.gauge.rhythm.period is none
+}

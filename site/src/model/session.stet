@@ -37,7 +37,7 @@ pub type Session {
   // Nothing that's done in one harbor changes another, and no time passes there.
   claim every method except [choose] { @layout == old @layout and identical(@left, old @left) }
   // The spade and Undo don't touch the water, the mud, the boats or the tags. Only time does.
-  claim every method except [advance, reset, choose, restore, give_order] {
+  claim every method except [advance, reset, choose, restore, give_order, still] {
     identical(@harbor, old @harbor) and @layout == old @layout
   }
 
@@ -142,6 +142,12 @@ pub fn Session.reset(edit self) {
   @harbor = Harbor(@layout)
   @history.change(edit @plan, it => it = copy @harbor.basin.beds)
   @gauge = Gauge(@harbor.basin)
+  @is_paused = false
+}
+
+pub fn Session.still(edit self) {
+  @harbor.still()
+  @gauge.cut_short(@harbor)
   @is_paused = false
 }
 

@@ -23,7 +23,7 @@ test "the time that passes in a pause isn't made up afterward" {
   expect session.harbor.steps == 2
 }
 
-type Move = drag(from: u8, to: u8, height: u8) | undo | reset | choose(Layout) | frame
+type Move = drag(from: u8, to: u8, height: u8) | undo | reset | still | choose(Layout) | frame
 
 test "Undo and Reset agree with a plain stack of bottoms for each harbor, and the mud gets there" (
   moves: [Move; 12],
@@ -55,6 +55,7 @@ test "Undo and Reset agree with a plain stack of bottoms for each harbor, and th
         bottom = layout.basin().beds
         if bottom != before { earlier.push(before) }
       }
+      :still => session.still()
       :choose(chosen) => session.choose(chosen)
       :frame => session.advance(0.25, 1.0)
     }
@@ -82,6 +83,29 @@ test "water that was left piled up rocks from where it lay, under boats on the s
 
   session.advance(5.0, 0.0)
   expect session.harbor.basin.surface(200) < before.basin.surface(200) - 300
+}
+
+test "stilled water is still at rest after a visit elsewhere, though it has a step in it" {
+  var session = Session(:bar)
+  session.advance(3.0, 1.0)
+  session.still()
+  stilled = copy session.harbor.basin
+  expect stilled.surface(120) != stilled.surface(200) or stilled.surface(40) != stilled.surface(80)
+  session.choose(:deep_dock)
+  session.choose(:bar)
+  session.advance(10.0, 0.0)
+  expect session.harbor.basin == stilled and session.harbor.currents.are_still()
+}
+
+test "mud that's on its way goes on after a stilling, and stirs the water" {
+  var session = Session(:deep_dock)
+  session.begin_stroke(Point(20.0, 5.0))
+  session.advance(0.2, 0.0)
+  beds = copy session.harbor.basin.beds
+  session.still()
+  expect session.harbor.basin.beds == beds and beds != session.plan
+  session.advance(2.0, 0.0)
+  expect session.harbor.basin.beds == session.plan and not session.harbor.currents.are_still()
 }
 
 // Some digging, an order to each boat, and then a wind and a drag for three seconds.
