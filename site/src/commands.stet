@@ -5,7 +5,7 @@ import widgets/shortcuts { Command }
 import ./controls
 import ./world
 
-type Action = spade_west | spade_east | heap | dig | undo | pause | help
+type Action = spade_west | spade_east | heap | dig | undo | still | pause | help
 
 const commands: List<Command<Action>> = [
   Command { id: Action.spade_west, label: "Move the spade west", keys: "a" },
@@ -13,6 +13,7 @@ const commands: List<Command<Action>> = [
   Command { id: Action.heap, label: "Heap the mud up", keys: "w" },
   Command { id: Action.dig, label: "Dig the mud out", keys: "s" },
   Command { id: Action.undo, label: "Undo a change to the mud", keys: "mod+z" },
+  Command { id: Action.still, label: "Still the water", keys: "c" },
   Command { id: Action.pause, label: "Pause or resume", keys: "p" },
   Command { id: Action.help, label: "Show this help", keys: "?" },
 ]
@@ -28,6 +29,7 @@ pub fn press_key(event: KeyEvent) {
     :heap => controls.lift_mud(0.5)
     :dig => controls.lift_mud(-0.5)
     :undo => controls.undo()
+    :still => if not event.repeat { controls.still() }
     :pause => if not event.repeat { world.set_paused(not world.current.is_paused) }
     :help => open_help()
   }

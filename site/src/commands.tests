@@ -49,7 +49,7 @@ test "the help lists the keys, and leaves none stuck down" {
   tab.click("Help")
   expect tab.has_text(role(:dialog), "Heap the mud up")
   expect tab.has_text(role(:dialog), "a breeze of 12 kn while you hold Shift")
-  for words in ["Drag a hull", "Cast off", "Make fast"] {
+  for words in ["Drag a hull", "Cast off", "Make fast", "Still the water"] {
     expect tab.has_text(role(:dialog), words)
   }
 
@@ -69,7 +69,7 @@ test "holding P pauses once" {
 
 test "a held key's repeats don't undo a button that's pressed meanwhile" {
   set_time_limit(2m)
-  key = each("p", "left", "right")
+  key = each("p", "c", "left", "right")
   tab = open_harbor()
   tab.key_down(key)
   for button in ["Blow east", "Pause", "Blow west"] {

@@ -32,7 +32,7 @@ var dragging_pointer: Int? = none
 var held_keys = Set<Text>()
 var holds_shift = false
 
-// An arrow that was pressed in one harbor mustn't go on to blow in the next.
+// An arrow that's held through a stilling or a change of harbor mustn't go on blowing.
 var ignores_repeats = false
 
 // A drag overrules the keys, and the keys overrule the steady wind.
@@ -147,6 +147,13 @@ pub fn choose(layout: Layout) {
 pub fn reset() {
   stand_back()
   world.reset()
+}
+
+pub fn still() {
+  let_go()
+  @steady_wind = none
+  @ignores_repeats = true
+  world.still()
 }
 
 fn stand_back() {

@@ -1,17 +1,13 @@
 // Whole jobs with the boats, as someone would do them on the page.
-import test_tabs { BrowserTab, css, wait }
+import test_tabs { wait }
 import ./helpers {
-  drag, haul, open_dock, open_harbor, places, pools_shown, saved, shift_marigold, shows_ring,
-  states, wind_shown,
+  drag, haul, is_ticked, open_dock, open_harbor, places, pools_shown, saved, shift_marigold,
+  shows_ring, states, wind_shown,
 }
 
 with test_tabs
 
 const names = ["Pip", "Curlew", "Marigold", "Dunlin"]
-
-fn is_ticked(tab: BrowserTab, feat: Str) -> Bool {
-  tab.texts(css(".feats .done")).has("{feat} (done)")
-}
 
 test "a boat that's made fast is hauled only to the end of her line" {
   tab = open_dock()

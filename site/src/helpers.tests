@@ -114,3 +114,13 @@ pub fn shift_marigold(tab: BrowserTab) {
   tab.pointer_up()
   tab.click("Make fast Marigold")
 }
+
+// Where a line of the chart ends, in centimeters.
+pub fn latest(tab: BrowserTab, line: Str) -> Int {
+  path = tab.attribute(css("path.{line}"), "d") else panic("the line has no path")
+  path.cut_last('-').1?.to_int() else panic("the path has another form")
+}
+
+pub fn is_ticked(tab: BrowserTab, feat: Str) -> Bool {
+  tab.texts(css(".feats .done")).has("{feat} (done)")
+}

@@ -1,14 +1,8 @@
-import test_tabs { BrowserTab, css, wait }
-import ./helpers { color_at, drag, drag_sky, open_dock, open_harbor, point_at }
+import test_tabs { css, wait }
+import ./helpers { color_at, drag, drag_sky, latest, open_dock, open_harbor, point_at }
 import ./model/harbor { Harbor }
 
 with test_tabs
-
-// Where a line of the chart ends, in centimeters.
-fn latest(tab: BrowserTab, line: Str) -> Int {
-  path = tab.attribute(css("path.{line}"), "d") else panic("the line has no path")
-  path.cut_last('-').1?.to_int() else panic("the path has another form")
-}
 
 test "in a wind toward the east, the chart falls at the west staff and rises at the east" {
   tab = open_harbor()

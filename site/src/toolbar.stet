@@ -31,6 +31,9 @@ pub view Toolbar() {
       <button class="ghost" on.click={controls.reset()}>
         <Icon name={icons.refresh_cw}/>"Reset"
       </button>
+      <button class="ghost" on.click={controls.still()}>
+        <Icon name={icons.equal}/>"Still the water"
+      </button>
       <button
         class="ghost icon"
         aria-label="Pause"

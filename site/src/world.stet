@@ -22,6 +22,8 @@ pub fn choose(chosen: Layout) {
 
 pub fn reset() { act(it => it.reset()) }
 
+pub fn still() { act(it => it.still()) }
+
 pub fn begin_stroke(at: Point) { act(it => it.begin_stroke(at)) }
 
 pub fn continue_stroke(from: Point, to: Point) { act(it => it.continue_stroke(from, to)) }

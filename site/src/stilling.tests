@@ -1,0 +1,168 @@
+import test_tabs { BrowserTab, css, wait }
+import ./helpers {
+  drag, drag_sky, haul, is_ticked, latest, open_dock, open_harbor, places, point_at, pools_shown,
+  reload, saved, shows_mud, shows_water, states, wind_shown,
+}
+import ./model/harbor { original_boats }
+
+with test_tabs
+
+fn staffs(tab: BrowserTab) -> (Int, Int) { (latest(tab, "west"), latest(tab, "east")) }
+
+// A whole line of the chart, in centimeters.
+fn charted(tab: BrowserTab, line: Str) -> List<Int> {
+  path = tab.attribute(css("path.{line}"), "d") else panic("the line has no path")
+  path.split('L').list().filter_map(point => point.cut_last('-').1?.to_int())
+}
+
+fn blow_gale(tab: BrowserTab, key: Str) {
+  tab.key_down(key)
+  wait(3s)
+  tab.key_up(key)
+}
+
+test "the button levels the water at once, turns the wind off, and leaves nothing to undo" {
+  set_time_limit(3m)
+  tab = open_dock()
+  tab.click("Blow east")
+  wait(3s)
+  expect (latest(tab, "west") - 550).abs() <= 10 and (latest(tab, "east") - 700).abs() <= 10
+  tab.click("Still the water")
+  expect staffs(tab) == (600, 600) and wind_shown(tab) == "Calm"
+  expect tab.attribute("Blow east", "aria-pressed") == "false"
+  wait(1m)
+  expect (charted(tab, "west") + charted(tab, "east")).all(level => level == 600)
+  expect tab.is_disabled("Undo")
+}
+
+test "the rhythm, the logbook and the chart's old swings stay" {
+  set_time_limit(3m)
+  tab = open_dock()
+  blow_gale(tab, "right")
+  wait(40s)
+  expect tab.texts(css(".rhythm")) == ["Rhythm: 12.0 s there and back"]
+  tab.press("c")
+  wait(10s)
+  expect tab.texts(css(".rhythm")) == ["Rhythm: 12.0 s there and back"]
+  expect is_ticked(tab, "Time the false tide")
+  for line in ["west", "east"] {
+    levels = charted(tab, line)
+    expect levels.size == 600 and levels[500..].all(level => level == 600)
+    expect levels[380..499].any(level => level > 610) and levels[380..499].any(level => level < 590)
+  }
+}
+
+test "a swing that's cut short gives no rhythm and no tick" {
+  set_time_limit(3m)
+  tab = open_dock()
+  blow_gale(tab, "right")
+  wait(5s)
+  tab.press("c")
+  wait(1m)
+  expect tab.texts(css(".rhythm")) == ["Blow, then let go, to time its rhythm"]
+  expect not is_ticked(tab, "Time the false tide")
+}
+
+test "a dredged dock keeps its bottom and its Undo, and is still after a reload at once" {
+  set_time_limit(3m)
+  tab = open_dock()
+  drag(tab, (4.1, 0.3), (43.9, 0.3))
+  wait(10s)
+  blow_gale(tab, "left")
+  tab.press("c")
+  expect staffs(tab) == (500, 500) and tab.is_enabled("Undo")
+  reload(tab)
+  expect shows_mud(tab, 22.0, 0.3) and shows_water(tab, 22.0, 0.75)
+  always(() => staffs(tab) == (500, 500), () => wait(10s))
+}
+
+test "loose boats stop where they are, and the others keep their lines" {
+  set_time_limit(3m)
+  tab = open_dock()
+  for name in ["Marigold", "Dunlin"] { tab.click("Cast off {name}") }
+  blow_gale(tab, "right")
+  tab.press("c")
+  stopped = places(tab)
+  expect (stopped[2] - 30_000).abs() < 600 and (stopped[3] - 41_000).abs() < 600
+  wait(1m)
+  for i in 2..4 {
+    expect states(tab)[i] == "adrift" and (places(tab)[i] - stopped[i]).abs() <= 50
+  }
+
+  for i in 0..2 {
+    expect saved(tab).boats[i].berth == original_boats(:deep_dock)[i].berth
+  }
+}
+
+test "a press ends a pause, and floats a boat that the gale had grounded" {
+  tab = open_harbor()
+  blow_gale(tab, "right")
+  tab.click("Pause")
+  expect states(tab)[1].starts_with("aground")
+  tab.click("Still the water")
+  expect tab.attribute("Pause", "aria-pressed") == "false" and staffs(tab) == (600, 600)
+  expect not states(tab)[1].starts_with("aground")
+  expect pools_shown(tab) == "A pool stands at 6.00 m."
+}
+
+test "an arrow that's still held has to be pressed again" {
+  set_time_limit(2m)
+  tab = open_dock()
+  tab.key_down("right")
+  wait(3s)
+  tab.press("c")
+  always(
+    () => wind_shown(tab) == "Calm",
+    () => for _ in 0..5 {
+      tab.key_repeat("right")
+      wait(1s)
+    },
+  )
+  tab.key_up("right")
+  tab.key_down("right")
+  wait(1s)
+  expect wind_shown(tab) == "Gale, 40 kn →"
+}
+
+test "a press ends a drag of the sky, the mud or a hull" {
+  set_time_limit(2m)
+  tab = open_dock()
+  tab.click("Cast off Marigold")
+  match each("sky", "mud", "hull") {
+    "sky" => drag_sky(tab, 10.0, 30.0)
+    "hull" => haul(tab, 26.9, 22.0)
+    else => {
+      point_at(tab, 22.0, 1.5)
+      tab.pointer_down()
+    }
+  }
+
+  wait(1s)
+  tab.press("c")
+  stilled = saved(tab)
+  point_at(tab, 35.0, 4.0)
+  wait(2s)
+  expect wind_shown(tab) == "Calm" and saved(tab).basin == stilled.basin
+  expect places(tab)[2] == stilled.boats[2].x
+}
+
+test "Ctrl+C is left to the browser" {
+  tab = open_dock()
+  tab.click("Blow east")
+  tab.press("ctrl+c")
+  expect tab.attribute("Blow east", "aria-pressed") == "true"
+}
+
+test "a stilling outlasts another tab's rocking, and changes no other harbor" {
+  set_time_limit(2m)
+  (tab, other) = (open_harbor(), open_harbor())
+  blow_gale(tab, "right")
+  tab.click("Deep Dock")
+  left = saved(tab, harbor: "old_harbor")
+  other.click("Deep Dock")
+  blow_gale(other, "right")
+  tab.press("c")
+  wait(3s)
+  expect saved(tab).basin.depths[20..220].all(depth => depth == 4500)
+  expect saved(tab, harbor: "old_harbor") == left
+}
