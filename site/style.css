@@ -185,12 +185,18 @@ h1 {
 
 .pool-levels, .turn-sideways { display: none; }
 
+/* This keeps the toolbar on one row, down to the width at which it's centered. */
+@media (max-width: 81rem) {
+  .toolbar { column-gap: 0.5rem; --gap: 0.25rem; }
+  .toolbar button { padding-inline: 0.5rem; }
+}
+
 @media (max-width: 78rem) {
   .panels { grid-template-columns: minmax(0, 3fr) minmax(21rem, 2fr); }
   .panels > :last-child { grid-column: 1 / -1; }
 }
 
-@media (max-width: 70rem) {
+@media (max-width: 74rem) {
   .toolbar { justify-content: center; }
 }
 
@@ -199,8 +205,11 @@ h1 {
   /* The boats' buttons come first, so that the picture is in view while they're pressed. */
   .panels > :has(.fleet) { order: -1; }
   .feats { display: block; }
-  .toolbar { padding-inline: 0.5rem; --gap: 0.25rem; }
-  .toolbar button { padding-inline: 0.5rem; font-size: 0.85rem; }
+  .toolbar { padding-inline: 0.5rem; }
+  .toolbar button { font-size: 0.85rem; }
+  /* The last row has room for its buttons' words, but not for their icons too. */
+  .toolbar > :last-child { --gap: 0rem; }
+  .toolbar .ghost:not(.icon) svg { display: none; }
   .wind { width: 5.5rem; font-size: 0.8rem; line-height: 1.2; white-space: normal; }
   .toasts { --toasts-inset: auto 1rem 1rem auto; }
 }

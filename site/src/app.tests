@@ -37,6 +37,18 @@ test "the page fits a phone, and the harbor is painted again at the new size" {
     .overlaps(tab.bounding_box(css("canvas")))
 }
 
+test "Still the water is beside Reset, and takes the toolbar no extra row" {
+  tab = open_harbor()
+  for (width, first) in [(340, "Undo"), (1190, "Blow west"), (1280, "Blow west")] {
+    tab.resize(width, 700)
+    (reset, still) = (tab.bounding_box("Reset"), tab.bounding_box("Still the water"))
+    expect 0.0 <= still.x - reset.x - reset.width <= 10.0
+    for button in ["Still the water", "Help"] {
+      expect tab.bounding_box(button).y.is_near(tab.bounding_box(first).y, 5.0)
+    }
+  }
+}
+
 test "a narrow window lists the pools under the picture, and a dam's hint says to blow" {
   set_time_limit(3m)
   tab = open_harbor()

@@ -1,4 +1,4 @@
-import test_tabs { css, wait }
+import test_tabs { BrowserTab, css, wait }
 import ./helpers { color_at, drag, drag_sky, latest, open_dock, open_harbor, point_at }
 import ./model/harbor { Harbor }
 
@@ -87,15 +87,35 @@ test "the key is above the chart with a sample of each line, and the time axis h
   }
 }
 
+fn shows_staff(tab: BrowserTab, x: F64, y: F64) -> Bool {
+  color = color_at(tab, x, y)
+  (color.r, color.g, color.b) == if x < 24.0 { (0xb3, 0x4a, 0x2e) } else { (0x14, 0x65, 0x7f) }
+}
+
+test "the staffs stand behind the boats, and show above them" {
+  tab = open_harbor()
+
+  // These are Curlew's keel, side, cabin and sail, and then Dunlin's keel, side and cabin.
+  for (x, y, beside) in [
+    (15.4, 5.5, 14.8), (15.4, 6.25, 15.0), (15.4, 6.98, 15.1), (15.4, 8.6, 15.0),
+    (38.6, 5.6, 39.0), (38.6, 6.3, 39.0), (38.6, 6.8, 39.0),
+  ] {
+    expect color_at(tab, x, y) == color_at(tab, beside, y)
+  }
+
+  expect shows_staff(tab, 15.4, 12.2) and shows_staff(tab, 38.6, 9.5)
+}
+
 test "each staff is drawn in its line's color, and is read there when the boats have gone" {
   tab = open_dock()
   for name in ["Pip", "Curlew", "Marigold", "Dunlin"] { tab.click("Cast off {name}") }
   for x in [15.4, 38.6] {
-    for y in [2.5, 6.5, 8.5] {
-      color = color_at(tab, x, y)
-      expect (color.r, color.g, color.b)
-        == if x < 24.0 { (0xb3, 0x4a, 0x2e) } else { (0x14, 0x65, 0x7f) }
+    for y in if x < 24.0 { [7.35, 11.2, 12.2] } else { [8.6, 9.5, 10.2] } {
+      expect shows_staff(tab, x, y)
     }
+
+    // Its pale edge shows through the water.
+    expect Int(color_at(tab, x - 0.13, 2.5).r) > Int(color_at(tab, x - 0.5, 2.5).r) + 15
   }
 
   tab.click("Blow west")

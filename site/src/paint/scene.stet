@@ -29,6 +29,7 @@ pub fn paint(pen: Pen, scenery: Scenery, harbor: Harbor) {
   sky.paint_gulls(pen, harbor)
   quayside.paint_quayside(pen, harbor)
   moorings.paint_posts(pen)
+  staffs.paint_staffs(pen)
   for boat in harbor.boats { boats.paint_boat(pen, boat, harbor.wind, harbor.seconds()) }
 
   // A line that went behind another boat would seem to be hers.
@@ -39,9 +40,6 @@ pub fn paint(pen: Pen, scenery: Scenery, harbor: Harbor) {
   water.paint_water(pen, harbor)
   life.paint_specks(pen, harbor.basin)
   life.paint_fish(pen, harbor)
-
-  // These go in front, since each stands where a boat lies at first.
-  staffs.paint_staffs(pen)
   ground.paint_mud(pen, harbor.basin)
   scenery.quays.stamp(pen)
 }
