@@ -59,10 +59,20 @@ pub fn Basin.is_bank(self, gap: Gap) -> Bool {
 
 // Whether the water from each bank to the next is flat, as nearly as whole units allow.
 pub fn Basin.is_level(self) -> Bool {
-  var low = 0, high = 0
+  claim result == lies_flat(@beds, @depths, 0)
+
+  var start = 0, low = 0, high = 0
   for column in 0..column_count {
+    invariant 0 <= start <= column and high - low <= 1
+    invariant lies_flat(@beds, @depths[..column], 0)
+    invariant start == 0 or (start < column and holds_back(@beds, @depths, start))
+    invariant every gap in start + 1..column { not holds_back(@beds, @depths, gap) }
+    invariant every done in start..column { low <= @surface(done) <= high }
+    invariant column == 0 or any done in start..column { @surface(done) == low }
+    invariant column == 0 or any done in start..column { @surface(done) == high }
+
     surface = @surface(column)
-    if @is_bank(column) { (low, high) = (surface, surface) }
+    if @is_bank(column) { (start, low, high) = (column, surface, surface) }
     (low, high) = (min(low, surface), max(high, surface))
     if high - low > 1 { return false }
   }
@@ -71,7 +81,39 @@ pub fn Basin.is_level(self) -> Bool {
 }
 
 // Lays each body of water flat. What one can't hold runs over its lower bank.
-pub fn Basin.level_out(edit self) { @depths = leveling.resting_depths(self) }
+pub fn Basin.level_out(edit self) {
+  claim @beds == old @beds and @depths.sum() == old @depths.sum()
+  claim @is_level() and only_overflows(old self, self)
+
+  @depths = leveling.resting_depths(self)
+}
+
+// From column `start` on, no two surfaces are over a millimeter apart unless a bank parts them.
+pub spec fn lies_flat(beds: [Int], depths: [Int], start: Int) -> Bool {
+  require start >= 0 and depths.size <= beds.size
+
+  every east in start..depths.size {
+    every west in start..east {
+      -1 <= beds[east] + depths[east] - beds[west] - depths[west] <= 1
+        or any gap in west + 1..=east { holds_back(beds, depths, gap) }
+    }
+  }
+}
+
+pub spec fn holds_back(beds: [Int], depths: [Int], gap: Int) -> Bool {
+  require 0 < gap < depths.size <= beds.size
+
+  max(beds[gap - 1] + depths[gap - 1], beds[gap] + depths[gap]) <= max(beds[gap - 1], beds[gap])
+}
+
+// Water has crossed a gap only if the side that it left is still full to the beds on both sides.
+pub spec fn only_overflows(before: Basin, after: Basin) -> Bool {
+  every gap in 1..column_count {
+    top = max(before.beds[gap - 1], before.beds[gap])
+    (crossed(before, after, gap) <= 0 or after.surface(gap - 1) >= top)
+      and (crossed(before, after, gap) >= 0 or after.surface(gap) >= top)
+  }
+}
 
 // Moves up to `wanted[gap]` units across each gap, eastward if that's positive, and returns what
 // was moved. The claims hold whatever is asked for, so the physics that asks needs no proof.

@@ -302,9 +302,20 @@ pub fn Boat.resettle(edit self, basin: Basin) {
 
 // It stays where it is, and rises or falls to the water that's there now.
 pub fn Boat.stop(edit self, basin: Basin) {
+  claim @is_settled(basin) and @span == old @span and @is_stopped_from(old self)
+
   (@speed, @spin, @spare_meters, @haul_to_go) = (0.0, 0.0, 0.0, 0)
   @is_stopped = true
   @resettle(basin)
+}
+
+// It's no further east or west, has the same lines or none, and has no way on it and no haul to go.
+pub spec fn Boat.is_stopped_from(self, before: Boat) -> Bool {
+  @footing.x == before.footing.x
+    and identical(@mooring, before.mooring)
+    and @speed == 0.0
+    and @spin == 0.0
+    and @haul_to_go == 0
 }
 
 // The share of the boat's weight that the mud bears, which grows as the water falls away.

@@ -40,6 +40,7 @@ pub fn Currents.speed_at(self, x: F64) -> F64 { @speeds[column_at(x + column_wid
 pub fn Currents.step(edit self, edit basin: Basin, wind: F64) {
   claim basin.beds == old basin.beds and basin.depths.sum() == old basin.depths.sum()
   claim keeps_pools(old basin, basin) and only_spills(old basin, basin)
+  claim if (old self).are_at_rest(old basin, wind) { basin == old basin and @are_still() }
 
   // Level water can have a step of a millimeter in it, which would otherwise keep it trembling.
   if @are_at_rest(basin, wind) { return }

@@ -1,5 +1,5 @@
 // Everything that moves, and the one step that moves it.
-import ./basin { Basin, column_count, crossed, keeps_pools, only_spills }
+import ./basin { Basin, column_count, crossed, keeps_pools, only_overflows, only_spills }
 import ./boat { Boat, Order, SavedBoat }
 import ./currents { Currents }
 import ./fleet { Vessel }
@@ -34,12 +34,14 @@ pub type Harbor {
   // Every pool has a tag, and no water has two.
   claim pool_rules.are_all_tagged(@basin, @pools)
   claim pool_rules.are_in_order(@pools)
-  // Nothing that's done to a harbor loses water or makes any, or moves any past a bank.
-  claim every method {
-    @basin.depths.sum() == old @basin.depths.sum() and keeps_pools(old @basin, @basin)
+  // Nothing that's done to a harbor loses water or makes any.
+  claim every method { @basin.depths.sum() == old @basin.depths.sum() }
+  // No water gets past a bank, and even while a surge is over one, none that's below its top climbs
+  // out. These count any dry ground as a bank, so stilling, which covers a bared shore at once, has
+  // a rule of its own.
+  claim every method except [still] {
+    keeps_pools(old @basin, @basin) and only_spills(old @basin, @basin)
   }
-  // Even while a surge is over a bank, no water that's below its top climbs out.
-  claim every method { only_spills(old @basin, @basin) }
   // A tagged pool is cut off, or it was when it got its tag and nothing has come or gone since.
   claim every method {
     every pool in @pools {
@@ -115,6 +117,7 @@ pub fn Harbor.step(edit self, wanted_wind: F64, hold: Hold? = none) {
   // The water does just what it would if there were no boats.
   claim identical((@basin, @currents), blown(old @basin, old @currents, @wind))
   claim identical(@wind, next_wind(old @wind, wanted_wind))
+  claim if old @is_at_rest() and wanted_wind == 0.0 { @is_at_rest() and @basin == old @basin }
 
   @wind = next_wind(@wind, wanted_wind)
   @wind_run += @wind * step_seconds
@@ -143,13 +146,30 @@ pub fn Harbor.give_order(edit self, vessel: Vessel, order: Order) {
   @boats[Int(vessel)].obey(order)
 }
 
-pub fn Harbor.is_at_rest(self) -> Bool { @currents.are_at_rest(@basin, @wind) }
+pub fn Harbor.is_at_rest(self) -> Bool {
+  claim result == (@wind == 0.0 and @currents.are_still() and @basin.is_level())
+
+  @currents.are_at_rest(@basin, @wind)
+}
 
 pub fn Harbor.still(edit self) {
+  claim @is_at_rest() and @basin.beds == old @basin.beds and @steps == old @steps
+  claim only_overflows(old @basin, @basin)
+  claim every i, boat in @boats { boat.is_stopped_from((old @boats)[i]) }
+
   @basin.level_out()
+  prove every pool in @pools {
+    pool_rules.has_its_water(@basin, pool) == is_undisturbed(pool, old @basin, @basin)
+  }
+
+  prove every pool in @pools {
+    if pool_rules.has_its_water(@basin, pool) { pool_rules.is_right(@basin, pool) }
+  }
+
   @currents = Currents()
   @wind = 0.0
   for edit boat in @boats { boat.stop(@basin) }
+  proof flotilla.order_keeps_them_apart(@boats)
   @pools = pools.find(@basin, tagged: @pools)
 }
 
@@ -158,7 +178,7 @@ pub fn Harbor.shift_mud(edit self, plan: [Int]) {
   require plan.size == column_count
   claim @basin.depths == old @basin.depths and @steps == old @steps
   claim follows_plan(old @basin.beds, @basin.beds, plan, 1)
-  claim if old @basin.beds == plan { @pools == old @pools }
+  claim if old @basin.beds == plan { identical(self, old self) }
 
   beds = @basin.beds
   if beds == plan { return }

@@ -146,6 +146,12 @@ pub fn Session.reset(edit self) {
 }
 
 pub fn Session.still(edit self) {
+  claim @harbor.is_at_rest() and @harbor.basin.beds == old @harbor.basin.beds
+  claim identical(@gauge.rhythm.period, old @gauge.rhythm.period)
+
+  // It gives Undo nothing to take back, and takes nothing from it.
+  claim identical(self, Session { ..old self, harbor: @harbor, gauge: @gauge, is_paused: false })
+
   @harbor.still()
   @gauge.cut_short(@harbor)
   @is_paused = false
@@ -171,14 +177,20 @@ pub fn Session.advance(edit self, seconds: F64, wind: F64, hold: Hold? = none) {
     == (not @is_paused and old @spare_seconds + seconds >= step_seconds)
   claim @is_paused or not (@spare_seconds >= step_seconds)
 
+  // Water that's at rest stays so until the wind or the mud moves it.
+  spec is_left_alone = wind == 0.0 and old (@harbor.is_at_rest() and @harbor.basin.beds == @plan)
+  claim if is_left_alone { @harbor.is_at_rest() and @harbor.basin == old @harbor.basin }
+
   // The harbor is only changed by its own steps, so their claims about pools hold here too.
   claim never uses Harbor.new
   claim never uses Harbor.resumed
+  claim never uses Harbor.still
 
   if @is_paused { return }
   @spare_seconds += seconds
   while @spare_seconds >= step_seconds {
     invariant @harbor.steps >= old @harbor.steps
+    invariant if is_left_alone { @harbor.is_at_rest() and @harbor.basin == old @harbor.basin }
     invariant if @harbor.steps == old @harbor.steps {
       identical(@harbor, old @harbor) and identical(@spare_seconds, old @spare_seconds + seconds)
     } else {
