@@ -63,8 +63,9 @@ pub fn Basin.is_level(self) -> Bool {
 
   var start = 0, low = 0, high = 0
   for column in 0..column_count {
-    invariant 0 <= start <= column and high - low <= 1
+    // It's flat so far, and `low` and `high` are the extremes since the last bank, at `start`.
     invariant lies_flat(@beds, @depths[..column], 0)
+    invariant 0 <= start <= column and high - low <= 1
     invariant start == 0 or (start < column and holds_back(@beds, @depths, start))
     invariant every gap in start + 1..column { not holds_back(@beds, @depths, gap) }
     invariant every done in start..column { low <= @surface(done) <= high }

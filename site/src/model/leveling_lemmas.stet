@@ -95,11 +95,7 @@ proof fn flat_is_poured(basin: Basin, before: [Int], flat: [Int], east: Gap, wat
   claim is_poured(basin, before + flat, before.size)
   claim every brim: Int { fills(basin, before + flat, before.size, water, brim) }
 
-  prove every column in before.size..east {
-    basin.beds[column] + (before + flat)[column]
-      == basin.beds[before.size..east][column - before.size] + flat[column - before.size]
-  }
-
+  // All of the ground is covered, so no depth is below zero and every gap is overtopped.
   prove every i in 0..flat.size { basin.beds[before.size..east][i] + flat[i] >= top }
 }
 

@@ -189,6 +189,7 @@ pub fn Session.advance(edit self, seconds: F64, wind: F64, hold: Hold? = none) {
   if @is_paused { return }
   @spare_seconds += seconds
   while @spare_seconds >= step_seconds {
+    // The claims above hold after each step. Without these, their proof takes a long search.
     invariant @harbor.steps >= old @harbor.steps
     invariant if is_left_alone { @harbor.is_at_rest() and @harbor.basin == old @harbor.basin }
     invariant if @harbor.steps == old @harbor.steps {
