@@ -1,6 +1,6 @@
 // How the page fits windows of all sizes.
 import test_tabs { BrowserTab, css, open_blank_tab, wait }
-import ./helpers { shows_mud, shows_water, wind_shown }
+import ./helpers { drag, open_harbor, shows_mud, shows_water, wind_shown }
 
 with test_tabs
 
@@ -37,4 +37,53 @@ test "on a phone held sideways, a swipe under the picture scrolls to the toolbar
 
 test "the narrowest phone doesn't scroll sideways" {
   expect not open_phone(320, 700).overflows_horizontally(css("html"))
+}
+
+type Width = Int where 320 <= it <= 4000
+type Height = Int where 300 <= it <= 2200
+
+fn expect_fit(tab: BrowserTab, width: Width, height: Height) {
+  tab.resize(width, height)
+  picture = tab.bounding_box(css("canvas"))
+  expect picture.y == 0.0 and picture.height + 44.0 <= F64(height)
+  expect not tab.overflows_horizontally(css("html"))
+
+  // The picture is 48 m wide, and the lighthouse's mast ends 16.2 m up. Curlew's ends at 13 m.
+  meter = picture.width / 48.0
+  expect picture.height >= 17.0 * meter
+  expect tab.bounding_box(css("h1")).y + tab.bounding_box(css("h1")).height
+    <= picture.height - 13.0 * meter
+
+  // It's as wide as the page, unless it would then be too high.
+  expect picture.width == F64(min(width, 1920)) or picture.height + 50.0 >= F64(height)
+}
+
+test "the whole harbor fits any window, with room under it for a swipe" (
+  has_touch: Bool,
+  windows: [(Width, Height); 12],
+) {
+  set_time_limit(2m)
+  tab = if has_touch { open_phone(960, 700) } else { open_harbor() }
+  for (width, height) in windows { expect_fit(tab, width, height) }
+}
+
+test "it fits at each width where the styles change, when the lists have their longest words" {
+  set_time_limit(3m)
+  tab = if each(true, false) { open_phone(960, 700) } else { open_harbor() }
+  tab.click("Blow east")
+  wait(4s)
+  tab.click("Pause")
+  for words in ["aground, tilted", "tugging"] { expect tab.has_text(css(".fleet"), words) }
+  for width in [320, 340, 640, 641, 1184, 1185, 1200, 1201, 1248, 1249, 1296, 1297, 1920, 4000] {
+    for height in [300, 608, 609, 2200] { expect_fit(tab, width, height) }
+  }
+}
+
+test "a drag digs where the pointer is, in a window of any shape" {
+  set_time_limit(2m)
+  (width, height) = each((844, 300), (1920, 400), (320, 300))
+  tab = open_phone(width, height)
+  drag(tab, (22.0, 1.5), (22.0, 5.0))
+  wait(2s)
+  expect shows_mud(tab, 22.0, 4.6) and shows_water(tab, 22.0, 5.4) and shows_water(tab, 24.0, 4.6)
 }
