@@ -17,13 +17,22 @@ main {
   background: var(--paper);
 }
 
-.stage { position: relative; }
+/* A swipe on the picture digs or blows, so there has to be a strip under it where one scrolls. The
+   harbor is as wide as the picture, and its masts and roofs need 36% of that in height. So in a low
+   window, the picture is narrower than the page. */
+.stage {
+  --greatest-height: calc(100svh - 48px);
+  position: relative;
+  container-type: inline-size;
+  max-width: calc(var(--greatest-height) / 0.36);
+  margin-inline: auto;
+}
 
-/* The harbor is as wide as the canvas, so the least height is what its masts and roofs need. */
 .stage canvas {
   display: block;
   width: 100%;
   height: clamp(min(36vw, 690px), 100svh - 17rem, 75vw);
+  max-height: var(--greatest-height);
   cursor: ew-resize;
   touch-action: none;
   user-select: none;
@@ -35,7 +44,7 @@ main {
 
 .stage header {
   position: absolute;
-  inset: clamp(0.6rem, 1.8vw, 1.5rem) 1rem auto;
+  inset: clamp(0.6rem, 1.8cqw, 1.5rem) 1rem auto;
   text-align: center;
   pointer-events: none;
   user-select: none;
@@ -43,7 +52,7 @@ main {
 
 h1 {
   margin: 0;
-  font-size: clamp(1.4rem, 3vw, 2.6rem);
+  font-size: clamp(1.4rem, 3cqw, 2.6rem);
   font-style: italic;
   font-weight: 600;
 }
@@ -159,15 +168,15 @@ h1 {
 
 .hint {
   margin: 0.2rem 0 0;
-  font-size: clamp(0.85rem, 1.35vw, 1.2rem);
+  font-size: clamp(0.85rem, 1.35cqw, 1.2rem);
   text-wrap: balance;
 }
 
-.boat-hint { margin: 0.1rem 0 0; font-size: clamp(0.8rem, 1.15vw, 1rem); }
+.boat-hint { margin: 0.1rem 0 0; font-size: clamp(0.8rem, 1.15cqw, 1rem); }
 
 /* A low sky has room for only one line above the masts. */
 @media (max-height: 38rem) and (orientation: landscape) {
-  .hint, .boat-hint { display: inline; margin-inline: 0.15em; font-size: clamp(0.8rem, 1.35vw, 1.2rem); }
+  .hint, .boat-hint { display: inline; margin-inline: 0.15em; font-size: clamp(0.8rem, 1.35cqw, 1.2rem); }
 }
 
 .feats {
@@ -201,6 +210,8 @@ h1 {
 }
 
 @media (max-width: 40rem) {
+  /* The words in the sky don't shrink with the harbor, and mustn't cover its boats. */
+  .stage canvas { min-height: min(27vw + 6.5rem, var(--greatest-height)); }
   .panels { grid-template-columns: minmax(0, 1fr); padding-inline: 1rem; }
   /* The boats' buttons come first, so that the picture is in view while they're pressed. */
   .panels > :has(.fleet) { order: -1; }
@@ -214,8 +225,19 @@ h1 {
   .toasts { --toasts-inset: auto 1rem 1rem auto; }
 }
 
-/* A tag's letters are under 11px in a picture narrower than 1148px. The rest is for a scroll bar. */
-@media (max-width: 1200px) {
+@media (max-width: 23rem) {
+  .toolbar .segmented { flex-wrap: wrap; justify-content: center; }
+  .toolbar .segmented button { padding-inline: 0.25rem; }
+  /* A boat's state goes under her name, to leave room for her buttons. */
+  .panels .fleet li { display: grid; grid-template-columns: auto 1fr auto; row-gap: 0; }
+  .fleet .state { grid-area: 2 / 2; margin: 0; text-align: start; }
+  .fleet li::before { grid-row: span 2; }
+  .fleet .handles { grid-area: 1 / 3 / span 2; }
+}
+
+/* A tag's letters are under 11px in a picture narrower than 1148px, as it is in a window under 462px
+   high. The rest is for a scroll bar. */
+@media (max-width: 1200px), (max-height: 480px) {
   /* A row is as high with no pools as with some, so that the buttons below stay put. */
   .pool-levels {
     display: flex;

@@ -1,4 +1,5 @@
 // How the page fits windows of all sizes.
+import random
 import test_tabs { BrowserTab, css, open_blank_tab, wait }
 import ./helpers { drag, open_harbor, shows_mud, shows_water, wind_shown }
 
@@ -39,10 +40,7 @@ test "the narrowest phone doesn't scroll sideways" {
   expect not open_phone(320, 700).overflows_horizontally(css("html"))
 }
 
-type Width = Int where 320 <= it <= 4000
-type Height = Int where 300 <= it <= 2200
-
-fn expect_fit(tab: BrowserTab, width: Width, height: Height) {
+fn expect_fit(tab: BrowserTab, width: Int, height: Int) {
   tab.resize(width, height)
   picture = tab.bounding_box(css("canvas"))
   expect picture.y == 0.0 and picture.height + 44.0 <= F64(height)
@@ -54,17 +52,24 @@ fn expect_fit(tab: BrowserTab, width: Width, height: Height) {
   expect tab.bounding_box(css("h1")).y + tab.bounding_box(css("h1")).height
     <= picture.height - 13.0 * meter
 
+  // A tag's letters are 46 cm high.
+  expect 0.46 * meter >= 11.0 or tab.is_visible(css(".pool-levels"))
+
   // It's as wide as the page, unless it would then be too high.
   expect picture.width == F64(min(width, 1920)) or picture.height + 50.0 >= F64(height)
 }
 
-test "the whole harbor fits any window, with room under it for a swipe" (
-  has_touch: Bool,
-  windows: [(Width, Height); 12],
-) {
-  set_time_limit(2m)
+test "the whole harbor fits any window, with room under it for a swipe" {
+  set_time_limit(3m)
+  has_touch = each(true, false)
   tab = if has_touch { open_phone(960, 700) } else { open_harbor() }
-  for (width, height) in windows { expect_fit(tab, width, height) }
+
+  // The sizes share a tab, since opening one is slow. They lean toward the small.
+  var sizes = random.new(if has_touch { 1 } else { 2 })
+  for _ in 0..100 {
+    (widths, heights) = (1 + sizes.below(3681), 1 + sizes.below(1901))
+    expect_fit(tab, 320 + sizes.below(widths), 300 + sizes.below(heights))
+  }
 }
 
 test "it fits at each width where the styles change, when the lists have their longest words" {
@@ -74,8 +79,10 @@ test "it fits at each width where the styles change, when the lists have their l
   wait(4s)
   tab.click("Pause")
   for words in ["aground, tilted", "tugging"] { expect tab.has_text(css(".fleet"), words) }
-  for width in [320, 340, 640, 641, 1184, 1185, 1200, 1201, 1248, 1249, 1296, 1297, 1920, 4000] {
-    for height in [300, 608, 609, 2200] { expect_fit(tab, width, height) }
+  for width in [
+    320, 368, 369, 640, 641, 1184, 1185, 1200, 1201, 1248, 1249, 1296, 1297, 1920, 4000,
+  ] {
+    for height in [300, 481, 608, 609, 2200] { expect_fit(tab, width, height) }
   }
 }
 
