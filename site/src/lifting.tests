@@ -1,6 +1,7 @@
 // W and S, which heap the mud up and dig it out.
+import random
 import test_tabs { BrowserTab, wait }
-import ./helpers { drag, open_dock, open_harbor, saved, shows_mud, shows_water }
+import ./helpers { drag, open_dock, open_harbor, point_at, saved, shows_mud, shows_water }
 
 with test_tabs
 
@@ -33,4 +34,27 @@ test "S in a second tab digs from the bottom that the first tab's Undo left" {
   expect saved(second).plan[middle] == 1000
   wait(1s)
   expect shows_mud(second, 24.1, 0.8) and shows_water(second, 24.1, 4.0)
+}
+
+test "whatever either tab has done, W and S go half a meter from the bottom that was last dug" {
+  set_time_limit(3m)
+  var choices = random.new(each(1, 2, 3))
+  tabs = [open_dock(), open_harbor()]
+  tabs[0].press("w")
+  for _ in 0..40 {
+    (tab, column) = (tabs[choices.below(2)], 90 + 4 * choices.below(5))
+    x = 0.2 * F64(column) + 0.1
+    match choices.below(6) {
+      0 | 1 => drag(tab, (x, 0.3), (x, F64(choices.below(10))))
+      2 => tab.press("ctrl+z")
+      3 => wait(400ms)
+      else => {
+        (key, rise) = if choices.below(2) == 0 { ("w", 500) } else { ("s", -500) }
+        before = saved(tab).plan
+        point_at(tab, x, 0.3)
+        tab.press(key)
+        expect saved(tab).plan[column] == (before[column] + rise).clamp(500, 7500)
+      }
+    }
+  }
 }
