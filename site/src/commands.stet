@@ -26,8 +26,8 @@ pub fn press_key(event: KeyEvent) {
   match chosen {
     :spade_west => controls.walk_spade(-0.8)
     :spade_east => controls.walk_spade(0.8)
-    :heap => controls.lift_mud(0.5)
-    :dig => controls.lift_mud(-0.5)
+    :heap => controls.lift_mud(500)
+    :dig => controls.lift_mud(-500)
     :undo => controls.undo()
     :still => if not event.repeat { controls.still() }
     :pause => if not event.repeat { world.set_paused(not world.current.is_paused) }

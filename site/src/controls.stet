@@ -118,9 +118,10 @@ pub fn walk_spade(distance: F64) {
   @spade = Point(column_middle(column), meters(world.current.plan[column]))
 }
 
-pub fn lift_mud(height: F64) {
+// Only the column is passed on, since the mud's height may change when this tab catches up.
+pub fn lift_mud(rise: Int) {
   walk_spade(0.0)
-  if @spade is some(tip) { world.begin_stroke(Point(tip.x, tip.y + height)) }
+  if @spade is some(tip) { world.lift_mud(column_at(tip.x), rise) }
   walk_spade(0.0)
 }
 

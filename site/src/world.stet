@@ -1,4 +1,5 @@
 // The session that's on the page. It's all in one var, so that no handler can get round its claims.
+import ./model/basin { Column }
 import ./model/boat { Order }
 import ./model/fleet { Vessel }
 import ./model/flotilla { Hold }
@@ -27,6 +28,8 @@ pub fn still() { act(it => it.still()) }
 pub fn begin_stroke(at: Point) { act(it => it.begin_stroke(at)) }
 
 pub fn continue_stroke(from: Point, to: Point) { act(it => it.continue_stroke(from, to)) }
+
+pub fn lift_mud(column: Column, rise: Int) { act(it => it.lift_mud(column, rise)) }
 
 pub fn undo_stroke() { act(it => it.undo_stroke()) }
 

@@ -1,6 +1,7 @@
 // The harbor that's being played, with its gauge, its clock and the plan of its bottom, and the
 // other harbors as they were left.
 import extra/undo
+import ./basin { Column }
 import ./boat { Order }
 import ./fleet { Vessel }
 import ./flotilla { Hold }
@@ -9,7 +10,7 @@ import ./harbor { Harbor, follows_plan, original_boats, possible_boats }
 import ./layouts { Layout }
 import ./snapshot { Snapshot, is_sound }
 import ./spade
-import ./units { Point, step_seconds }
+import ./units { Point, column_middle, meters, step_seconds }
 
 type History = undo.History<List<Int>>
 
@@ -233,6 +234,11 @@ pub fn Session.continue_stroke(edit self, from: Point, to: Point) {
     @history.record(before)
     @before_stroke = none
   }
+}
+
+// Heaps a column up by `rise` millimeters, or digs it out if that's negative.
+pub fn Session.lift_mud(edit self, column: Column, rise: Int) {
+  @begin_stroke(Point(column_middle(column), meters(@plan[column] + rise)))
 }
 
 pub fn Session.undo_stroke(edit self) {
