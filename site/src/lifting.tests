@@ -1,7 +1,9 @@
 // W and S, which heap the mud up and dig it out.
 import random
 import test_tabs { BrowserTab, wait }
-import ./helpers { drag, open_dock, open_harbor, point_at, saved, shows_mud, shows_water }
+import ./helpers {
+  drag, open_dock, open_harbor, point_at, pools_shown, saved, shows_mud, shows_water,
+}
 
 with test_tabs
 
@@ -11,6 +13,39 @@ const middle = 120
 fn dam_the_middle(tab: BrowserTab) {
   drag(tab, (24.1, 1.0), (24.1, 7.5))
   wait(5s)
+}
+
+test "beside a steep heap, W lowers no mud and S raises none" {
+  set_time_limit(2m)
+  (walks, key, rise) = each((5, "w", 500), (3, "s", -500))
+  tab = open_dock()
+  for _ in 0..12 { tab.press("w") }
+  for _ in 0..walks { tab.press("d") }
+  before = saved(tab).plan
+  tab.press(key)
+  after = saved(tab).plan
+  expect after[middle + 4 * walks] == before[middle + 4 * walks] + rise
+  for column, bed in after { expect (bed - before[column]) * rise >= 0 }
+}
+
+test "W at the foot of Pip's bank doesn't drain her pool" {
+  set_time_limit(4m)
+  tab = open_harbor()
+  tab.click("Blow east")
+  wait(6s)
+  tab.click("Blow east")
+  wait(1m)
+  tab.press("c")
+  drag(tab, (14.3, 3.0), (14.3, 0.3))
+  wait(3s)
+  tab.press("c")
+  expect pools_shown(tab) == "A pool stands at 6.52 m."
+  before = saved(tab, harbor: "old_harbor").basin.beds[63]
+  point_at(tab, 12.7, 1.0)
+  tab.press("w")
+  wait(20s)
+  expect saved(tab, harbor: "old_harbor").basin.beds[63] == before + 500
+  expect pools_shown(tab) == "A pool stands at 6.52 m."
 }
 
 test "W in a second tab leaves the first tab's dam standing" {
