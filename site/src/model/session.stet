@@ -238,6 +238,17 @@ pub fn Session.continue_stroke(edit self, from: Point, to: Point) {
 
 // Heaps a column up by `rise` millimeters, or digs it out if that's negative.
 pub fn Session.lift_mud(edit self, column: Column, rise: Int) {
+  // Heaping lowers no mud, and digging raises none.
+  claim @plan.size == old @plan.size
+  claim every i, was in old @plan {
+    (rise < 0 or @plan[i] >= was) and (rise > 0 or @plan[i] <= was)
+  }
+
+  // The mud under the spade moves by just that much, as far as the spade can reach.
+  claim if 20 <= column < 220 and 500 <= (old @plan)[column] <= 7500 {
+    @plan[column] == min(max((old @plan)[column] + rise, 500), 7500)
+  }
+
   @begin_stroke(Point(column_middle(column), meters(@plan[column] + rise)))
 }
 
