@@ -10,7 +10,7 @@ import ./harbor { Harbor, follows_plan, original_boats, possible_boats }
 import ./layouts { Layout }
 import ./snapshot { Snapshot, is_sound }
 import ./spade
-import ./units { Point, column_middle, meters, step_seconds }
+import ./units { Point, step_seconds }
 
 type History = undo.History<List<Int>>
 
@@ -227,9 +227,13 @@ pub fn Session.begin_stroke(edit self, at: Point) {
   @continue_stroke(at, at)
 }
 
-// A stroke is one step for Undo, from the moment that it changes anything.
 pub fn Session.continue_stroke(edit self, from: Point, to: Point) {
   spade.stroke(edit @plan, from, to)
+  @record_stroke()
+}
+
+// A stroke is one step for Undo, from the moment that it changes anything.
+fn Session.record_stroke(edit self) {
   if @before_stroke is some(before) and before != @plan {
     @history.record(before)
     @before_stroke = none
@@ -249,7 +253,10 @@ pub fn Session.lift_mud(edit self, column: Column, rise: Int) {
     @plan[column] == min(max((old @plan)[column] + rise, 500), 7500)
   }
 
-  @begin_stroke(Point(column_middle(column), meters(@plan[column] + rise)))
+  @is_paused = false
+  @before_stroke = @plan
+  @plan = spade.lifted(@plan, column, rise)
+  @record_stroke()
 }
 
 pub fn Session.undo_stroke(edit self) {

@@ -68,6 +68,21 @@ test "Undo and Reset agree with a plain stack of bottoms for each harbor, and th
   expect session.harbor.basin.beds == bottoms[Int(layout)]
 }
 
+test "each lift that moves the mud is a step for Undo, which goes back 200 of them" {
+  var session = Session(:deep_dock), plans = List<List<Int>>()
+  for press in 0..201 {
+    plans.push(copy session.plan)
+    session.lift_mud(120, if press < 3 or press % 2 == 0 { 500 } else { -500 })
+  }
+
+  for plan in reverse plans[1..] {
+    session.undo_stroke()
+    expect session.plan == plan
+  }
+
+  expect not session.history.can_undo()
+}
+
 test "water that was left piled up rocks from where it lay, under boats on the same lines" {
   layout = each(Layout.all)
   var session = Session(layout)

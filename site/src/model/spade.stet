@@ -1,6 +1,6 @@
 // Shapes a plan of the bottom, which the mud then moves to meet. Heights are in millimeters.
 import ./layouts { is_quay }
-import ./units { Point, column_middle, column_width, millimeters, mix }
+import ./units { Point, column_middle, column_width, meters, millimeters, mix }
 
 const lowest_mud = 0.5
 const highest_mud = 7.5
@@ -23,6 +23,19 @@ pub fn shaped(plan: [Int], tip: Point) -> List<Int> {
     if is_quay(column) { return plan[column] }
     leeway = steepest_slope * ((column_middle(column) - tip.x).hypot(tip_radius) - tip_radius)
     plan[column].clamp(millimeters(height - leeway), millimeters(height + leeway))
+  })
+}
+
+// Moves one column up by `rise`, or down if that's negative. The mud beside it follows, but only
+// the same way, so a slope that's already steep is left standing.
+pub fn lifted(plan: [Int], column: Int, rise: Int) -> List<Int> {
+  require not is_quay(column)
+
+  height = (plan[column] + rise).clamp(lowest_bed, highest_bed)
+  var sloped = shaped(plan, Point(column_middle(column), meters(height)))
+  sloped[column] = height
+  List.filled_by(plan.size, i => {
+    if (sloped[i] - plan[i]).sign() == rise.sign() { sloped[i] } else { plan[i] }
   })
 }
 

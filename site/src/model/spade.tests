@@ -13,3 +13,8 @@ test "one long move digs an unbroken trench, and stops at the quays" {
   expect plan[20..220].all(bed => 1000 <= bed <= 1020)
   expect plan[19] == 3000 and plan[220] == 3000
 }
+
+test "on a level bottom, a lift shapes the mud just as a press of the spade does" {
+  (rise, height) = each((500, 3.5), (-500, 2.5))
+  expect lifted(level_plan, 120, rise) == shaped(level_plan, Point(24.1, height))
+}
