@@ -108,6 +108,15 @@ pub fn Boat.saved(self) -> SavedBoat {
   SavedBoat { x: @footing.x, tilt: @tilt, berth: @mooring?.berth, haul_to_go: @haul_to_go }
 }
 
+// Saving a stopped boat loses nothing that decides where it goes next. The three fields that are
+// left out are worked out afresh from its place, its tilt and its berth.
+pub proof fn comes_back_unchanged(boat: Boat, basin: Basin) {
+  require boat.is_stopped
+  claim if Boat.restored(boat.vessel, boat.saved(), basin) returns back {
+    identical(Boat { ..back, footing: boat.footing, span: boat.span, mooring: boat.mooring }, boat)
+  }
+}
+
 pub fn span_at(vessel: Vessel, x: Int, tilt: Tilt) -> Span {
   span_of(x, tilted(vessel.hull(), radians(tilt)))
 }

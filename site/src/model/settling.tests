@@ -1,0 +1,49 @@
+// How the boats settle on stilled water, after any play.
+import ./fleet { Vessel }
+import ./layouts { Layout }
+import ./session { Session }
+import ./units { Point, step_seconds }
+
+// A drag of the mud, a boat to cast off, and then a wind to blow for three seconds.
+data Turn { drag: (u8, u8, u8)?, cast_off: Vessel?, wind: i8 }
+
+fn stilled_after(layout: Layout, turns: [Turn]) -> Session {
+  var session = Session(layout)
+  for turn in turns {
+    if turn.drag is some((from, to, height)) {
+      y = F64(height) / 30.0
+      session.continue_stroke(Point(F64(from) / 5.0, y), Point(F64(to) / 5.0, y))
+    }
+
+    if turn.cast_off is some(vessel) { session.give_order(vessel, :cast_off) }
+    session.advance(3.0, F64(turn.wind) / 128.0)
+  }
+
+  session.still()
+  session
+}
+
+fn visit_another(edit session: Session) {
+  layout = copy session.layout
+  session.choose(Layout.all[(Int(layout) + 1) % 4])
+  session.choose(layout)
+}
+
+test "leaving a stilled harbor at any moment doesn't change where its boats settle" (
+  layout: Layout,
+  turns: [Turn; 2],
+  steps_before_leaving: u8,
+) {
+  set_time_limit(4m)
+  var stayed = stilled_after(layout, turns)
+  for _ in 0..steps_before_leaving { stayed.advance(step_seconds, 0.0) }
+  var left = copy stayed
+  visit_another(edit left)
+  for _ in 0..20 {
+    stayed.advance(0.5, 0.0)
+    left.advance(0.5, 0.0)
+    for i, boat in left.harbor.boats {
+      expect (boat.footing.x - stayed.harbor.boats[i].footing.x).abs() <= 50
+    }
+  }
+}
