@@ -22,6 +22,11 @@ const least_push = 0.02
 // A hand on a boat holds it this stiffly against its lines and its fenders.
 const hand_drag = 30.0
 
+// A boat that's been stopped creeps no more than this many millimeters in a step, and turns against
+// this much drag.
+const longest_creep = 5
+const creep_drag = 9.0
+
 // A haul stretches a line by this many meters, which is just enough to keep it taut.
 const hauled_stretch = 0.01
 
@@ -35,8 +40,15 @@ const highest_berth = 25_000
 // Where a boat lay when it was made fast, which decides its lines' rings and lengths.
 pub data Berth { x: Int, y: Int, tilt: Tilt }
 
-// What's kept of a boat. A loose one has no berth.
-pub data SavedBoat { x: Int, tilt: Tilt, berth: Berth?, haul_to_go: Haul = 0 }
+// What's kept of a boat. A loose one has no berth. An older save doesn't say whether she was
+// stopped, and taking it that she was can't fling her.
+pub data SavedBoat {
+  x: Int,
+  tilt: Tilt,
+  berth: Berth?,
+  haul_to_go: Haul = 0,
+  is_stopped: Bool = true,
+}
 
 pub data Mooring { berth: Berth, west_line: Line, east_line: Line }
 
@@ -54,14 +66,16 @@ pub type Boat {
   pub readonly mooring: Mooring?,
   // What's left of the hauls that have been ordered.
   pub readonly haul_to_go: Haul = 0,
-  // Stilling can leave a line stretched, which would fling it across its berth. So it's held, as if
-  // by a hand, until there's a wind or a current again.
-  is_stopped: Bool = false,
+  // Stilling can leave a line stretched, which would fling it across its berth. So it only
+  // creeps, until there's a wind or a current again.
+  is_stopped: Bool,
 }
   claim identical(@hull, @vessel.hull())
   // Its footing has its own hull, at the tilt at which it's drawn.
   claim is_turned_from(@footing.hull, @hull, radians(@tilt))
   claim @span.covers(@footing.x, @footing.hull)
+  // A stopped boat gathers no way, which a visit or a reload would take from it.
+  claim if @is_stopped { identical((@speed, @spin, @spare_meters), (0.0, 0.0, 0.0)) }
   claim every method { @vessel == old @vessel }
 
 pub spec fn Boat.is_settled(self, basin: Basin) -> Bool { is_right(@footing, basin) }
@@ -84,7 +98,7 @@ pub fn Boat.new(vessel: Vessel, basin: Basin) -> Boat {
 pub fn SavedBoat.original(vessel: Vessel, basin: Basin) -> SavedBoat {
   x = millimeters(vessel.berth)
   berth = Berth { x, y: settle(basin, x, tilted(vessel.hull(), 0.0)).y, tilt: 0 }
-  SavedBoat { x, tilt: 0, berth }
+  SavedBoat { x, tilt: 0, berth, is_stopped: false }
 }
 
 // The boat as it was saved, at rest.
@@ -101,11 +115,18 @@ pub fn Boat.restored(vessel: Vessel, saved: SavedBoat, basin: Basin) -> Boat {
     span: span_at(vessel, saved.x, saved.tilt),
     mooring: saved.berth.map(berth => Mooring(hull, berth)),
     haul_to_go: saved.haul_to_go,
+    is_stopped: saved.is_stopped,
   }
 }
 
 pub fn Boat.saved(self) -> SavedBoat {
-  SavedBoat { x: @footing.x, tilt: @tilt, berth: @mooring?.berth, haul_to_go: @haul_to_go }
+  SavedBoat {
+    x: @footing.x,
+    tilt: @tilt,
+    berth: @mooring?.berth,
+    haul_to_go: @haul_to_go,
+    is_stopped: @is_stopped,
+  }
 }
 
 // Saving a stopped boat loses nothing that decides where it goes next. The three fields that are
@@ -226,25 +247,33 @@ pub fn Boat.step(
 ) {
   claim @is_settled(basin)
   claim if (old @span).fits_in(room) { @span.fits_in(room) }
+  claim @is_stopped == (old @is_stopped and wind == 0.0 and current == 0.0)
+  claim if @is_stopped { -5 <= @footing.x - old @footing.x <= 5 }
 
   if wind != 0.0 or current != 0.0 { @is_stopped = false }
   on_mud = @weight_on_mud(basin)
-  @pitch(basin, on_mud, wind)
-  @drift(basin, on_mud, current, wind, bump, is_held or @is_stopped)
-  @move_within(basin, room)
-}
+  torque = @torque(basin, on_mud, wind)
+  if @is_stopped {
+    @move_within(basin, room, @creep(basin, on_mud, bump), torque / creep_drag)
+    return
+  }
 
-// Goes on at its speed and its spin, or stops whichever of them it has no room for.
-fn Boat.move_within(edit self, basin: Basin, room: Span) {
+  @spin += (torque - mix(2.5, 9.0, on_mud) * @spin) * step_seconds
+  @drift(basin, on_mud, current, wind, bump, is_held)
   wanted = @spare_meters + @speed * step_seconds
   distance = millimeters(wanted)
   @spare_meters = wanted - meters(distance)
+  @move_within(basin, room, distance, @spin)
+}
+
+// Goes `distance` millimeters east and turns at `spin`, or stops whichever it has no room for.
+fn Boat.move_within(edit self, basin: Basin, room: Span, distance: Int, spin: F64) {
   var x = @footing.x + @within_lines(distance, most_stretch)
   if not @span.moved(x - @footing.x).fits_in(room) { x = @footing.x }
   if x != @footing.x + distance { @speed = 0.0 }
 
   tilt =
-    (F64(@tilt) + 1e6 * @spin * step_seconds).round().to_int_clamped(-steepest_tilt, steepest_tilt)
+    (F64(@tilt) + 1e6 * spin * step_seconds).round().to_int_clamped(-steepest_tilt, steepest_tilt)
   turned = tilted(@hull, radians(tilt))
   span = span_of(x, turned)
   if span.fits_in(room) {
@@ -325,6 +354,7 @@ pub spec fn Boat.is_stopped_from(self, before: Boat) -> Bool {
     and @speed == 0.0
     and @spin == 0.0
     and @haul_to_go == 0
+    and @is_stopped
 }
 
 // The share of the boat's weight that the mud bears, which grows as the water falls away.
@@ -333,10 +363,10 @@ fn Boat.weight_on_mud(self, basin: Basin) -> F64 {
 }
 
 // Afloat, a boat lies along the water. Aground, it topples whichever way lets it sit lower.
-fn Boat.pitch(edit self, basin: Basin, on_mud: F64, wind: F64) {
+fn Boat.torque(self, basin: Basin, on_mud: F64, wind: F64) -> F64 {
   righting = 22.0 * (@water_slope(basin).atan() - 0.03 * wind - @angle())
   toppling = if on_mud > 0.0 { @lift_of_ends(basin) - 5.0 * @rise_per_radian(basin) } else { 0.0 }
-  @spin += (mix(righting, toppling, on_mud) - mix(2.5, 9.0, on_mud) * @spin) * step_seconds
+  mix(righting, toppling, on_mud)
 }
 
 // An end that topples into the water is held up by it.
@@ -360,10 +390,12 @@ fn Boat.drift(
   bump: F64,
   is_held: Bool,
 ) {
+  proved require not @is_stopped
+
   pull = @pull_of_lines()
   push = 1.1 * current - 0.5 * gravity * @water_slope(basin)
   carried = (if push.abs() < least_push { 0.0 } else { push }) - 1.1 * @speed
-  sliding = if on_mud > 0.0 { -gravity * @rise_per_meter(basin) } else { 0.0 }
+  sliding = @sliding(basin, on_mud)
   driven = if is_held {
     sliding * on_mud - hand_drag * @speed
   } else {
@@ -376,7 +408,21 @@ fn Boat.drift(
   @speed -= @speed.clamp(-grip, grip)
 
   // The cleats are above the water, so a line that snatches makes the boat nod.
-  if not @is_stopped { @spin -= 0.22 * pull * (1.0 - on_mud) * step_seconds }
+  @spin -= 0.22 * pull * (1.0 - on_mud) * step_seconds
+}
+
+// How many millimeters east a stopped boat goes in a step. It gathers no way, so this depends only
+// on where it lies.
+fn Boat.creep(edit self, basin: Basin, on_mud: F64, bump: F64) -> Int {
+  push = @pull_of_lines() + bump + @sliding(basin, on_mud) * on_mud
+  unresisted = push.abs() - mud_grip * gravity * on_mud
+  if unresisted < least_push { return 0 }
+  distance = millimeters(unresisted / hand_drag * step_seconds).clamp(1, longest_creep)
+  if push > 0.0 { distance } else { -distance }
+}
+
+fn Boat.sliding(self, basin: Basin, on_mud: F64) -> F64 {
+  if on_mud > 0.0 { -gravity * @rise_per_meter(basin) } else { 0.0 }
 }
 
 fn Boat.pull_of_lines(edit self) -> F64 {

@@ -115,6 +115,7 @@ test "a boat that's made fast stops at the end of her line, whether she's hauled
   )
   var harbor = all_loose(:deep_dock)
   harbor.give_order(:sloop, :make_fast)
+  if each(false, true) { harbor.still() }
   drag(edit harbor, vessel, to, 5)
   for _ in 0..steps_per_second {
     harbor.step(0.0, hold: Hold { vessel, x: millimeters(to) })
@@ -133,6 +134,7 @@ test "a held boat is drawn back by her line as the water falls" {
 test "no haul or push takes a boat up Pip's bank, even after it's let go" {
   (vessel, to) = each((Vessel.dinghy, 20.0), (Vessel.sloop, 0.0), (Vessel.launch, 0.0))
   var harbor = all_loose(:old_harbor)
+  if each(false, true) { harbor.still() }
   for step in 0..20 * steps_per_second {
     hold = Hold { vessel, x: millimeters(to) }
     harbor.step(0.0, hold: if step < 15 * steps_per_second { hold } else { none })
@@ -149,6 +151,7 @@ test "a stranded boat can be hauled down a slope and off it, but not up it" {
   (dry, room) = (Basin(slope, -9000), Span { west: -48_000, east: 96_000 })
   var boat = Boat(vessel, dry)
   boat.obey(:cast_off)
+  if each(false, true) { boat.stop(dry) }
   for _ in 0..5 * steps_per_second { boat.step(dry, 0.0, 0.0) }
   stranded = copy boat.footing
   downhill = haul_step * fall.sign()
@@ -174,6 +177,7 @@ test "a boat that's hauled over level mud stops at the foot of a bank" {
   (dry, room) = (Basin(beds, 0), Span { west: -48_000, east: 96_000 })
   var boat = Boat(vessel, dry)
   boat.obey(:cast_off)
+  if each(false, true) { boat.stop(dry) }
   for _ in 0..5 * steps_per_second { boat.step(dry, 0.0, 0.0, room: room) }
   stranded = copy boat.footing
   for _ in 0..15 * steps_per_second {

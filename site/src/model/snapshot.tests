@@ -94,6 +94,15 @@ test "handled boats open as they were saved" {
   expect reopened(json.encode(saved)) == saved and saved.boats != original_boats(:deep_dock)
 }
 
+test "boats that were saved before it was kept whether they're stopped aren't flung" {
+  var session = Session(:deep_dock)
+  session.advance(3.0, -1.0)
+  session.still()
+  stilled = session.snapshot(:deep_dock)
+  older = json.encode(stilled).replace(`,"is_stopped":true`, "")
+  expect not older.contains("is_stopped") and reopened(older) == stilled
+}
+
 type Misplacing =
   | none_saved
   | three

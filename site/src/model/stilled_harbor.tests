@@ -1,4 +1,5 @@
 // What stilling does to a harbor's water and boats.
+import ./boat { SavedBoat }
 import ./fleet { Vessel }
 import ./flotilla
 import ./harbor { Harbor }
@@ -90,7 +91,8 @@ test "whatever was dug and blown, stilled water stays at rest, and the boats are
 
     before = copy harbor
     harbor.still()
-    expect harbor.saved_boats() == before.saved_boats()
+    expect harbor.saved_boats()
+      == before.saved_boats().map(boat => SavedBoat { ..boat, is_stopped: true })
     stilled = copy harbor.basin
     blow(edit harbor, 0.0, 1)
     expect harbor.basin == stilled and harbor.currents.are_still()
