@@ -1,6 +1,6 @@
 // How the boats settle on stilled water.
 import test_tabs { wait }
-import ./helpers { open_dock, places, reload }
+import ./helpers { drag, open_dock, open_harbor, places, reload, states }
 
 with test_tabs
 
@@ -26,4 +26,18 @@ test "stretched lines draw the boats in just as far, whether you stay, visit or 
   }
 
   expect places(tab)[0] >= 6160 and places(tab)[1] >= 14_760
+}
+
+test "a boat that's barely touching the mud keeps one row on stilled water" {
+  set_time_limit(4m)
+  (harbor, from, to) =
+    each(("Old Harbor", (8.0, 5.5), (8.0, 7.0)), ("The Saltings", (17.0, 0.5), (17.0, 0.5)))
+  tab = open_harbor()
+  tab.click(harbor)
+  drag(tab, from, to)
+  wait(10s)
+  tab.press("c")
+  wait(30s)
+  rows = states(tab)
+  always(() => states(tab) == rows, () => wait(1m))
 }
