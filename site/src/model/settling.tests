@@ -1,5 +1,6 @@
 // How the boats settle on stilled water, after any play.
 import ./fleet { Vessel }
+import ./footing { Footing }
 import ./layouts { Layout }
 import ./session { Session }
 import ./units { Point, step_seconds }
@@ -45,5 +46,25 @@ test "leaving a stilled harbor at any moment doesn't change where its boats sett
     for i, boat in left.harbor.boats {
       expect (boat.footing.x - stayed.harbor.boats[i].footing.x).abs() <= 50
     }
+  }
+}
+
+// All that a boat's row and her picture go by.
+fn poses(session: Session) -> List<(Footing, Int, Bool)> {
+  session.harbor.boats.map(boat => (boat.footing, Int(boat.tilt), boat.is_tugging()))
+}
+
+test "30 s after a stilling, no boat moves by a hair, even after a visit elsewhere" (
+  layout: Layout,
+  turns: [Turn; 2],
+) {
+  set_time_limit(4m)
+  var session = stilled_after(layout, turns)
+  session.advance(30.0, 0.0)
+  settled = poses(session)
+  for step in 0..240 {
+    if step == 120 { visit_another(edit session) }
+    session.advance(step_seconds, 0.0)
+    expect poses(session) == settled
   }
 }
