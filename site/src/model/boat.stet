@@ -6,7 +6,7 @@ import ./footing { Footing, Offset, bed_at, height_on_mud, is_right, settle, sur
 import ./mooring { Line, most_stretch, ring_east_of, ring_west_of }
 import ./room { Span, between_quays, fender, span_of }
 import ./spade { lowest_bed }
-import ./units { Point, gravity, meters, millimeters, mix, ramp, step_seconds }
+import ./units { Point, gravity, meters, millimeters, mix, ramp, step_seconds, steps_per_second }
 
 // A tilt is in millionths of a radian, counterclockwise. It's a whole number, as a place is, so
 // that a hull which had room when it was saved has just the same when it's read.
@@ -26,6 +26,15 @@ const hand_drag = 30.0
 // this much drag.
 const longest_creep = 5
 const creep_drag = 9.0
+
+// The mud holds a stopped boat against a weaker torque than this, in rad/s². Otherwise one that's
+// barely touching it would be tipped clear and back again.
+const least_torque = 0.07
+
+// Whole millimeters can still keep a hull trembling between two pushes. So a stopped boat that's
+// left alone has only this many steps in which to settle.
+const settling_steps = 25 * steps_per_second
+pub type SettlingSteps = Int where 0 <= it <= settling_steps
 
 // A haul stretches a line by this many meters, which is just enough to keep it taut.
 const hauled_stretch = 0.01
@@ -48,6 +57,7 @@ pub data SavedBoat {
   berth: Berth?,
   haul_to_go: Haul = 0,
   is_stopped: Bool = true,
+  steps_to_settle: SettlingSteps = settling_steps,
 }
 
 pub data Mooring { berth: Berth, west_line: Line, east_line: Line }
@@ -68,7 +78,8 @@ pub type Boat {
   pub readonly haul_to_go: Haul = 0,
   // Stilling can leave a line stretched, which would fling it across its berth. So it only
   // creeps, until there's a wind or a current again.
-  is_stopped: Bool,
+  pub readonly is_stopped: Bool,
+  pub readonly steps_to_settle: SettlingSteps,
 }
   claim identical(@hull, @vessel.hull())
   // Its footing has its own hull, at the tilt at which it's drawn.
@@ -116,6 +127,7 @@ pub fn Boat.restored(vessel: Vessel, saved: SavedBoat, basin: Basin) -> Boat {
     mooring: saved.berth.map(berth => Mooring(hull, berth)),
     haul_to_go: saved.haul_to_go,
     is_stopped: saved.is_stopped,
+    steps_to_settle: saved.steps_to_settle,
   }
 }
 
@@ -126,6 +138,7 @@ pub fn Boat.saved(self) -> SavedBoat {
     berth: @mooring?.berth,
     haul_to_go: @haul_to_go,
     is_stopped: @is_stopped,
+    steps_to_settle: @steps_to_settle,
   }
 }
 
@@ -188,6 +201,7 @@ pub fn Boat.obey(edit self, order: Order) {
       and identical(mooring.east_line.ring.x, meters(ring_east_of(@footing.x + east.x)))
   }
 
+  @steps_to_settle = settling_steps
   match order {
     :cast_off => @mooring = none
     :make_fast => if @mooring is none {
@@ -251,10 +265,22 @@ pub fn Boat.step(
   claim if @is_stopped { -5 <= @footing.x - old @footing.x <= 5 }
 
   if wind != 0.0 or current != 0.0 { @is_stopped = false }
+  @steps_to_settle = if @is_stopped and not is_held {
+    max(@steps_to_settle - 1, 0)
+  } else {
+    settling_steps
+  }
+
   on_mud = @weight_on_mud(basin)
   torque = @torque(basin, on_mud, wind)
   if @is_stopped {
-    @move_within(basin, room, @creep(basin, on_mud, bump), torque / creep_drag)
+    spin = if @footing.is_aground and torque.abs() < least_torque {
+      0.0
+    } else {
+      torque / creep_drag
+    }
+
+    @move_within(basin, room, @creep(basin, on_mud, bump), spin)
     return
   }
 
@@ -332,10 +358,20 @@ fn Boat.within_lines(self, distance: Int, stretch: F64) -> Int {
   distance.sign() * min(distance.abs(), leeway)
 }
 
+// The mud or the water has changed under it.
 pub fn Boat.resettle(edit self, basin: Basin) {
   claim @is_settled(basin) and @span == old @span
 
   @footing = settle(basin, @footing.x, @footing.hull)
+  @steps_to_settle = settling_steps
+}
+
+// Takes a step without drifting or turning. Its lines still go taut or slack, and stop quivering.
+pub fn Boat.lie_still(edit self, basin: Basin) {
+  claim @is_settled(basin) and @span == old @span
+
+  @footing = settle(basin, @footing.x, @footing.hull)
+  _ = @pull_of_lines()
 }
 
 // It stays where it is, and rises or falls to the water that's there now.
@@ -355,6 +391,7 @@ pub spec fn Boat.is_stopped_from(self, before: Boat) -> Bool {
     and @spin == 0.0
     and @haul_to_go == 0
     and @is_stopped
+    and @steps_to_settle == 25 * 120
 }
 
 // The share of the boat's weight that the mud bears, which grows as the water falls away.

@@ -78,13 +78,50 @@ fn room_of(boats: [Boat], index: Int) -> Span {
   }
 }
 
+// Each is still stopped, with a step less in which to settle. If none had any left, none has
+// drifted or turned.
+pub spec fn have_settled_a_step(before: [Boat], after: [Boat]) -> Bool {
+  require before.size == after.size
+
+  every i, boat in after {
+    has_counted_down(before[i], boat)
+      and if before.all(other => other.steps_to_settle == 0) {
+        boat.footing.x == before[i].footing.x and boat.tilt == before[i].tilt
+      }
+  }
+}
+
+spec fn has_counted_down(before: Boat, after: Boat) -> Bool {
+  after.is_stopped
+    and after.haul_to_go == 0
+    and after.steps_to_settle == max(before.steps_to_settle - 1, 0)
+}
+
+// All the boats are stopped, and there's no wind, current or haul to move them.
+pub spec fn are_left_alone(boats: [Boat], currents: Currents, wind: F64, hold: Hold?) -> Bool {
+  wind == 0.0
+    and currents.are_still()
+    and hold is none
+    and every boat in boats { boat.is_stopped and boat.haul_to_go == 0 }
+}
+
 pub fn step(edit boats: List<Boat>, basin: Basin, currents: Currents, wind: F64, hold: Hold?) {
   proved require are_in_order(boats)
   claim are_sound(boats, basin)
+  spec is_left_alone = are_left_alone(old boats, currents, wind, hold)
+  claim if is_left_alone { have_settled_a_step(old boats, boats) }
+
+  // They come to rest together, since one that's still settling may have to push another.
+  is_calm = wind == 0.0 and currents.are_still() and hold is none
+  if is_calm and boats.all(boat => boat.steps_to_settle == 0 and boat.haul_to_go == 0) {
+    for edit boat in boats { boat.lie_still(basin) }
+    return
+  }
 
   drift(edit boats, basin, currents, wind, hold)
   for i in 0..boats.size {
     invariant are_sound(boats, basin)
+    invariant if is_left_alone { have_settled_a_step(old boats, boats) }
 
     (start, to_go) = (boats[i].footing.x, boats[i].haul_to_go)
     hand = hand_on(boats[i], hold)
@@ -103,11 +140,20 @@ fn hand_on(boat: Boat, hold: Hold?) -> Int? {
 fn drift(edit boats: List<Boat>, basin: Basin, currents: Currents, wind: F64, hold: Hold?) {
   proved require are_in_order(boats)
   claim are_sound(boats, basin)
+  spec is_left_alone = are_left_alone(old boats, currents, wind, hold)
+  claim if is_left_alone {
+    every i, boat in boats { has_counted_down((old boats)[i], boat) }
+  }
 
   // These are all found before any boat moves, so that two boats push each other equally hard.
   bumps = List.filled_by(boats.size, i => bump_on(boats, i))
   for i, bump in bumps {
     invariant are_in_order(boats) and every done in 0..i { boats[done].is_settled(basin) }
+    invariant if is_left_alone {
+      every done in 0..i { has_counted_down((old boats)[done], boats[done]) }
+    }
+
+    invariant every later in i..boats.size { identical(boats[later], (old boats)[later]) }
 
     (room, current) = (room_of(boats, i), currents.speed_at(boats[i].place().x))
     is_held = hand_on(boats[i], hold) is not none or boats[i].haul_to_go != 0

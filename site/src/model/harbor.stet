@@ -119,6 +119,11 @@ pub fn Harbor.step(edit self, wanted_wind: F64, hold: Hold? = none) {
   claim identical(@wind, next_wind(old @wind, wanted_wind))
   claim if old @is_at_rest() and wanted_wind == 0.0 { @is_at_rest() and @basin == old @basin }
 
+  // Stopped boats that are left alone on such water run out of time to settle, and then lie still.
+  claim if old (@is_at_rest() and flotilla.are_left_alone(@boats, @currents, wanted_wind, hold)) {
+    flotilla.have_settled_a_step(old @boats, @boats)
+  }
+
   @wind = next_wind(@wind, wanted_wind)
   @wind_run += @wind * step_seconds
   @currents.step(edit @basin, @wind)

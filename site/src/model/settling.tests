@@ -1,5 +1,6 @@
 // How the boats settle on stilled water, after any play.
 import ./fleet { Vessel }
+import ./flotilla { Hold }
 import ./footing { Footing }
 import ./layouts { Layout }
 import ./session { Session }
@@ -67,4 +68,42 @@ test "30 s after a stilling, no boat moves by a hair, even after a visit elsewhe
     session.advance(step_seconds, 0.0)
     expect poses(session) == settled
   }
+}
+
+fn settled_dock() -> Session {
+  var session = Session(:deep_dock)
+  session.give_order(:trawler, :cast_off)
+  session.still()
+  session.advance(30.0, 0.0)
+  session
+}
+
+test "a boat that has come to rest still answers to a button, a drag and the wind" {
+  var session = settled_dock()
+  match each("button", "drag", "wind") {
+    "button" => {
+      session.give_order(:trawler, :haul_east)
+      session.advance(2.0, 0.0)
+    }
+    "drag" => session.advance(2.0, 0.0, hold: Hold { vessel: :trawler, x: 27_900 })
+    else => session.advance(2.0, 1.0)
+  }
+
+  expect session.harbor.boats[2].footing.x >= 27_900
+}
+
+test "a stranded boat that has come to rest settles afresh when the dry mud under her is dug" {
+  var session = Session(:saltings)
+  session.continue_stroke(Point(4.0, 0.5), Point(44.0, 0.5))
+  session.continue_stroke(Point(21.0, 7.5), Point(33.0, 7.5))
+  session.advance(3.0, 0.0)
+  session.still()
+  session.advance(30.0, 0.0)
+  tilt = copy session.harbor.boats[2].tilt
+
+  // Her keel lies on the mud from 26 m to 28.5 m, and this digs under its after half.
+  for column in [126, 130, 134] { session.lift_mud(column, -500) }
+  session.advance(5.0, 0.0)
+  expect session.harbor.is_at_rest()
+  expect session.harbor.boats[2].tilt > tilt + 20_000
 }

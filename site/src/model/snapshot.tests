@@ -99,7 +99,7 @@ test "boats that were saved before it was kept whether they're stopped aren't fl
   session.advance(3.0, -1.0)
   session.still()
   stilled = session.snapshot(:deep_dock)
-  older = json.encode(stilled).replace(`,"is_stopped":true`, "")
+  older = json.encode(stilled).replace(`,"is_stopped":true,"steps_to_settle":3000`, "")
   expect not older.contains("is_stopped") and reopened(older) == stilled
 }
 

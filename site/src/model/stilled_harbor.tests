@@ -91,8 +91,8 @@ test "whatever was dug and blown, stilled water stays at rest, and the boats are
 
     before = copy harbor
     harbor.still()
-    expect harbor.saved_boats()
-      == before.saved_boats().map(boat => SavedBoat { ..boat, is_stopped: true })
+    expect harbor.saved_boats() == before.saved_boats()
+      .map(boat => SavedBoat { ..boat, is_stopped: true, steps_to_settle: 3000 })
     stilled = copy harbor.basin
     blow(edit harbor, 0.0, 1)
     expect harbor.basin == stilled and harbor.currents.are_still()
