@@ -1,6 +1,6 @@
 // How the page fits windows of all sizes.
 import random
-import test_tabs { BrowserTab, css, open_blank_tab, wait }
+import test_tabs { BrowserTab, css, open_blank_tab, role, wait }
 import ./helpers { drag, open_harbor, shows_mud, shows_water, wind_shown }
 
 with test_tabs
@@ -93,4 +93,30 @@ test "a drag digs where the pointer is, in a window of any shape" {
   drag(tab, (22.0, 1.5), (22.0, 5.0))
   wait(2s)
   expect shows_mud(tab, 22.0, 4.6) and shows_water(tab, 22.0, 5.4) and shows_water(tab, 24.0, 4.6)
+}
+
+// Whether a part of Help is wholly inside both the dialog and the window.
+fn shows_in_help(tab: BrowserTab, part: Str, height: Int) -> Bool {
+  (dialog, box) = (tab.bounding_box(role(:dialog)), tab.bounding_boxes(part)[0])
+  max(dialog.y, 0.0) <= box.y and box.y + box.height <= min(dialog.y + dialog.height, F64(height))
+}
+
+fn is_help_at_top(tab: BrowserTab, height: Int) -> Bool {
+  shows_in_help(tab, css("dialog h2"), height)
+    and shows_in_help(tab, css("dialog strong", text: "Drag the sky"), height)
+}
+
+test "Help opens at its top in a short window, even after it was scrolled down and closed" {
+  set_time_limit(2m)
+  (width, height) = each((844, 340), (390, 664), (1366, 650))
+  tab = open_phone(width, height)
+  for _ in 0..2 {
+    tab.click("Help")
+    wait(400ms)
+    expect is_help_at_top(tab, height)
+    tab.scroll_by(role(:dialog), 0.0, 2000.0)
+    wait(400ms)
+    expect shows_in_help(tab, "Close", height)
+    tab.click("Close")
+  }
 }
