@@ -1,6 +1,6 @@
 // How the page fits windows of all sizes.
 import random
-import test_tabs { BrowserTab, css, open_blank_tab, role, wait }
+import test_tabs { BrowserTab, becomes_true, css, open_blank_tab, role, wait }
 import ./helpers { drag, open_harbor, shows_mud, shows_water, wind_shown }
 
 with test_tabs
@@ -119,4 +119,28 @@ test "Help opens at its top in a short window, even after it was scrolled down a
     expect shows_in_help(tab, "Close", height)
     tab.click("Close")
   }
+}
+
+test "in any window, Help opens at its top, and the keys reach its end and close it" {
+  set_time_limit(3m)
+  tab = open_harbor()
+  var sizes = random.new(3)
+  for round in 0..16 {
+    height = 300 + sizes.below(700)
+    tab.resize(320 + sizes.below(1200), height)
+    if round % 2 == 0 { tab.click("Help") } else { tab.press("?") }
+    wait(400ms)
+    expect is_help_at_top(tab, height)
+    tab.press(if round % 4 < 2 { "end" } else { "tab" })
+    expect becomes_true(2s, () => shows_in_help(tab, "Close", height))
+    tab.press(if round % 4 == 3 { "enter" } else { "escape" })
+    expect tab.count(role(:dialog)) == 0
+  }
+}
+
+test "a finger scrolls Help" {
+  tab = open_phone(844, 340)
+  tab.click("Help")
+  for _ in 0..4 { swipe(tab, 422.0, 290.0, 50.0) }
+  expect shows_in_help(tab, "Close", 340) and not is_help_at_top(tab, 340)
 }
