@@ -268,5 +268,5 @@ h1 {
   }
 }
 
-dialog h2 { font-family: var(--font-heading); font-size: 1.4rem; }
+dialog h2 { font-family: var(--font-heading); font-size: 1.4rem; outline: none; }
 dialog p { color: inherit; }

@@ -46,7 +46,8 @@ pub view Help() {
   </button>
   if @shows_help {
     <dialog.Dialog aria-label="How to play" on.close={@shows_help = false}>
-      <h2>"How to play"</h2>
+      // Otherwise Close would get the focus, and a short window would scroll down to it.
+      <h2 tabindex="-1" autofocus>"How to play"</h2>
       <p>
         <strong>"Drag the sky"</strong>
         " to blow, or hold ← or →. A longer drag blows harder. Let go, and the wind drops."

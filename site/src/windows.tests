@@ -15,10 +15,11 @@ fn open_phone(width: Int, height: Int) -> BrowserTab {
   tab
 }
 
-// Slides a finger up the window, between two distances from its top.
-fn swipe(tab: BrowserTab, x: F64, from: F64, to: F64) {
-  tab.finger_down(css("main"), x, from - tab.bounding_box(css("main")).y)
-  tab.finger_move(css("main"), x, to - tab.bounding_box(css("main")).y)
+// Slides a finger up the middle of an element, between two distances from the window's top.
+fn swipe(tab: BrowserTab, target: Str, from: F64, to: F64) {
+  box = tab.bounding_box(target)
+  tab.finger_down(target, box.width / 2.0, from - box.y)
+  tab.finger_move(target, box.width / 2.0, to - box.y)
   tab.finger_up()
   wait(400ms)
 }
@@ -30,7 +31,7 @@ test "on a phone held sideways, a swipe under the picture scrolls to the toolbar
   picture = tab.bounding_box(css("canvas"))
   expect picture.y + picture.height + 44.0 <= F64(height)
   expect shows_mud(tab, 27.0, 1.8) and shows_water(tab, 27.0, 2.3)
-  swipe(tab, F64(width) / 2.0, F64(height) - 10.0, 100.0)
+  swipe(tab, css("main"), F64(height) - 10.0, 100.0)
   toolbar = tab.bounding_box(css(".toolbar"))
   expect 0.0 <= toolbar.y and toolbar.y + toolbar.height <= F64(height)
   expect tab.is_disabled("Undo") and wind_shown(tab) == "Calm"
@@ -141,6 +142,6 @@ test "in any window, Help opens at its top, and the keys reach its end and close
 test "a finger scrolls Help" {
   tab = open_phone(844, 340)
   tab.click("Help")
-  for _ in 0..4 { swipe(tab, 422.0, 290.0, 50.0) }
+  for _ in 0..4 { swipe(tab, role(:dialog), 290.0, 50.0) }
   expect shows_in_help(tab, "Close", 340) and not is_help_at_top(tab, 340)
 }
