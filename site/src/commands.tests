@@ -59,6 +59,18 @@ test "the help lists the keys, and leaves none stuck down" {
   expect tab.count(role(:dialog)) == 0 and wind_shown(tab) == "Calm"
 }
 
+test "the letter keys do nothing while Shift is held, and the buttons still work" {
+  tab = open_harbor()
+  tab.key_down("shift")
+  tab.key_down("right")
+  wait(1s)
+  for key in ["c", "p", "w", "s"] { tab.press(key) }
+  expect wind_shown(tab) == "Fresh breeze, 12 kn →" and tab.is_disabled("Undo")
+  expect tab.attribute("Pause", "aria-pressed") == "false"
+  tab.click("Still the water")
+  expect wind_shown(tab) == "Calm"
+}
+
 test "holding P pauses once" {
   tab = open_harbor()
   tab.key_down("p")
