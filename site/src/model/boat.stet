@@ -25,7 +25,7 @@ const hand_drag = 30.0
 // A boat that's been stopped creeps no more than this many millimeters in a step, and turns against
 // this much drag.
 const longest_creep = 5
-const creep_drag = 9.0
+const turning_drag = 9.0
 
 // The mud holds a stopped boat against a weaker torque than this, in rad/s². Otherwise one that's
 // barely touching it would be tipped clear and back again.
@@ -274,12 +274,8 @@ pub fn Boat.step(
   on_mud = @weight_on_mud(basin)
   torque = @torque(basin, on_mud, wind)
   if @is_stopped {
-    spin = if @footing.is_aground and torque.abs() < least_torque {
-      0.0
-    } else {
-      torque / creep_drag
-    }
-
+    is_stuck = @footing.is_aground and torque.abs() < least_torque
+    spin = if is_stuck { 0.0 } else { torque / turning_drag }
     @move_within(basin, room, @creep(basin, on_mud, bump), spin)
     return
   }

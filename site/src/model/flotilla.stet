@@ -108,8 +108,7 @@ pub spec fn are_left_alone(boats: [Boat], currents: Currents, wind: F64, hold: H
 pub fn step(edit boats: List<Boat>, basin: Basin, currents: Currents, wind: F64, hold: Hold?) {
   proved require are_in_order(boats)
   claim are_sound(boats, basin)
-  spec is_left_alone = are_left_alone(old boats, currents, wind, hold)
-  claim if is_left_alone { have_settled_a_step(old boats, boats) }
+  claim if are_left_alone(old boats, currents, wind, hold) { have_settled_a_step(old boats, boats) }
 
   // They come to rest together, since one that's still settling may have to push another.
   is_calm = wind == 0.0 and currents.are_still() and hold is none
@@ -121,7 +120,6 @@ pub fn step(edit boats: List<Boat>, basin: Basin, currents: Currents, wind: F64,
   drift(edit boats, basin, currents, wind, hold)
   for i in 0..boats.size {
     invariant are_sound(boats, basin)
-    invariant if is_left_alone { have_settled_a_step(old boats, boats) }
 
     (start, to_go) = (boats[i].footing.x, boats[i].haul_to_go)
     hand = hand_on(boats[i], hold)
@@ -140,8 +138,7 @@ fn hand_on(boat: Boat, hold: Hold?) -> Int? {
 fn drift(edit boats: List<Boat>, basin: Basin, currents: Currents, wind: F64, hold: Hold?) {
   proved require are_in_order(boats)
   claim are_sound(boats, basin)
-  spec is_left_alone = are_left_alone(old boats, currents, wind, hold)
-  claim if is_left_alone {
+  claim if are_left_alone(old boats, currents, wind, hold) {
     every i, boat in boats { has_counted_down((old boats)[i], boat) }
   }
 
@@ -149,11 +146,6 @@ fn drift(edit boats: List<Boat>, basin: Basin, currents: Currents, wind: F64, ho
   bumps = List.filled_by(boats.size, i => bump_on(boats, i))
   for i, bump in bumps {
     invariant are_in_order(boats) and every done in 0..i { boats[done].is_settled(basin) }
-    invariant if is_left_alone {
-      every done in 0..i { has_counted_down((old boats)[done], boats[done]) }
-    }
-
-    invariant every later in i..boats.size { identical(boats[later], (old boats)[later]) }
 
     (room, current) = (room_of(boats, i), currents.speed_at(boats[i].place().x))
     is_held = hand_on(boats[i], hold) is not none or boats[i].haul_to_go != 0
