@@ -70,6 +70,15 @@ test "30 s after a stilling, no boat moves by a hair, even after a visit elsewhe
   }
 }
 
+test "boats that a gale left tilted have righted themselves within seconds of a stilling" {
+  var session = Session(:deep_dock)
+  session.advance(3.0, each(-1.0, 1.0))
+  session.still()
+  expect session.harbor.boats.any(boat => boat.angle().abs() > 0.05)
+  session.advance(5.0, 0.0)
+  expect session.harbor.boats.all(boat => boat.angle().abs() < 0.001 and not boat.is_tugging())
+}
+
 fn settled_dock() -> Session {
   var session = Session(:deep_dock)
   session.give_order(:trawler, :cast_off)
