@@ -93,3 +93,27 @@ test "whatever either tab has done, W and S go half a meter from the bottom that
     }
   }
 }
+
+test "A and D stop the spade at the quays, which W and S leave alone" {
+  set_time_limit(2m)
+  tab = open_dock()
+  for _ in 0..30 { tab.press("a") }
+  tab.press("w")
+  for _ in 0..60 { tab.press("d") }
+  tab.press("s")
+  wait(2s)
+
+  // These are the columns at 3.9 m, 4.1 m, 43.9 m and 44.1 m.
+  beds = saved(tab).basin.beds
+  expect [19, 20, 219, 220].map(column => beds[column]) == [8400, 2000, 1000, 8400]
+}
+
+test "S stops at half a meter, and a press that moves no mud is no step for Undo" {
+  set_time_limit(2m)
+  tab = open_dock()
+  for (key, height) in [("s", 1000), ("s", 500), ("s", 500), ("ctrl+z", 1000), ("ctrl+z", 1500)] {
+    tab.press(key)
+    wait(1400ms)
+    expect saved(tab).basin.beds[middle] == height and tab.is_disabled("Undo") == (height == 1500)
+  }
+}

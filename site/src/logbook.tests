@@ -1,5 +1,5 @@
 import test_tabs { css, wait }
-import ./helpers { drag, open_harbor }
+import ./helpers { drag, open_dock, open_harbor, reload }
 
 with test_tabs
 
@@ -34,4 +34,33 @@ test "two tabs that log feats at the same time keep them all" {
   wait(4s)
   expect first.has_text(css(".feats .done"), "Ground three boats at once")
   expect first.texts(css(".feats .done")) == second.texts(css(".feats .done"))
+}
+
+test "the page warns that it can't save the logbook, but not that it can't save a harbor" {
+  set_time_limit(2m)
+  warning = "Your changes couldn't be saved on this device."
+  tab = open_dock()
+  tab.set_storage_full(true)
+  tab.press("s")
+  always(() => not tab.screen().contains(warning), () => wait(3s))
+  tab.click("Old Harbor")
+  tab.click("Blow east")
+  wait(5s)
+  expect tab.texts(css(".score")) == ["1 of 10"] and tab.screen().contains(warning)
+}
+
+test "the last feat fills the logbook, and the line in the sky says so" {
+  set_time_limit(2m)
+  tab = open_harbor()
+  tab.store(
+    :local,
+    "logbook",
+    `{"done":["time","perch","trap","flood","strand","quicken","slow","free_pip","raft"]}`,
+  )
+  reload(tab)
+  expect tab.texts(css(".score")) == ["9 of 10"]
+  tab.click("Blow east")
+  wait(5s)
+  expect tab.texts(css(".score")) == ["10 of 10"]
+  expect tab.texts(css(".hint")) == ["Your logbook is full. Drag the sky or the mud as you please."]
 }

@@ -145,3 +145,18 @@ test "a finger scrolls Help" {
   for _ in 0..4 { swipe(tab, role(:dialog), 290.0, 50.0) }
   expect shows_in_help(tab, "Close", 340) and not is_help_at_top(tab, 340)
 }
+
+test "a narrow or a low window lists the pools, and only an upright phone is told to turn" {
+  set_time_limit(2m)
+  (list, advice) = (css(".pool-levels"), "Turn your phone sideways for a bigger harbor.")
+  tab = open_phone(390, 664)
+  expect tab.is_visible(list) and tab.texts(list) == ["Pool 6.00 m"]
+  tab.click("Deep Dock")
+  expect tab.texts(list) == ["No pools"] and tab.is_visible(advice)
+  tab.resize(844, 390)
+  expect not tab.is_visible(advice)
+  tab.resize(1366, 480)
+  expect tab.is_visible(list)
+  tab.resize(1366, 481)
+  expect not tab.is_visible(list)
+}

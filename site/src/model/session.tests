@@ -161,3 +161,18 @@ test "no play leaves boats that would be refused, and a visit elsewhere changes 
       == before[i].lines().map(line => (line.ring, line.length))
   }
 }
+
+test "a lift in the middle of a drag begins a step for Undo, which the rest of the drag shares" {
+  // A press at 1.5 m moves no mud, and after one at 7.5 m, nor does the lift.
+  (height, steps) = each((1.5, 1), (3.0, 2), (7.5, 2))
+  var session = Session(:deep_dock)
+  session.begin_stroke(Point(24.1, height))
+  session.lift_mud(120, 500)
+  session.continue_stroke(Point(24.1, height), Point(30.0, 4.0))
+  for _ in 0..steps {
+    expect session.plan != Layout.deep_dock.basin().beds
+    session.undo_stroke()
+  }
+
+  expect session.plan == Layout.deep_dock.basin().beds and not session.history.can_undo()
+}
