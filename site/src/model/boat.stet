@@ -1,8 +1,10 @@
 // A boat. The forces here only propose how it should drift and tilt. It goes only where it has
-// room, and its height is always left to `settle`.
+// room, and its height is always left to `footing_at`.
 import ./basin { Basin }
 import ./fleet { Vessel }
-import ./footing { Footing, Offset, bed_at, height_on_mud, is_right, settle, surface_at }
+import ./footing {
+  Footing, Offset, bed_at, height_on_mud, floats_or_rests_on_mud, footing_at, surface_at,
+}
 import ./mooring { Line, most_stretch, ring_east_of, ring_west_of }
 import ./room { Span, between_quays, fender, span_of }
 import ./spade { lowest_bed }
@@ -89,7 +91,9 @@ pub type Boat {
   claim if @is_stopped { identical((@speed, @spin, @spare_meters), (0.0, 0.0, 0.0)) }
   claim every method { @vessel == old @vessel }
 
-pub spec fn Boat.is_settled(self, basin: Basin) -> Bool { is_right(@footing, basin) }
+pub spec fn Boat.floats_or_rests_on_mud(self, basin: Basin) -> Bool {
+  floats_or_rests_on_mud(@footing, basin)
+}
 
 // Every point has been turned counterclockwise about the middle of the waterline.
 spec fn is_turned_from(turned: [Offset], hull: [Point], angle: F64) -> Bool {
@@ -100,7 +104,7 @@ spec fn is_turned_from(turned: [Offset], hull: [Point], angle: F64) -> Bool {
 }
 
 pub fn Boat.new(vessel: Vessel, basin: Basin) -> Boat {
-  claim result.vessel == vessel and result.is_settled(basin)
+  claim result.vessel == vessel and result.floats_or_rests_on_mud(basin)
 
   Boat.restored(vessel, SavedBoat.original(vessel, basin), basin)
 }
@@ -108,13 +112,13 @@ pub fn Boat.new(vessel: Vessel, basin: Basin) -> Boat {
 // Made fast in its original berth.
 pub fn SavedBoat.original(vessel: Vessel, basin: Basin) -> SavedBoat {
   x = millimeters(vessel.berth)
-  berth = Berth { x, y: settle(basin, x, tilted(vessel.hull(), 0.0)).y, tilt: 0 }
+  berth = Berth { x, y: footing_at(basin, x, tilted(vessel.hull(), 0.0)).y, tilt: 0 }
   SavedBoat { x, tilt: 0, berth, is_stopped: false }
 }
 
 // The boat as it was saved, at rest.
 pub fn Boat.restored(vessel: Vessel, saved: SavedBoat, basin: Basin) -> Boat {
-  claim result.vessel == vessel and result.is_settled(basin)
+  claim result.vessel == vessel and result.floats_or_rests_on_mud(basin)
   claim result.saved() == saved and result.span == span_at(vessel, saved.x, saved.tilt)
 
   hull = vessel.hull()
@@ -122,7 +126,7 @@ pub fn Boat.restored(vessel: Vessel, saved: SavedBoat, basin: Basin) -> Boat {
     vessel,
     hull,
     tilt: saved.tilt,
-    footing: settle(basin, saved.x, tilted(hull, radians(saved.tilt))),
+    footing: footing_at(basin, saved.x, tilted(hull, radians(saved.tilt))),
     span: span_at(vessel, saved.x, saved.tilt),
     mooring: saved.berth.map(berth => Mooring(hull, berth)),
     haul_to_go: saved.haul_to_go,
@@ -259,7 +263,7 @@ pub fn Boat.step(
   bump: F64 = 0.0,
   is_held: Bool = false,
 ) {
-  claim @is_settled(basin)
+  claim @floats_or_rests_on_mud(basin)
   claim if (old @span).fits_in(room) { @span.fits_in(room) }
   claim @is_stopped == (old @is_stopped and wind == 0.0 and current == 0.0)
   claim if @is_stopped { -5 <= @footing.x - old @footing.x <= 5 }
@@ -299,18 +303,18 @@ fn Boat.move_within(edit self, basin: Basin, room: Span, distance: Int, spin: F6
   turned = tilted(@hull, radians(tilt))
   span = span_of(x, turned)
   if span.fits_in(room) {
-    (@tilt, @span, @footing) = (tilt, span, settle(basin, x, turned))
+    (@tilt, @span, @footing) = (tilt, span, footing_at(basin, x, turned))
   } else {
     @spin = 0.0
-    (@span, @footing) = (@span.moved(x - @footing.x), settle(basin, x, @footing.hull))
+    (@span, @footing) = (@span.moved(x - @footing.x), footing_at(basin, x, @footing.hull))
   }
 }
 
 // Moves it up to `distance` millimeters east. It's given no speed, which could carry it up the mud
 // once it was let go.
 pub fn Boat.haul(edit self, basin: Basin, distance: Int, room: Span) {
-  proved require @is_settled(basin)
-  claim @is_settled(basin)
+  proved require @floats_or_rests_on_mud(basin)
+  claim @floats_or_rests_on_mud(basin)
   claim if (old @span).fits_in(room) { @span.fits_in(room) }
   claim if @footing.is_aground { @footing.y <= old @footing.y }
 
@@ -320,7 +324,7 @@ pub fn Boat.haul(edit self, basin: Basin, distance: Int, room: Span) {
   while tried != 0 {
     invariant -max(to_west, 0) <= tried <= max(to_east, 0)
 
-    footing = settle(basin, @footing.x + tried, @footing.hull)
+    footing = footing_at(basin, @footing.x + tried, @footing.hull)
     if not footing.is_aground or (footing.y <= @footing.y and not would_climb) {
       (@span, @footing) = (@span.moved(tried), footing)
       if @speed * F64(tried) < 0.0 { @speed = 0.0 }
@@ -355,28 +359,28 @@ fn Boat.within_lines(self, distance: Int, stretch: F64) -> Int {
 }
 
 // The mud or the water has changed under it.
-pub fn Boat.resettle(edit self, basin: Basin) {
-  claim @is_settled(basin) and @span == old @span
+pub fn Boat.follow_mud(edit self, basin: Basin) {
+  claim @floats_or_rests_on_mud(basin) and @span == old @span
 
-  @footing = settle(basin, @footing.x, @footing.hull)
+  @footing = footing_at(basin, @footing.x, @footing.hull)
   @steps_to_settle = settling_steps
 }
 
 // Takes a step without drifting or turning. Its lines still go taut or slack, and stop quivering.
 pub fn Boat.lie_still(edit self, basin: Basin) {
-  claim @is_settled(basin) and @span == old @span
+  claim @floats_or_rests_on_mud(basin) and @span == old @span
 
-  @footing = settle(basin, @footing.x, @footing.hull)
+  @footing = footing_at(basin, @footing.x, @footing.hull)
   _ = @pull_of_lines()
 }
 
 // It stays where it is, and rises or falls to the water that's there now.
 pub fn Boat.stop(edit self, basin: Basin) {
-  claim @is_settled(basin) and @span == old @span and @is_stopped_from(old self)
+  claim @floats_or_rests_on_mud(basin) and @span == old @span and @is_stopped_from(old self)
 
   (@speed, @spin, @spare_meters, @haul_to_go) = (0.0, 0.0, 0.0, 0)
   @is_stopped = true
-  @resettle(basin)
+  @follow_mud(basin)
 }
 
 // It's no further east or west, has the same lines or none, and has no way on it and no haul to go.

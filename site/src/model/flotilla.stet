@@ -51,7 +51,7 @@ pub proof fn order_keeps_them_apart(boats: [Boat]) {
 }
 
 pub spec fn are_sound(boats: [Boat], basin: Basin) -> Bool {
-  are_in_order(boats) and every boat in boats { boat.is_settled(basin) }
+  are_in_order(boats) and every boat in boats { boat.floats_or_rests_on_mud(basin) }
 }
 
 // Whether play could have left the boats so. Saved ones may have been damaged.
@@ -145,7 +145,7 @@ fn drift(edit boats: List<Boat>, basin: Basin, currents: Currents, wind: F64, ho
   // These are all found before any boat moves, so that two boats push each other equally hard.
   bumps = List.filled_by(boats.size, i => bump_on(boats, i))
   for i, bump in bumps {
-    invariant are_in_order(boats) and every done in 0..i { boats[done].is_settled(basin) }
+    invariant are_in_order(boats) and every done in 0..i { boats[done].floats_or_rests_on_mud(basin) }
 
     (room, current) = (room_of(boats, i), currents.speed_at(boats[i].place().x))
     is_held = hand_on(boats[i], hold) is not none or boats[i].haul_to_go != 0

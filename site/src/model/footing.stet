@@ -9,7 +9,9 @@ pub data Offset { x: Int, y: Int }
 // west end along the keel, so the edges that face down are those that run east.
 pub data Footing { x: Int, y: Int, hull: List<Offset>, is_aground: Bool }
 
-pub spec fn is_right(footing: Footing, basin: Basin) -> Bool {
+// It rests on the mud just when the water is too shallow for its hull, and otherwise floats at the
+// water's level. No part of the hull is in the mud.
+pub spec fn floats_or_rests_on_mud(footing: Footing, basin: Basin) -> Bool {
   level = between_columns(basin.beds, footing.x) + between_columns(basin.depths, footing.x)
   is_too_shallow = not is_clear(basin, footing.x, level, footing.hull)
   touches_mud = not is_clear(basin, footing.x, footing.y - 1, footing.hull)
@@ -39,9 +41,9 @@ spec fn passes_over(west: Offset, east: Offset, x: Int, y: Int) -> Bool {
   }
 }
 
-pub fn settle(basin: Basin, x: Int, take hull: List<Offset>) -> Footing {
+pub fn footing_at(basin: Basin, x: Int, take hull: List<Offset>) -> Footing {
   claim result.x == x and result.hull == old hull
-  claim is_right(result, basin)
+  claim floats_or_rests_on_mud(result, basin)
 
   afloat = surface_at(basin, x)
   on_mud = height_on_mud(basin, x, hull)

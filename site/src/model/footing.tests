@@ -8,13 +8,13 @@ const wedge: List<Offset> = [
 test "a hull floats until the water is shallower than its draft" {
   (level, y, is_aground) =
     each((3000, 3000, false), (1500, 1500, false), (1499, 1500, true), (0, 1500, true))
-  footing = settle(Basin(List.filled(column_count, 1000), level), 5000, wedge)
+  footing = footing_at(Basin(List.filled(column_count, 1000), level), 5000, wedge)
   expect footing.y == y and footing.is_aground == is_aground
 }
 
 test "a bank under one end grounds a hull that has deep water under its keel" {
   basin = Basin(List.filled_by(column_count, column => if column >= 29 { 3200 } else { 0 }), 3000)
-  footing = settle(basin, 5000, wedge)
+  footing = footing_at(basin, 5000, wedge)
 
   // The bank's edge is 10 cm in from the end, where the hull is 5 cm down.
   expect footing.y == 3250 and footing.is_aground

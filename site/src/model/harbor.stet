@@ -27,7 +27,7 @@ pub type Harbor {
   // All four boats stay, each of them once.
   claim @boats.map(boat => boat.vessel) == [Vessel.dinghy, :sloop, :trawler, :launch]
   // A boat rests on the mud whenever the water is too shallow for its hull, and otherwise floats.
-  claim every boat in @boats { boat.is_settled(@basin) }
+  claim every boat in @boats { boat.floats_or_rests_on_mud(@basin) }
   // No two hulls overlap or pass each other, and none goes past the face of a quay.
   claim are_in_order(@boats) and are_apart(@boats)
   claim every pool in @pools { pool_rules.is_right(@basin, pool) }
@@ -190,7 +190,7 @@ pub fn Harbor.shift_mud(edit self, plan: [Int]) {
   shifted = List.filled_by(beds.size, i => plan[i].clamp(beds[i] - mud_step, beds[i] + mud_step))
   untouched = @pools.filter(pool => pool.has_same_ground(beds, shifted))
   @basin.reshape(shifted)
-  for edit boat in @boats { boat.resettle(@basin) }
+  for edit boat in @boats { boat.follow_mud(@basin) }
   proof flotilla.order_keeps_them_apart(@boats)
   @pools = pools.find(@basin, tagged: untouched)
 }
