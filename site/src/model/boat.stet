@@ -2,18 +2,12 @@
 // room, and its height is always left to `footing_at`.
 import ./basin { Basin }
 import ./fleet { Vessel }
-import ./footing {
-  Footing, Offset, bed_at, height_on_mud, floats_or_rests_on_mud, footing_at, surface_at,
-}
-import ./mooring { Line, most_stretch, ring_east_of, ring_west_of }
+import ./footing { Footing, bed_at, floats_or_rests_on_mud, footing_at, height_on_mud, surface_at }
+import ./hull { Tilt, cleats, is_turned_from, radians, span_at, steepest_tilt, tilted }
+import ./mooring { Berth, Line, Mooring, most_stretch, ring_east_of, ring_west_of }
 import ./room { Span, between_quays, fender, span_of }
-import ./spade { lowest_bed }
+import ./saved_boat { SavedBoat }
 import ./units { Point, gravity, meters, millimeters, mix, ramp, step_seconds, steps_per_second }
-
-// A tilt is in millionths of a radian, counterclockwise. It's a whole number, as a place is, so
-// that a hull which had room when it was saved has just the same when it's read.
-const steepest_tilt = 600_000
-pub type Tilt = Int where -steepest_tilt <= it <= steepest_tilt
 
 const mud_grip = 0.7
 
@@ -35,7 +29,7 @@ const least_torque = 0.07
 
 // Whole millimeters can still keep a hull trembling between two pushes. So a stopped boat that's
 // left alone has only this many steps in which to settle.
-const settling_steps = 25 * steps_per_second
+pub const settling_steps = 25 * steps_per_second
 pub type SettlingSteps = Int where 0 <= it <= settling_steps
 
 // A haul stretches a line by this many meters, which is just enough to keep it taut.
@@ -44,25 +38,6 @@ const hauled_stretch = 0.01
 // A haul, in millimeters to the east. No boat can go further than from one quay to the other.
 const longest_haul = between_quays.east - between_quays.west
 pub type Haul = Int where -longest_haul <= it <= longest_haul
-
-// No surge lifts a boat this many millimeters above the basin's floor.
-const highest_berth = 25_000
-
-// Where a boat lay when it was made fast, which decides its lines' rings and lengths.
-pub data Berth { x: Int, y: Int, tilt: Tilt }
-
-// What's kept of a boat. A loose one has no berth. An older save doesn't say whether she was
-// stopped, and taking it that she was can't fling her.
-pub data SavedBoat {
-  x: Int,
-  tilt: Tilt,
-  berth: Berth?,
-  haul_to_go: Haul = 0,
-  is_stopped: Bool = true,
-  steps_to_settle: SettlingSteps = settling_steps,
-}
-
-pub data Mooring { berth: Berth, west_line: Line, east_line: Line }
 
 pub type Boat {
   pub readonly vessel: Vessel,
@@ -95,25 +70,10 @@ pub spec fn Boat.floats_or_rests_on_mud(self, basin: Basin) -> Bool {
   floats_or_rests_on_mud(@footing, basin)
 }
 
-// Every point has been turned counterclockwise about the middle of the waterline.
-spec fn is_turned_from(turned: [Offset], hull: [Point], angle: F64) -> Bool {
-  turned.size == hull.size and every i, point in hull {
-    turned[i].x == millimeters(point.x * angle.cos() - point.y * angle.sin())
-      and turned[i].y == millimeters(point.x * angle.sin() + point.y * angle.cos())
-  }
-}
-
 pub fn Boat.new(vessel: Vessel, basin: Basin) -> Boat {
   claim result.vessel == vessel and result.floats_or_rests_on_mud(basin)
 
   Boat.restored(vessel, SavedBoat.original(vessel, basin), basin)
-}
-
-// Made fast in its original berth.
-pub fn SavedBoat.original(vessel: Vessel, basin: Basin) -> SavedBoat {
-  x = millimeters(vessel.berth)
-  berth = Berth { x, y: footing_at(basin, x, tilted(vessel.hull(), 0.0)).y, tilt: 0 }
-  SavedBoat { x, tilt: 0, berth, is_stopped: false }
 }
 
 // The boat as it was saved, at rest.
@@ -152,44 +112,6 @@ pub proof fn comes_back_unchanged(boat: Boat, basin: Basin) {
   require boat.is_stopped
   claim if Boat.restored(boat.vessel, boat.saved(), basin) returns back {
     identical(Boat { ..back, footing: boat.footing, span: boat.span, mooring: boat.mooring }, boat)
-  }
-}
-
-pub fn span_at(vessel: Vessel, x: Int, tilt: Tilt) -> Span {
-  span_of(x, tilted(vessel.hull(), radians(tilt)))
-}
-
-// Whether play could have left a boat so, if there were no others.
-pub fn SavedBoat.is_possible(self, vessel: Vessel) -> Bool {
-  if not is_between_quays(vessel, @x, @tilt) { return false }
-  berth = @berth else return true
-  if not is_between_quays(vessel, berth.x, berth.tilt) { return false }
-  if not (lowest_bed <= berth.y <= highest_berth) { return false }
-  hull = vessel.hull()
-  mooring = Mooring(hull, berth)
-  could_reach(mooring.west_line, hull[0], @x)
-    and could_reach(mooring.east_line, hull[hull.size - 1], @x)
-}
-
-fn is_between_quays(vessel: Vessel, x: Int, tilt: Tilt) -> Bool {
-  // A huge place is refused before it can overflow.
-  between_quays.west < x < between_quays.east and span_at(vessel, x, tilt).fits_in(between_quays)
-}
-
-// Whether a line could let a boat's middle get to `x`, at any height and tilt. The last centimeter
-// is for rounding.
-fn could_reach(line: Line, cleat: Point, x: Int) -> Bool {
-  (meters(x) - line.ring.x).abs() <= line.length + most_stretch + cleat.x.hypot(cleat.y) + 0.01
-}
-
-fn Mooring.new(hull: [Point], berth: Berth) -> Mooring {
-  turned = tilted(hull, radians(berth.tilt))
-  (west, east) = (turned[0], turned[turned.size - 1])
-  (west_x, east_x) = (berth.x + west.x, berth.x + east.x)
-  Mooring {
-    berth,
-    west_line: Line(meters(ring_west_of(west_x)), Point(meters(west_x), meters(berth.y + west.y))),
-    east_line: Line(meters(ring_east_of(east_x)), Point(meters(east_x), meters(berth.y + east.y))),
   }
 }
 
@@ -234,22 +156,11 @@ pub fn Boat.place(self) -> Point { Point(meters(@footing.x), meters(@footing.y))
 // The tilt in radians.
 pub fn Boat.angle(self) -> F64 { radians(@tilt) }
 
-fn radians(tilt: Tilt) -> F64 { F64(tilt) / 1e6 }
-
 // Whether a place in the picture is on its hull.
 pub fn Boat.covers(self, place: Point) -> Bool {
   (east, up) = (place.x - @place().x, place.y - @place().y)
   (sin, cos) = (@angle().sin(), @angle().cos())
   @vessel.covers(Point((east * cos + up * sin) * @vessel.facing, up * cos - east * sin))
-}
-
-// Where the west and the east line are made fast.
-pub fn cleats(footing: Footing) -> (Point, Point) {
-  (hull_point(footing, 0), hull_point(footing, footing.hull.size - 1))
-}
-
-fn hull_point(footing: Footing, index: Int) -> Point {
-  Point(meters(footing.x + footing.hull[index].x), meters(footing.y + footing.hull[index].y))
 }
 
 // `bump` is how hard its fenders push it east, in m/s². The wind and the current can't carry off a
@@ -348,14 +259,7 @@ fn Boat.has_rise_ahead(self, basin: Basin, heading: Int) -> Bool {
 fn Boat.within_lines(self, distance: Int, stretch: F64) -> Int {
   claim min(distance, 0) <= result <= max(distance, 0)
 
-  mooring = @mooring else return distance
-  (west, east) = cleats(@footing)
-  heading = if distance > 0 { 1.0 } else { -1.0 }
-  leeway = min(
-    mooring.west_line.leeway(west, heading, stretch),
-    mooring.east_line.leeway(east, heading, stretch),
-  )
-  distance.sign() * min(distance.abs(), leeway)
+  @mooring?.allowed_move(@footing, distance, stretch) else distance
 }
 
 // The mud or the water has changed under it.
@@ -463,12 +367,7 @@ fn Boat.sliding(self, basin: Basin, on_mud: F64) -> F64 {
 }
 
 fn Boat.pull_of_lines(edit self) -> F64 {
-  (west, east) = cleats(@footing)
-  if edit @mooring is some(mooring) {
-    mooring.west_line.step(west, @speed) + mooring.east_line.step(east, @speed)
-  } else {
-    0.0
-  }
+  if edit @mooring is some(mooring) { mooring.step(@footing, @speed) } else { 0.0 }
 }
 
 fn Boat.water_slope(self, basin: Basin) -> F64 {
@@ -485,14 +384,4 @@ fn Boat.rise_per_meter(self, basin: Basin) -> F64 {
   east = height_on_mud(basin, @footing.x + 100, @footing.hull)
   west = height_on_mud(basin, @footing.x - 100, @footing.hull)
   meters(east - west) / 0.2
-}
-
-fn tilted(hull: [Point], tilt: F64) -> List<Offset> {
-  claim is_turned_from(result, hull, tilt)
-
-  (sin, cos) = (tilt.sin(), tilt.cos())
-  hull.map(point => Offset {
-    x: millimeters(point.x * cos - point.y * sin),
-    y: millimeters(point.x * sin + point.y * cos),
-  })
 }

@@ -1,9 +1,11 @@
 // The boats together, from west to east. Each has only the room that its neighbors leave it.
 import ./basin { Basin }
-import ./boat { Boat, SavedBoat, span_at }
+import ./boat { Boat }
 import ./currents { Currents }
 import ./fleet { Vessel }
+import ./hull { span_at }
 import ./room { Span, between_quays, fender }
+import ./saved_boat { SavedBoat }
 import ./units { meters, steps_per_second }
 
 const fender_stiffness = 300.0
@@ -145,7 +147,8 @@ fn drift(edit boats: List<Boat>, basin: Basin, currents: Currents, wind: F64, ho
   // These are all found before any boat moves, so that two boats push each other equally hard.
   bumps = List.filled_by(boats.size, i => bump_on(boats, i))
   for i, bump in bumps {
-    invariant are_in_order(boats) and every done in 0..i { boats[done].floats_or_rests_on_mud(basin) }
+    invariant are_in_order(boats)
+      and every done in 0..i { boats[done].floats_or_rests_on_mud(basin) }
 
     (room, current) = (room_of(boats, i), currents.speed_at(boats[i].place().x))
     is_held = hand_on(boats[i], hold) is not none or boats[i].haul_to_go != 0

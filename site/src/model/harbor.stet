@@ -1,12 +1,13 @@
 // Everything that moves, and the one step that moves it.
 import ./basin { Basin, column_count, crossed, keeps_pools, only_overflows, only_spills }
-import ./boat { Boat, Order, SavedBoat }
+import ./boat { Boat, Order }
 import ./currents { Currents }
 import ./fleet { Vessel }
 import ./flotilla { Hold, are_apart, are_in_order }
 import ./layouts { Layout }
 import ./pool_rules
 import ./pools { Pool }
+import ./saved_boat { SavedBoat }
 import ./units { step_seconds }
 
 // The mud rises or falls by at most this many millimeters in a step.

@@ -1,6 +1,8 @@
-// A rope from a ring to a boat's cleat, which hangs slack until the boat reaches its end.
+// A boat's two lines. Each runs from a ring to a cleat, and hangs slack until she reaches its end.
+import ./footing { Footing }
+import ./hull { Tilt, cleats, radians, tilted }
 import ./room { between_quays }
-import ./units { Point, millimeters }
+import ./units { Point, meters, millimeters }
 
 pub const ring_height = 8.0
 
@@ -52,6 +54,41 @@ pub fn ring_east_of(end: Int) -> Int {
   posts.first_where(post => post > end).map(post => post - post_radius) else between_quays.east
 }
 
+// Where a boat lay when it was made fast, which decides its lines' rings and lengths.
+pub data Berth { x: Int, y: Int, tilt: Tilt }
+
+pub data Mooring { berth: Berth, west_line: Line, east_line: Line }
+
+pub fn Mooring.new(hull: [Point], berth: Berth) -> Mooring {
+  turned = tilted(hull, radians(berth.tilt))
+  (west, east) = (turned[0], turned[turned.size - 1])
+  (west_x, east_x) = (berth.x + west.x, berth.x + east.x)
+  Mooring {
+    berth,
+    west_line: Line(meters(ring_west_of(west_x)), Point(meters(west_x), meters(berth.y + west.y))),
+    east_line: Line(meters(ring_east_of(east_x)), Point(meters(east_x), meters(berth.y + east.y))),
+  }
+}
+
+// Returns the lines' eastward pull on a boat that's moving at `speed`, in m/s².
+pub fn Mooring.step(edit self, footing: Footing, speed: F64) -> F64 {
+  (west, east) = cleats(footing)
+  @west_line.step(west, speed) + @east_line.step(east, speed)
+}
+
+// As much of a move east, in millimeters, as stretches neither line by more than `stretch`.
+pub fn Mooring.allowed_move(self, footing: Footing, distance: Int, stretch: F64) -> Int {
+  (west, east) = cleats(footing)
+  heading = if distance > 0 { 1.0 } else { -1.0 }
+  leeway = min(@west_line.leeway(west, heading, stretch), @east_line.leeway(east, heading, stretch))
+  distance.sign() * min(distance.abs(), leeway)
+}
+
+// Whether both lines could let the middle of this hull get to `x`, at any height and tilt.
+pub fn Mooring.could_reach(self, hull: [Point], x: Int) -> Bool {
+  @west_line.could_reach(hull[0], x) and @east_line.could_reach(hull[hull.size - 1], x)
+}
+
 pub type Line {
   pub readonly ring: Point,
   pub readonly length: F64,
@@ -60,7 +97,7 @@ pub type Line {
   pub readonly steps_since_snatch: Int? = none,
 }
 
-pub fn Line.new(ring_x: F64, cleat: Point) -> Line {
+fn Line.new(ring_x: F64, cleat: Point) -> Line {
   ring = Point(ring_x, ring_height)
   Line {
     ring,
@@ -70,7 +107,7 @@ pub fn Line.new(ring_x: F64, cleat: Point) -> Line {
 }
 
 // Returns the line's eastward pull on a boat that's moving at `speed`, in m/s².
-pub fn Line.step(edit self, cleat: Point, speed: F64) -> F64 {
+fn Line.step(edit self, cleat: Point, speed: F64) -> F64 {
   if edit @steps_since_snatch is some(steps) { steps += 1 }
   away = (cleat.x - @ring.x).sign()
   stretch = (cleat.x - @ring.x).abs() - @reach(cleat.y)
@@ -86,7 +123,7 @@ pub fn Line.step(edit self, cleat: Point, speed: F64) -> F64 {
 
 // How many millimeters further a cleat can go, east if `heading` is 1 and west if it's -1, before
 // the line is stretched by `stretch`.
-pub fn Line.leeway(self, cleat: Point, heading: F64, stretch: F64) -> Int {
+fn Line.leeway(self, cleat: Point, heading: F64, stretch: F64) -> Int {
   max(millimeters(@reach(cleat.y) + stretch - heading * (cleat.x - @ring.x)), 0)
 }
 
@@ -95,6 +132,11 @@ pub fn Line.leeway(self, cleat: Point, heading: F64, stretch: F64) -> Int {
 fn Line.reach(self, cleat_height: F64) -> F64 {
   drop = @ring.y - cleat_height
   max(@length * @length - drop * drop, @least_reach * @least_reach).sqrt()
+}
+
+// The cleat is measured from the boat's middle. The last centimeter is for rounding.
+fn Line.could_reach(self, cleat: Point, x: Int) -> Bool {
+  (meters(x) - @ring.x).abs() <= @length + most_stretch + cleat.x.hypot(cleat.y) + 0.01
 }
 
 test "a line only pulls once it's taut, and only snatches at a boat that's moving fast" {

@@ -2,9 +2,9 @@
 // its boats.
 import json { Json }
 import ./basin { Basin, column_count }
-import ./boat { SavedBoat }
 import ./harbor { original_boats }
 import ./layouts { Layout, is_quay }
+import ./saved_boat { SavedBoat }
 import ./spade
 
 // One that was saved before the boats could be handled has none.

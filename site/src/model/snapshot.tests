@@ -1,5 +1,5 @@
-import ./boat { Berth }
 import ./fleet { Vessel }
+import ./mooring { Berth }
 import ./session { Session }
 
 // A snapshot's saved form, with none of its rules.

@@ -1,9 +1,9 @@
 // What stilling does to a harbor's water and boats.
-import ./boat { SavedBoat }
 import ./fleet { Vessel }
 import ./flotilla
 import ./harbor { Harbor }
 import ./layouts { Layout }
+import ./saved_boat { SavedBoat }
 import ./spade
 import ./units { Point, column_at, steps_per_second }
 

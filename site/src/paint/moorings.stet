@@ -1,5 +1,6 @@
 import ../model/basin { Basin }
-import ../model/boat { Boat, cleats }
+import ../model/boat { Boat }
+import ../model/hull { cleats }
 import ../model/mooring { Line, posts, ring_height }
 import ../model/units { Point, column_at, gravity, meters, mix, step_seconds }
 import ./pen { Pen, scatter }
