@@ -1,31 +1,14 @@
-// A boat. The forces here only propose how it should drift and tilt. It goes only where it has
-// room, and its height is always left to `footing_at`.
+// A boat. The forces only propose how she should move and tilt. She goes only where she has room,
+// and her height is always left to `footing_at`.
 import ./basin { Basin }
 import ./fleet { Vessel }
-import ./footing { Footing, bed_at, floats_or_rests_on_mud, footing_at, height_on_mud, surface_at }
-import ./hull { Tilt, cleats, is_turned_from, radians, span_at, steepest_tilt, tilted }
+import ./footing { Footing, floats_or_rests_on_mud, footing_at, height_on_mud }
+import ./forces
+import ./hull { Tilt, is_turned_from, radians, span_at, steepest_tilt, tilted }
 import ./mooring { Berth, Line, Mooring, most_stretch, ring_east_of, ring_west_of }
 import ./room { Span, between_quays, fender, span_of }
 import ./saved_boat { SavedBoat }
-import ./units { Point, gravity, meters, millimeters, mix, ramp, step_seconds, steps_per_second }
-
-const mud_grip = 0.7
-
-// Water that has come to rest keeps steps of a millimeter, and currents too slow to move a unit.
-// Together they push less than this, in m/s², and mustn't carry a boat off.
-const least_push = 0.02
-
-// A hand on a boat holds it this stiffly against its lines and its fenders.
-const hand_drag = 30.0
-
-// A boat that's been stopped creeps no more than this many millimeters in a step, and turns against
-// this much drag.
-const longest_creep = 5
-const turning_drag = 9.0
-
-// The mud holds a stopped boat against a weaker torque than this, in rad/s². Otherwise one that's
-// barely touching it would be tipped clear and back again.
-const least_torque = 0.07
+import ./units { Point, meters, millimeters, step_seconds, steps_per_second }
 
 // Whole millimeters can still keep a hull trembling between two pushes. So a stopped boat that's
 // left alone has only this many steps in which to settle.
@@ -41,12 +24,12 @@ pub type Haul = Int where -longest_haul <= it <= longest_haul
 
 pub type Boat {
   pub readonly vessel: Vessel,
-  hull: List<Point>,
+  pub readonly hull: List<Point>,
   // How far it has drifted beyond its footing, which is in whole millimeters.
   spare_meters: F64 = 0.0,
   pub readonly speed: F64 = 0.0,
   pub readonly tilt: Tilt = 0,
-  spin: F64 = 0.0,
+  pub readonly spin: F64 = 0.0,
   pub readonly footing: Footing,
   pub readonly span: Span,
   // A loose boat has none.
@@ -186,21 +169,47 @@ pub fn Boat.step(
     settling_steps
   }
 
-  on_mud = @weight_on_mud(basin)
-  torque = @torque(basin, on_mud, wind)
   if @is_stopped {
-    is_stuck = @footing.is_aground and torque.abs() < least_torque
-    spin = if is_stuck { 0.0 } else { torque / turning_drag }
-    @move_within(basin, room, @creep(basin, on_mud, bump), spin)
-    return
+    @creep(basin, room, bump)
+  } else {
+    @drift(basin, current, wind, room, bump, is_held)
   }
+}
 
-  @spin += (torque - mix(2.5, 9.0, on_mud) * @spin) * step_seconds
-  @drift(basin, on_mud, current, wind, bump, is_held)
+// She gathers way and spin, and carries them on to the next step.
+fn Boat.drift(
+  edit self,
+  basin: Basin,
+  current: F64,
+  wind: F64,
+  room: Span,
+  bump: F64,
+  is_held: Bool,
+) {
+  proved require not @is_stopped
+
+  on_mud = forces.weight_on_mud(self, basin)
+  pull = @pull_of_lines()
+  @spin += forces.drifting_torque(self, basin, on_mud, wind) * step_seconds
+  @spin += forces.nodding_torque(pull, on_mud) * step_seconds
+
+  push = forces.drifting_push(self, basin, on_mud, current, wind, is_held)
+  @speed += (pull + bump + push) * step_seconds
+  grip = forces.mud_grip(on_mud) * step_seconds
+  @speed -= @speed.clamp(-grip, grip)
+
   wanted = @spare_meters + @speed * step_seconds
   distance = millimeters(wanted)
   @spare_meters = wanted - meters(distance)
   @move_within(basin, room, distance, @spin)
+}
+
+// She gathers no way, so where she goes depends only on where she lies.
+fn Boat.creep(edit self, basin: Basin, room: Span, bump: F64) {
+  on_mud = forces.weight_on_mud(self, basin)
+  pull = @pull_of_lines()
+  distance = forces.creeping_distance(self, basin, on_mud, pull + bump)
+  @move_within(basin, room, distance, forces.creeping_spin(self, basin, on_mud))
 }
 
 // Goes `distance` millimeters east and turns at `spin`, or stops whichever it has no room for.
@@ -298,90 +307,6 @@ pub spec fn Boat.is_stopped_from(self, before: Boat) -> Bool {
     and @steps_to_settle == 25 * 120
 }
 
-// The share of the boat's weight that the mud bears, which grows as the water falls away.
-fn Boat.weight_on_mud(self, basin: Basin) -> F64 {
-  ramp(meters(@footing.y - surface_at(basin, @footing.x)), 0.0, 0.35)
-}
-
-// Afloat, a boat lies along the water. Aground, it topples whichever way lets it sit lower.
-fn Boat.torque(self, basin: Basin, on_mud: F64, wind: F64) -> F64 {
-  righting = 22.0 * (@water_slope(basin).atan() - 0.03 * wind - @angle())
-  toppling = if on_mud > 0.0 { @lift_of_ends(basin) - 5.0 * @rise_per_radian(basin) } else { 0.0 }
-  mix(righting, toppling, on_mud)
-}
-
-// An end that topples into the water is held up by it.
-fn Boat.lift_of_ends(self, basin: Basin) -> F64 {
-  (west, east) = cleats(@footing)
-  30.0 * (immersion(basin, east, @hull[@hull.size - 1].y) - immersion(basin, west, @hull[0].y))
-}
-
-fn immersion(basin: Basin, cleat: Point, freeboard: F64) -> F64 {
-  x = millimeters(cleat.x)
-  waterline = max(millimeters(cleat.y - freeboard), bed_at(basin, x))
-  meters(max(surface_at(basin, x) - waterline, 0))
-}
-
-fn Boat.drift(
-  edit self,
-  basin: Basin,
-  on_mud: F64,
-  current: F64,
-  wind: F64,
-  bump: F64,
-  is_held: Bool,
-) {
-  proved require not @is_stopped
-
-  pull = @pull_of_lines()
-  push = 1.1 * current - 0.5 * gravity * @water_slope(basin)
-  carried = (if push.abs() < least_push { 0.0 } else { push }) - 1.1 * @speed
-  sliding = @sliding(basin, on_mud)
-  driven = if is_held {
-    sliding * on_mud - hand_drag * @speed
-  } else {
-    wind * @vessel.windage + mix(carried, sliding, on_mud)
-  }
-
-  @speed += (pull + bump + driven) * step_seconds
-
-  grip = mud_grip * gravity * on_mud * step_seconds
-  @speed -= @speed.clamp(-grip, grip)
-
-  // The cleats are above the water, so a line that snatches makes the boat nod.
-  @spin -= 0.22 * pull * (1.0 - on_mud) * step_seconds
-}
-
-// How many millimeters east a stopped boat goes in a step. It gathers no way, so this depends only
-// on where it lies.
-fn Boat.creep(edit self, basin: Basin, on_mud: F64, bump: F64) -> Int {
-  push = @pull_of_lines() + bump + @sliding(basin, on_mud) * on_mud
-  unresisted = push.abs() - mud_grip * gravity * on_mud
-  if unresisted < least_push { return 0 }
-  distance = millimeters(unresisted / hand_drag * step_seconds).clamp(1, longest_creep)
-  if push > 0.0 { distance } else { -distance }
-}
-
-fn Boat.sliding(self, basin: Basin, on_mud: F64) -> F64 {
-  if on_mud > 0.0 { -gravity * @rise_per_meter(basin) } else { 0.0 }
-}
-
 fn Boat.pull_of_lines(edit self) -> F64 {
   if edit @mooring is some(mooring) { mooring.step(@footing, @speed) } else { 0.0 }
-}
-
-fn Boat.water_slope(self, basin: Basin) -> F64 {
-  meters(surface_at(basin, @footing.x + 1000) - surface_at(basin, @footing.x - 1000)) / 2.0
-}
-
-fn Boat.rise_per_radian(self, basin: Basin) -> F64 {
-  more = height_on_mud(basin, @footing.x, tilted(@hull, @angle() + 0.02))
-  less = height_on_mud(basin, @footing.x, tilted(@hull, @angle() - 0.02))
-  meters(more - less) / 0.04
-}
-
-fn Boat.rise_per_meter(self, basin: Basin) -> F64 {
-  east = height_on_mud(basin, @footing.x + 100, @footing.hull)
-  west = height_on_mud(basin, @footing.x - 100, @footing.hull)
-  meters(east - west) / 0.2
 }

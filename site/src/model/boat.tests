@@ -1,6 +1,7 @@
 import ./basin { column_count }
 import ./fleet { outline }
-import ./units { steps_per_second }
+import ./hull { cleats }
+import ./units { mix, steps_per_second }
 
 // A level bed, four meters up.
 fn filled_to(level: Int) -> Basin { Basin(List.filled(column_count, 4000), level) }
