@@ -8,12 +8,8 @@ import ./hull { Tilt, is_turned_from, radians, span_at, steepest_tilt, tilted }
 import ./mooring { Berth, Line, Mooring, most_stretch, ring_east_of, ring_west_of }
 import ./room { Span, between_quays, fender, span_of }
 import ./saved_boat { SavedBoat }
-import ./units { Point, meters, millimeters, step_seconds, steps_per_second }
-
-// Whole millimeters can still keep a hull trembling between two pushes. So a stopped boat that's
-// left alone has only this many steps in which to settle.
-pub const settling_steps = 25 * steps_per_second
-pub type SettlingSteps = Int where 0 <= it <= settling_steps
+import ./settling { Settling }
+import ./units { Point, meters, millimeters, step_seconds }
 
 // A haul stretches a line by this many meters, which is just enough to keep it taut.
 const hauled_stretch = 0.01
@@ -36,17 +32,14 @@ pub type Boat {
   pub readonly mooring: Mooring?,
   // What's left of the hauls that have been ordered.
   pub readonly haul_to_go: Haul = 0,
-  // Stilling can leave a line stretched, which would fling it across its berth. So it only
-  // creeps, until there's a wind or a current again.
-  pub readonly is_stopped: Bool,
-  pub readonly steps_to_settle: SettlingSteps,
+  pub readonly settling: Settling,
 }
   claim identical(@hull, @vessel.hull())
   // Its footing has its own hull, at the tilt at which it's drawn.
   claim is_turned_from(@footing.hull, @hull, radians(@tilt))
   claim @span.covers(@footing.x, @footing.hull)
   // A stopped boat gathers no way, which a visit or a reload would take from it.
-  claim if @is_stopped { identical((@speed, @spin, @spare_meters), (0.0, 0.0, 0.0)) }
+  claim if @settling.is_stopped { identical((@speed, @spin, @spare_meters), (0.0, 0.0, 0.0)) }
   claim every method { @vessel == old @vessel }
 
 pub spec fn Boat.floats_or_rests_on_mud(self, basin: Basin) -> Bool {
@@ -73,8 +66,7 @@ pub fn Boat.restored(vessel: Vessel, saved: SavedBoat, basin: Basin) -> Boat {
     span: span_at(vessel, saved.x, saved.tilt),
     mooring: saved.berth.map(berth => Mooring(hull, berth)),
     haul_to_go: saved.haul_to_go,
-    is_stopped: saved.is_stopped,
-    steps_to_settle: saved.steps_to_settle,
+    settling: Settling { is_stopped: saved.is_stopped, steps_left: saved.steps_to_settle },
   }
 }
 
@@ -84,15 +76,15 @@ pub fn Boat.saved(self) -> SavedBoat {
     tilt: @tilt,
     berth: @mooring?.berth,
     haul_to_go: @haul_to_go,
-    is_stopped: @is_stopped,
-    steps_to_settle: @steps_to_settle,
+    is_stopped: @settling.is_stopped,
+    steps_to_settle: @settling.steps_left,
   }
 }
 
 // Saving a stopped boat loses nothing that decides where it goes next. The three fields that are
 // left out are worked out afresh from its place, its tilt and its berth.
 pub proof fn comes_back_unchanged(boat: Boat, basin: Basin) {
-  require boat.is_stopped
+  require boat.settling.is_stopped
   claim if Boat.restored(boat.vessel, boat.saved(), basin) returns back {
     identical(Boat { ..back, footing: boat.footing, span: boat.span, mooring: boat.mooring }, boat)
   }
@@ -110,7 +102,7 @@ pub fn Boat.obey(edit self, order: Order) {
       and identical(mooring.east_line.ring.x, meters(ring_east_of(@footing.x + east.x)))
   }
 
-  @steps_to_settle = settling_steps
+  @settling.note(:handled)
   match order {
     :cast_off => @mooring = none
     :make_fast => if @mooring is none {
@@ -146,8 +138,8 @@ pub fn Boat.covers(self, place: Point) -> Bool {
   @vessel.covers(Point((east * cos + up * sin) * @vessel.facing, up * cos - east * sin))
 }
 
-// `bump` is how hard its fenders push it east, in m/s². The wind and the current can't carry off a
-// boat that's held.
+// `bump` is how hard her fenders push her east, in m/s². `is_out_of_time` is what
+// `settling.is_time_up` says of all four boats.
 pub fn Boat.step(
   edit self,
   basin: Basin,
@@ -156,23 +148,18 @@ pub fn Boat.step(
   room: Span = between_quays,
   bump: F64 = 0.0,
   is_held: Bool = false,
+  is_out_of_time: Bool = false,
 ) {
   claim @floats_or_rests_on_mud(basin)
   claim if (old @span).fits_in(room) { @span.fits_in(room) }
-  claim @is_stopped == (old @is_stopped and wind == 0.0 and current == 0.0)
-  claim if @is_stopped { -5 <= @footing.x - old @footing.x <= 5 }
+  claim @settling.is_stopped == (old @settling.is_stopped and wind == 0.0 and current == 0.0)
+  claim if @settling.is_stopped { -5 <= @footing.x - old @footing.x <= 5 }
 
-  if wind != 0.0 or current != 0.0 { @is_stopped = false }
-  @steps_to_settle = if @is_stopped and not is_held {
-    max(@steps_to_settle - 1, 0)
-  } else {
-    settling_steps
-  }
-
-  if @is_stopped {
-    @creep(basin, room, bump)
-  } else {
-    @drift(basin, current, wind, room, bump, is_held)
+  is_stirred = wind != 0.0 or current != 0.0
+  match @settling.step(is_stirred, is_held, is_out_of_time) {
+    :drifting => @drift(basin, current, wind, room, bump, is_held)
+    :creeping => @creep(basin, room, bump)
+    :lying_still => @lie_still(basin)
   }
 }
 
@@ -186,7 +173,7 @@ fn Boat.drift(
   bump: F64,
   is_held: Bool,
 ) {
-  proved require not @is_stopped
+  proved require not @settling.is_stopped
 
   on_mud = forces.weight_on_mud(self, basin)
   pull = @pull_of_lines()
@@ -210,6 +197,14 @@ fn Boat.creep(edit self, basin: Basin, room: Span, bump: F64) {
   pull = @pull_of_lines()
   distance = forces.creeping_distance(self, basin, on_mud, pull + bump)
   @move_within(basin, room, distance, forces.creeping_spin(self, basin, on_mud))
+}
+
+// She doesn't move or turn. Her lines still go taut or slack, and stop quivering.
+fn Boat.lie_still(edit self, basin: Basin) {
+  claim @floats_or_rests_on_mud(basin) and @span == old @span
+
+  @find_footing(basin)
+  _ = @pull_of_lines()
 }
 
 // Goes `distance` millimeters east and turns at `spin`, or stops whichever it has no room for.
@@ -271,20 +266,12 @@ fn Boat.within_lines(self, distance: Int, stretch: F64) -> Int {
   @mooring?.allowed_move(@footing, distance, stretch) else distance
 }
 
-// The mud or the water has changed under it.
+// The mud has moved under her.
 pub fn Boat.follow_mud(edit self, basin: Basin) {
   claim @floats_or_rests_on_mud(basin) and @span == old @span
 
-  @footing = footing_at(basin, @footing.x, @footing.hull)
-  @steps_to_settle = settling_steps
-}
-
-// Takes a step without drifting or turning. Its lines still go taut or slack, and stop quivering.
-pub fn Boat.lie_still(edit self, basin: Basin) {
-  claim @floats_or_rests_on_mud(basin) and @span == old @span
-
-  @footing = footing_at(basin, @footing.x, @footing.hull)
-  _ = @pull_of_lines()
+  @settling.note(:mud_moved)
+  @find_footing(basin)
 }
 
 // It stays where it is, and rises or falls to the water that's there now.
@@ -292,8 +279,8 @@ pub fn Boat.stop(edit self, basin: Basin) {
   claim @floats_or_rests_on_mud(basin) and @span == old @span and @is_stopped_from(old self)
 
   (@speed, @spin, @spare_meters, @haul_to_go) = (0.0, 0.0, 0.0, 0)
-  @is_stopped = true
-  @follow_mud(basin)
+  @settling.note(:stilled)
+  @find_footing(basin)
 }
 
 // It's no further east or west, has the same lines or none, and has no way on it and no haul to go.
@@ -303,8 +290,12 @@ pub spec fn Boat.is_stopped_from(self, before: Boat) -> Bool {
     and @speed == 0.0
     and @spin == 0.0
     and @haul_to_go == 0
-    and @is_stopped
-    and @steps_to_settle == 25 * 120
+    and @settling.is_stopped
+    and @settling.steps_left == 25 * 120
+}
+
+fn Boat.find_footing(edit self, basin: Basin) {
+  @footing = footing_at(basin, @footing.x, @footing.hull)
 }
 
 fn Boat.pull_of_lines(edit self) -> F64 {

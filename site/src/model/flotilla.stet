@@ -6,6 +6,7 @@ import ./fleet { Vessel }
 import ./hull { span_at }
 import ./room { Span, between_quays, fender }
 import ./saved_boat { SavedBoat }
+import ./settling
 import ./units { meters, steps_per_second }
 
 const fender_stiffness = 300.0
@@ -87,16 +88,16 @@ pub spec fn have_settled_a_step(before: [Boat], after: [Boat]) -> Bool {
 
   every i, boat in after {
     has_counted_down(before[i], boat)
-      and if before.all(other => other.steps_to_settle == 0) {
+      and if before.all(other => other.settling.steps_left == 0) {
         boat.footing.x == before[i].footing.x and boat.tilt == before[i].tilt
       }
   }
 }
 
 spec fn has_counted_down(before: Boat, after: Boat) -> Bool {
-  after.is_stopped
+  after.settling.is_stopped
     and after.haul_to_go == 0
-    and after.steps_to_settle == max(before.steps_to_settle - 1, 0)
+    and after.settling.steps_left == max(before.settling.steps_left - 1, 0)
 }
 
 // All the boats are stopped, and there's no wind, current or haul to move them.
@@ -104,7 +105,7 @@ pub spec fn are_left_alone(boats: [Boat], currents: Currents, wind: F64, hold: H
   wind == 0.0
     and currents.are_still()
     and hold is none
-    and every boat in boats { boat.is_stopped and boat.haul_to_go == 0 }
+    and every boat in boats { boat.settling.is_stopped and boat.haul_to_go == 0 }
 }
 
 pub fn step(edit boats: List<Boat>, basin: Basin, currents: Currents, wind: F64, hold: Hold?) {
@@ -112,14 +113,7 @@ pub fn step(edit boats: List<Boat>, basin: Basin, currents: Currents, wind: F64,
   claim are_sound(boats, basin)
   claim if are_left_alone(old boats, currents, wind, hold) { have_settled_a_step(old boats, boats) }
 
-  // They come to rest together, since one that's still settling may have to push another.
-  is_calm = wind == 0.0 and currents.are_still() and hold is none
-  if is_calm and boats.all(boat => boat.steps_to_settle == 0 and boat.haul_to_go == 0) {
-    for edit boat in boats { boat.lie_still(basin) }
-    return
-  }
-
-  drift(edit boats, basin, currents, wind, hold)
+  step_each(edit boats, basin, currents, wind, hold)
   for i in 0..boats.size {
     invariant are_sound(boats, basin)
 
@@ -137,12 +131,12 @@ fn hand_on(boat: Boat, hold: Hold?) -> Int? {
   if hold is some(hand) and hand.vessel == boat.vessel { hand.x } else { none }
 }
 
-fn drift(edit boats: List<Boat>, basin: Basin, currents: Currents, wind: F64, hold: Hold?) {
+fn step_each(edit boats: List<Boat>, basin: Basin, currents: Currents, wind: F64, hold: Hold?) {
   proved require are_in_order(boats)
   claim are_sound(boats, basin)
-  claim if are_left_alone(old boats, currents, wind, hold) {
-    every i, boat in boats { has_counted_down((old boats)[i], boat) }
-  }
+  claim if are_left_alone(old boats, currents, wind, hold) { have_settled_a_step(old boats, boats) }
+
+  is_out_of_time = settling.is_time_up(boats, currents, wind, hold)
 
   // These are all found before any boat moves, so that two boats push each other equally hard.
   bumps = List.filled_by(boats.size, i => bump_on(boats, i))
@@ -152,7 +146,15 @@ fn drift(edit boats: List<Boat>, basin: Basin, currents: Currents, wind: F64, ho
 
     (room, current) = (room_of(boats, i), currents.speed_at(boats[i].place().x))
     is_held = hand_on(boats[i], hold) is not none or boats[i].haul_to_go != 0
-    boats[i].step(basin, current, wind, room: room, bump: bump, is_held: is_held)
+    boats[i].step(
+      basin,
+      current,
+      wind,
+      room: room,
+      bump: bump,
+      is_held: is_held,
+      is_out_of_time: is_out_of_time,
+    )
   }
 }
 

@@ -1,11 +1,12 @@
 // What's kept of a boat, and the check that play could have left her so.
 import ./basin { Basin }
-import ./boat { Haul, SettlingSteps, settling_steps }
+import ./boat { Haul }
 import ./fleet { Vessel }
 import ./footing { footing_at }
 import ./hull { Tilt, span_at, tilted }
 import ./mooring { Berth, Mooring }
 import ./room { between_quays }
+import ./settling { SettlingSteps, settling_steps }
 import ./spade { lowest_bed }
 import ./units { millimeters }
 
