@@ -6,22 +6,17 @@ import ./footing { Footing, floats_or_rests_on_mud, footing_at, height_on_mud }
 import ./forces
 import ./hull { Tilt, is_turned_from, radians, span_at, steepest_tilt, tilted }
 import ./mooring { Berth, Line, Mooring, most_stretch, ring_east_of, ring_west_of }
-import ./room { Span, between_quays, fender, span_of }
+import ./room { Span, between_quays, span_of }
 import ./saved_boat { SavedBoat }
 import ./settling { Settling }
 import ./units { Point, meters, millimeters, step_seconds }
 
-// A haul stretches a line by this many meters, which is just enough to keep it taut.
-const hauled_stretch = 0.01
-
-// A haul, in millimeters to the east. No boat can go further than from one quay to the other.
-const longest_haul = between_quays.east - between_quays.west
-pub type Haul = Int where -longest_haul <= it <= longest_haul
+part hauling, orders
 
 pub type Boat {
   pub readonly vessel: Vessel,
   pub readonly hull: List<Point>,
-  // How far it has drifted beyond its footing, which is in whole millimeters.
+  // How far she has drifted beyond her footing, which is in whole millimeters.
   spare_meters: F64 = 0.0,
   pub readonly speed: F64 = 0.0,
   pub readonly tilt: Tilt = 0,
@@ -35,10 +30,10 @@ pub type Boat {
   pub readonly settling: Settling,
 }
   claim identical(@hull, @vessel.hull())
-  // Its footing has its own hull, at the tilt at which it's drawn.
+  // Her footing has her own hull, at the tilt at which she's drawn.
   claim is_turned_from(@footing.hull, @hull, radians(@tilt))
   claim @span.covers(@footing.x, @footing.hull)
-  // A stopped boat gathers no way, which a visit or a reload would take from it.
+  // A stopped boat gathers no way, which a visit or a reload would take from her.
   claim if @settling.is_stopped { identical((@speed, @spin, @spare_meters), (0.0, 0.0, 0.0)) }
   claim every method { @vessel == old @vessel }
 
@@ -52,7 +47,7 @@ pub fn Boat.new(vessel: Vessel, basin: Basin) -> Boat {
   Boat.restored(vessel, SavedBoat.original(vessel, basin), basin)
 }
 
-// The boat as it was saved, at rest.
+// The boat as she was saved, at rest.
 pub fn Boat.restored(vessel: Vessel, saved: SavedBoat, basin: Basin) -> Boat {
   claim result.vessel == vessel and result.floats_or_rests_on_mud(basin)
   claim result.saved() == saved and result.span == span_at(vessel, saved.x, saved.tilt)
@@ -81,40 +76,14 @@ pub fn Boat.saved(self) -> SavedBoat {
   }
 }
 
-// Saving a stopped boat loses nothing that decides where it goes next. The three fields that are
-// left out are worked out afresh from its place, its tilt and its berth.
+// Saving a stopped boat loses nothing that decides where she goes next. The three fields that are
+// left out are worked out afresh from her place, her tilt and her berth.
 pub proof fn comes_back_unchanged(boat: Boat, basin: Basin) {
   require boat.settling.is_stopped
   claim if Boat.restored(boat.vessel, boat.saved(), basin) returns back {
     identical(Boat { ..back, footing: boat.footing, span: boat.span, mooring: boat.mooring }, boat)
   }
 }
-
-pub type Order = cast_off | make_fast | haul_west | haul_east
-
-// No order moves a boat by itself.
-pub fn Boat.obey(edit self, order: Order) {
-  claim @footing == old @footing and @span == old @span and @tilt == old @tilt
-  claim @is_fast() == (order == :make_fast or (order != :cast_off and old @is_fast()))
-  claim if @mooring is some(mooring) and not old @is_fast() {
-    (west, east) = (@footing.hull[0], @footing.hull[@footing.hull.size - 1])
-    identical(mooring.west_line.ring.x, meters(ring_west_of(@footing.x + west.x)))
-      and identical(mooring.east_line.ring.x, meters(ring_east_of(@footing.x + east.x)))
-  }
-
-  @settling.note(:handled)
-  match order {
-    :cast_off => @mooring = none
-    :make_fast => if @mooring is none {
-      @mooring = Mooring(@hull, Berth { x: @footing.x, y: @footing.y, tilt: @tilt })
-      @haul_to_go = 0
-    }
-    :haul_west => @haul_to_go = max(@haul_to_go - 1000, -longest_haul)
-    :haul_east => @haul_to_go = min(@haul_to_go + 1000, longest_haul)
-  }
-}
-
-pub fn Boat.set_haul_to_go(edit self, distance: Haul) { @haul_to_go = distance }
 
 pub fn Boat.is_fast(self) -> Bool { @mooring is not none }
 
@@ -131,7 +100,7 @@ pub fn Boat.place(self) -> Point { Point(meters(@footing.x), meters(@footing.y))
 // The tilt in radians.
 pub fn Boat.angle(self) -> F64 { radians(@tilt) }
 
-// Whether a place in the picture is on its hull.
+// Whether a place in the picture is on her hull.
 pub fn Boat.covers(self, place: Point) -> Bool {
   (east, up) = (place.x - @place().x, place.y - @place().y)
   (sin, cos) = (@angle().sin(), @angle().cos())
@@ -207,7 +176,7 @@ fn Boat.lie_still(edit self, basin: Basin) {
   _ = @pull_of_lines()
 }
 
-// Goes `distance` millimeters east and turns at `spin`, or stops whichever it has no room for.
+// Goes `distance` millimeters east and turns at `spin`, or stops whichever she has no room for.
 fn Boat.move_within(edit self, basin: Basin, room: Span, distance: Int, spin: F64) {
   var x = @footing.x + @within_lines(distance, most_stretch)
   if not @span.moved(x - @footing.x).fits_in(room) { x = @footing.x }
@@ -225,40 +194,6 @@ fn Boat.move_within(edit self, basin: Basin, room: Span, distance: Int, spin: F6
   }
 }
 
-// Moves it up to `distance` millimeters east. It's given no speed, which could carry it up the mud
-// once it was let go.
-pub fn Boat.haul(edit self, basin: Basin, distance: Int, room: Span) {
-  proved require @floats_or_rests_on_mud(basin)
-  claim @floats_or_rests_on_mud(basin)
-  claim if (old @span).fits_in(room) { @span.fits_in(room) }
-  claim if @footing.is_aground { @footing.y <= old @footing.y }
-
-  (to_west, to_east) = (@span.west - room.west - fender, room.east - @span.east - fender)
-  var tried = @within_lines(distance.clamp(-max(to_west, 0), max(to_east, 0)), hauled_stretch)
-  would_climb = @footing.is_aground and @has_rise_ahead(basin, distance.sign())
-  while tried != 0 {
-    invariant -max(to_west, 0) <= tried <= max(to_east, 0)
-
-    footing = footing_at(basin, @footing.x + tried, @footing.hull)
-    if not footing.is_aground or (footing.y <= @footing.y and not would_climb) {
-      (@span, @footing) = (@span.moved(tried), footing)
-      if @speed * F64(tried) < 0.0 { @speed = 0.0 }
-      return
-    }
-
-    tried /= 2
-  }
-}
-
-// A grounded hull rocks a little between the two places where it touches. Both have to be looked
-// at, or it could be walked up a bank in the moments when its leading end was clear.
-fn Boat.has_rise_ahead(self, basin: Basin, heading: Int) -> Bool {
-  [-0.005, 0.005].any(rock => {
-    hull = tilted(@hull, @angle() + rock)
-    height_on_mud(basin, @footing.x + 100 * heading, hull) > height_on_mud(basin, @footing.x, hull)
-  })
-}
-
 // As much of a move east as stretches neither line by more than `stretch`.
 fn Boat.within_lines(self, distance: Int, stretch: F64) -> Int {
   claim min(distance, 0) <= result <= max(distance, 0)
@@ -274,7 +209,7 @@ pub fn Boat.follow_mud(edit self, basin: Basin) {
   @find_footing(basin)
 }
 
-// It stays where it is, and rises or falls to the water that's there now.
+// She stays where she is, and rises or falls to the water that's there now.
 pub fn Boat.stop(edit self, basin: Basin) {
   claim @floats_or_rests_on_mud(basin) and @span == old @span and @is_stopped_from(old self)
 
@@ -283,7 +218,7 @@ pub fn Boat.stop(edit self, basin: Basin) {
   @find_footing(basin)
 }
 
-// It's no further east or west, has the same lines or none, and has no way on it and no haul to go.
+// She's no further east or west, has the same lines or none, and has no way or haul left.
 pub spec fn Boat.is_stopped_from(self, before: Boat) -> Bool {
   @footing.x == before.footing.x
     and identical(@mooring, before.mooring)

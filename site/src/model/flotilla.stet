@@ -174,9 +174,7 @@ fn haul(edit boats: List<Boat>, basin: Basin, index: Int, distance: Int) {
     }
   }
 
-  (span, room) = (boats[index].span, room_of(boats, index))
-  (to_west, to_east) =
-    (max(span.west - room.west - fender, 0), max(room.east - span.east - fender, 0))
+  (to_west, to_east) = boats[index].span.room_to_fenders(room_of(boats, index))
   if distance > to_east and index + 1 < boats.size {
     haul(edit boats, basin, index + 1, distance - to_east)
   } else if -distance > to_west and index > 0 {

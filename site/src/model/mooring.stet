@@ -54,7 +54,7 @@ pub fn ring_east_of(end: Int) -> Int {
   posts.first_where(post => post > end).map(post => post - post_radius) else between_quays.east
 }
 
-// Where a boat lay when it was made fast, which decides its lines' rings and lengths.
+// Where a boat lay when she was made fast, which decides her lines' rings and lengths.
 pub data Berth { x: Int, y: Int, tilt: Tilt }
 
 pub data Mooring { berth: Berth, west_line: Line, east_line: Line }

@@ -35,6 +35,11 @@ pub fn Span.fits_in(self, room: Span) -> Bool {
   room.west + least_gap <= @west and @east + least_gap <= room.east
 }
 
+// How far it can go to the west and to the east before a fender begins to push.
+pub fn Span.room_to_fenders(self, room: Span) -> (Int, Int) {
+  (max(@west - room.west - fender, 0), max(room.east - @east - fender, 0))
+}
+
 pub fn Span.moved(self, distance: Int) -> Span {
   Span { west: @west + distance, east: @east + distance }
 }

@@ -24,7 +24,7 @@ pub data SavedBoat {
   steps_to_settle: SettlingSteps = settling_steps,
 }
 
-// Made fast in its original berth.
+// Made fast in her original berth.
 pub fn SavedBoat.original(vessel: Vessel, basin: Basin) -> SavedBoat {
   x = millimeters(vessel.berth)
   berth = Berth { x, y: footing_at(basin, x, tilted(vessel.hull(), 0.0)).y, tilt: 0 }
