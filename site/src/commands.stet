@@ -36,7 +36,7 @@ pub fn press_key(event: KeyEvent) {
 }
 
 fn open_help() {
-  controls.let_go()
+  controls.let_go(:help)
   @shows_help = true
 }
 

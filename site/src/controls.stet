@@ -1,5 +1,5 @@
 // What the person's hands are doing: the drag, the held keys and the steady wind.
-import ./model/basin { column_count }
+import ./model/basin { Column, column_count }
 import ./model/boat { Boat }
 import ./model/flotilla { Hold }
 import ./model/gust { Gust }
@@ -15,6 +15,10 @@ pub table Heading | wind: F64 | arrow_key: Str {
 
 // With Shift, an arrow blows 12 kn of a gale's 40.
 const breeze = 0.3
+
+// The keys find a spade that was put away here. The harbor's very middle is the edge between two
+// columns, where rounding could pick either.
+const spade_start = column_middle(column_count / 2)
 
 // A hull was taken hold of `grip` millimeters east of its middle.
 pub type Gesture = idle | blowing(Gust) | digging(Point) | hauling(hold: Hold, grip: Int)
@@ -32,7 +36,7 @@ var dragging_pointer: Int? = none
 var held_keys = Set<Text>()
 var holds_shift = false
 
-// An arrow that's held through a stilling or a change of harbor mustn't go on blowing.
+// Whether an arrow that's still held has to be pressed again before it blows.
 var ignores_repeats = false
 
 // A drag overrules the keys, and the keys overrule the steady wind.
@@ -48,12 +52,13 @@ pub fn hold() -> Hold? {
 }
 
 pub fn toggle_steady_wind(heading: Heading) {
-  take_the_wind(if @steady_wind == heading { none } else { heading })
+  @steady_wind = if @steady_wind == heading { none } else { heading }
+  world.set_paused(false)
 }
 
-// A drag or a key turns the steady wind off, so that letting go always brings a calm.
-fn take_the_wind(steady: Heading?) {
-  @steady_wind = steady
+// A drag or a key turns the steady wind off, so that there's a calm when it ends.
+fn begin_blowing_by_hand() {
+  @steady_wind = none
   world.set_paused(false)
 }
 
@@ -73,7 +78,7 @@ pub fn press(event: PointerEvent) {
     @spade = place
     world.begin_stroke(place)
   } else {
-    take_the_wind(none)
+    begin_blowing_by_hand()
     @gesture = :blowing(Gust(place))
   }
 }
@@ -99,6 +104,22 @@ pub fn move(event: PointerEvent) {
   }
 }
 
+pub fn release(event: PointerEvent) {
+  if @dragging_pointer == event.id { end_drag() }
+}
+
+fn end_drag() {
+  // This saves where the haul has left the boats.
+  if @gesture is :hauling(_, _) { world.touch() }
+  @gesture = :idle
+  @dragging_pointer = none
+}
+
+fn place_of(event: PointerEvent) -> Point {
+  scale = harbor_width / event.width
+  Point(event.x * scale, (event.height - event.y) * scale)
+}
+
 fn boat_at(place: Point) -> Boat? {
   world.current.harbor.boats.first_where(boat => boat.covers(place))
 }
@@ -111,72 +132,24 @@ fn can_dig(place: Point) -> Bool {
 
 pub fn put_spade_away() { @spade = none }
 
-// The keys keep the spade on the surface of the mud.
-pub fn walk_spade(distance: F64) {
-  x = (@spade?.x else harbor_width / 2.0 + 0.1) + distance
-  column = column_at(x).clamp(quay_columns, column_count - 1 - quay_columns)
-  @spade = Point(column_middle(column), meters(world.current.plan[column]))
-}
+pub fn walk_spade(distance: F64) { stand_spade_on(column_beside_spade(distance)) }
 
 // Only the column is passed on, since the mud's height may change when this tab catches up.
 pub fn lift_mud(rise: Int) {
-  walk_spade(0.0)
-  if @spade is some(tip) { world.lift_mud(column_at(tip.x), rise) }
-  walk_spade(0.0)
+  column = column_beside_spade(0.0)
+  world.lift_mud(column, rise)
+  stand_spade_on(column)
 }
 
-// These end any drag, which would otherwise go on digging with no step for Undo to take back.
-pub fn undo() {
-  // Undo doesn't pour the water afresh, as Reset does.
-  claim never uses Harbor.new except [world.current]
-  claim never uses Harbor.resumed except [world.current, world.catch_up]
-
-  end_gesture()
-  world.undo_stroke()
+// The column of mud that's nearest to `distance` meters east of the spade.
+fn column_beside_spade(distance: F64) -> Column {
+  x = (@spade?.x else spade_start) + distance
+  column_at(x).clamp(quay_columns, column_count - 1 - quay_columns)
 }
 
-pub fn choose(layout: Layout) {
-  if layout != world.current.layout {
-    stand_back()
-    @held_keys = Set<Text>()
-    @ignores_repeats = true
-  }
-
-  world.choose(layout)
-}
-
-pub fn reset() {
-  stand_back()
-  world.reset()
-}
-
-pub fn still() {
-  let_go()
-  @steady_wind = none
-  @ignores_repeats = true
-  world.still()
-}
-
-fn stand_back() {
-  end_gesture()
-  @steady_wind = none
-  @spade = none
-}
-
-pub fn release(event: PointerEvent) {
-  if @dragging_pointer == event.id { end_gesture() }
-}
-
-fn end_gesture() {
-  // This saves where the haul has left the boats.
-  if @gesture is :hauling(_, _) { world.touch() }
-  @gesture = :idle
-  @dragging_pointer = none
-}
-
-fn place_of(event: PointerEvent) -> Point {
-  scale = harbor_width / event.width
-  Point(event.x * scale, (event.height - event.y) * scale)
+// The keys keep the spade on the surface of the mud.
+fn stand_spade_on(column: Column) {
+  @spade = Point(column_middle(column), meters(world.current.plan[column]))
 }
 
 pub fn press_key(event: KeyEvent) {
@@ -186,7 +159,7 @@ pub fn press_key(event: KeyEvent) {
     event.prevent_default()
     if event.repeat and @ignores_repeats { return }
     @ignores_repeats = false
-    if not event.repeat { take_the_wind(none) }
+    if not event.repeat { begin_blowing_by_hand() }
     @held_keys.add(event.code)
   }
 }
@@ -196,15 +169,57 @@ pub fn release_key(event: KeyEvent) {
   @held_keys.swap_remove(event.code)
 }
 
+// A held arrow that's `released` blows again when its key repeats. One that's `ignored` has to be
+// pressed again.
+pub type ArrowFate = kept | released | ignored
+
+// What each of these lets go of. All of them end the drag, which after an Undo or a Reset would go
+// on digging with no step for Undo to take back. The Blow buttons keep up the steady wind.
+pub table Interruption | arrows: ArrowFate | ends_steady_wind: Bool | puts_spade_away: Bool {
+  undo                 | :kept             | false                  | false
+  reset                | :kept             | true                   | true
+  help                 | :released         | false                  | false
+  leaving_window       | :released         | false                  | false
+  stilling             | :ignored          | true                   | false
+  changing_harbor      | :ignored          | true                   | true
+}
+
+pub fn let_go(cause: Interruption) {
+  end_drag()
+  if cause.arrows != :kept { @held_keys = Set<Text>() }
+  if cause.arrows == :ignored { @ignores_repeats = true }
+  if cause.ends_steady_wind { @steady_wind = none }
+  if cause.puts_spade_away { put_spade_away() }
+}
+
+pub fn undo() {
+  // Undo doesn't pour the water afresh, as Reset does.
+  claim never uses Harbor.new except [world.current]
+  claim never uses Harbor.resumed except [world.current, world.catch_up]
+
+  let_go(:undo)
+  world.undo_stroke()
+}
+
+pub fn reset() {
+  let_go(:reset)
+  world.reset()
+}
+
+pub fn still() {
+  let_go(:stilling)
+  world.still()
+}
+
+pub fn choose(layout: Layout) {
+  if layout != world.current.layout { let_go(:changing_harbor) }
+  world.choose(layout)
+}
+
 // A key or a button that's let go in another window is never reported.
 task let_go_on_blur {
   loop {
     await Window.wait_for(["blur"])
-    let_go()
+    let_go(:leaving_window)
   }
-}
-
-pub fn let_go() {
-  @held_keys = Set<Text>()
-  end_gesture()
 }
