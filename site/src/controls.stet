@@ -198,7 +198,7 @@ pub fn undo() {
   claim never uses Harbor.resumed except [world.current, world.catch_up]
 
   let_go(:undo)
-  world.undo_stroke()
+  world.undo()
 }
 
 pub fn reset() {

@@ -31,7 +31,7 @@ pub fn continue_stroke(from: Point, to: Point) { act(it => it.continue_stroke(fr
 
 pub fn lift_mud(column: Column, rise: Int) { act(it => it.lift_mud(column, rise)) }
 
-pub fn undo_stroke() { act(it => it.undo_stroke()) }
+pub fn undo() { act(it => it.undo()) }
 
 pub fn give_order(vessel: Vessel, order: Order) { act(it => it.give_order(vessel, order)) }
 

@@ -74,7 +74,7 @@ test "no digging or blowing makes the water run wild, or lifts a boat onto a qua
   var harbor = Harbor(layout), plan = layout.basin().beds, last = Point(24.0, 3.0)
   for turn in turns {
     tip = Point(F64(turn.x) / 5.0, F64(turn.y) / 30.0)
-    spade.stroke(edit plan, last, tip)
+    plan = spade.stroked(plan, last, tip)
     last = tip
     for _ in 0..steps_per_second {
       harbor.shift_mud(plan)

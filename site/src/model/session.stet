@@ -24,7 +24,8 @@ pub type Session {
   pub readonly plan: List<Int>,
   pub readonly history: History,
   left: Map<Layout, LeftHarbor> = Map(),
-  before_stroke: List<Int>? = none,
+  // A drag, a lift or a Reset has begun, and hasn't yet changed the plan.
+  owes_undo_step: Bool = false,
   // Anything that changes the harbor ends a pause, or it would seem to have done nothing.
   pub readonly is_paused: Bool = false,
   // The time that has passed and is too short for another step.
@@ -36,10 +37,12 @@ pub type Session {
     left.snapshot.basin.depths.sum() == layout.basin().depths.sum()
   }
   // Nothing that's done in one harbor changes another, and no time passes there.
-  claim every method except [choose] { @layout == old @layout and identical(@left, old @left) }
+  claim every method except [choose, take_up] {
+    @layout == old @layout and identical(@left, old @left)
+  }
   // The spade and Undo don't touch the water, the mud, the boats or the tags. Only time does.
-  claim every method except [advance, reset, choose, restore, give_order, still] {
-    identical(@harbor, old @harbor) and @layout == old @layout
+  claim every method except [advance, reset, choose, restore, take_up, give_order, still] {
+    identical(@harbor, old @harbor)
   }
 
 // It's just as it is before anything is done in it, and the mud has nowhere to go.
@@ -105,17 +108,11 @@ pub fn Session.choose(edit self, chosen: Layout) {
   found = @snapshot(chosen)
   @history = @left.swap_remove(chosen)?.history else empty_history()
   @left[@layout] = leaving
-  @layout = chosen
-  @harbor = Harbor.resumed(chosen, found.basin, found.boats)
-  @gauge = Gauge(found.basin)
-  @plan = found.plan
-  @before_stroke = none
-  @is_paused = false
+  @take_up(chosen, found)
 }
 
 // Takes up a saved version of the harbor on show, unless it's damaged.
 pub fn Session.restore(edit self, saved: Snapshot) {
-  claim @layout == old @layout
   claim if is_sound(saved, @layout) {
     @harbor.basin == saved.basin
       and @plan == saved.plan
@@ -129,10 +126,18 @@ pub fn Session.restore(edit self, saved: Snapshot) {
 
   // If it was dug in another tab, an Undo here would throw all of that away.
   if saved.plan != @plan { @history.clear() }
-  @harbor = Harbor.resumed(@layout, saved.basin, saved.boats)
-  @gauge = Gauge(saved.basin)
-  @plan = saved.plan
-  @before_stroke = none
+  @take_up(@layout, saved)
+}
+
+// Puts a harbor on show as it was kept.
+fn Session.take_up(edit self, layout: Layout, kept: Snapshot) {
+  proved require kept.basin.depths.sum() == layout.basin().depths.sum()
+
+  @layout = layout
+  @harbor = Harbor.resumed(layout, kept.basin, kept.boats)
+  @gauge = Gauge(kept.basin)
+  @plan = kept.plan
+  @owes_undo_step = false
   @is_paused = false
 }
 
@@ -141,9 +146,9 @@ pub fn Session.reset(edit self) {
   claim @is_fresh(old @layout)
 
   @harbor = Harbor(@layout)
-  @history.change(edit @plan, it => it = copy @harbor.basin.beds)
   @gauge = Gauge(@harbor.basin)
-  @is_paused = false
+  @begin_change()
+  @change_plan(@harbor.basin.beds)
 }
 
 pub fn Session.still(edit self) {
@@ -161,7 +166,7 @@ pub fn Session.still(edit self) {
 pub fn Session.set_paused(edit self, pauses: Bool) { @is_paused = pauses }
 
 pub fn Session.advance(edit self, seconds: F64, wind: F64, hold: Hold? = none) {
-  claim @plan == old @plan and @layout == old @layout and @is_paused == old @is_paused
+  claim @plan == old @plan and @is_paused == old @is_paused
   claim if @harbor.steps == old @harbor.steps {
     identical(@harbor, old @harbor)
   } else {
@@ -222,22 +227,12 @@ pub fn Session.give_order(edit self, vessel: Vessel, order: Order) {
 }
 
 pub fn Session.begin_stroke(edit self, at: Point) {
-  @is_paused = false
-  @before_stroke = @plan
+  @begin_change()
   @continue_stroke(at, at)
 }
 
 pub fn Session.continue_stroke(edit self, from: Point, to: Point) {
-  spade.stroke(edit @plan, from, to)
-  @record_stroke()
-}
-
-// A stroke is one step for Undo, from the moment that it changes anything.
-fn Session.record_stroke(edit self) {
-  if @before_stroke is some(before) and before != @plan {
-    @history.record(before)
-    @before_stroke = none
-  }
+  @change_plan(spade.stroked(@plan, from, to))
 }
 
 // Heaps a column up by `rise` millimeters, or digs it out if that's negative.
@@ -253,12 +248,25 @@ pub fn Session.lift_mud(edit self, column: Column, rise: Int) {
     @plan[column] == min(max((old @plan)[column] + rise, 500), 7500)
   }
 
-  @is_paused = false
-  @before_stroke = @plan
-  @plan = spade.lifted(@plan, column, rise)
-  @record_stroke()
+  @begin_change()
+  @change_plan(spade.lifted(@plan, column, rise))
 }
 
-pub fn Session.undo_stroke(edit self) {
+// All that's done to the plan from now until the next change begins is one step for Undo.
+fn Session.begin_change(edit self) {
+  @is_paused = false
+  @owes_undo_step = true
+}
+
+// A change gets its step for Undo at the moment that it first alters the plan, if it ever does.
+fn Session.change_plan(edit self, take plan: List<Int>) {
+  before = replace(edit @plan, plan)
+  if @owes_undo_step and before != @plan {
+    @history.record(before)
+    @owes_undo_step = false
+  }
+}
+
+pub fn Session.undo(edit self) {
   if @history.undo(edit @plan) { @is_paused = false }
 }

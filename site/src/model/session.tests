@@ -43,11 +43,11 @@ test "Undo and Reset agree with a plain stack of bottoms for each harbor, and th
         session.begin_stroke(start)
         session.continue_stroke(start, end)
         bottom = spade.shaped(bottom, start)
-        spade.stroke(edit bottom, start, end)
+        bottom = spade.stroked(bottom, start, end)
         if bottom != before { earlier.push(before) }
       }
       :undo => {
-        session.undo_stroke()
+        session.undo()
         bottom = earlier.pop() else before
       }
       :reset => {
@@ -76,7 +76,7 @@ test "each lift that moves the mud is a step for Undo, which goes back 200 of th
   }
 
   for plan in reverse plans[1..] {
-    session.undo_stroke()
+    session.undo()
     expect session.plan == plan
   }
 
@@ -171,7 +171,7 @@ test "a lift in the middle of a drag begins a step for Undo, which the rest of t
   session.continue_stroke(Point(24.1, height), Point(30.0, 4.0))
   for _ in 0..steps {
     expect session.plan != Layout.deep_dock.basin().beds
-    session.undo_stroke()
+    session.undo()
   }
 
   expect session.plan == Layout.deep_dock.basin().beds and not session.history.can_undo()

@@ -1,13 +1,14 @@
-// Shapes a plan of the bottom, which the mud then moves to meet. Heights are in millimeters.
+// Shapes a plan of the bottom, which the mud then moves to meet. A plan's beds are in millimeters,
+// and the spade's tip is a Point, in meters.
 import ./layouts { is_quay }
 import ./units { Point, column_middle, column_width, meters, millimeters, mix }
 
-const lowest_mud = 0.5
-const highest_mud = 7.5
-pub const lowest_bed = millimeters(lowest_mud)
-const highest_bed = millimeters(highest_mud)
-const steepest_slope = 1.7
+pub const lowest_bed = 500
+const highest_bed = 7500
+
+// The mud slopes away from the tip, and is rounded off for about this many meters around it.
 const tip_radius = 0.7
+const steepest_slope = 1.7
 
 pub fn can_reach(bed: Int) -> Bool { lowest_bed <= bed <= highest_bed }
 
@@ -18,7 +19,7 @@ pub fn shaped(plan: [Int], tip: Point) -> List<Int> {
     if is_quay(column) { result[column] == plan[column] }
   }
 
-  height = tip.y.clamp(lowest_mud, highest_mud)
+  height = tip.y.clamp(meters(lowest_bed), meters(highest_bed))
   List.filled_by(plan.size, column => {
     if is_quay(column) { return plan[column] }
     leeway = steepest_slope * ((column_middle(column) - tip.x).hypot(tip_radius) - tip_radius)
@@ -40,10 +41,13 @@ pub fn lifted(plan: [Int], column: Int, rise: Int) -> List<Int> {
 }
 
 // A quick drag reports only a few places, so this fills in the ones between.
-pub fn stroke(edit plan: List<Int>, from: Point, to: Point) {
+pub fn stroked(plan: [Int], from: Point, to: Point) -> List<Int> {
   pieces = (from.distance_to(to) / column_width).ceil().to_int_clamped(1)
+  var dug: List<Int> = plan
   for piece in 1..=pieces {
     share = F64(piece) / F64(pieces)
-    plan = shaped(plan, Point(mix(from.x, to.x, share), mix(from.y, to.y, share)))
+    dug = shaped(dug, Point(mix(from.x, to.x, share), mix(from.y, to.y, share)))
   }
+
+  dug
 }

@@ -8,8 +8,7 @@ test "the mud meets the spade, within its limits, and is left alone further off"
 }
 
 test "one long move digs an unbroken trench, and stops at the quays" {
-  var plan = level_plan
-  stroke(edit plan, Point(-5.0, 1.0), Point(55.0, 1.0))
+  plan = stroked(level_plan, Point(-5.0, 1.0), Point(55.0, 1.0))
   expect plan[20..220].all(bed => 1000 <= bed <= 1020)
   expect plan[19] == 3000 and plan[220] == 3000
 }

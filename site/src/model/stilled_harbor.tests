@@ -81,7 +81,7 @@ test "whatever was dug and blown, stilled water stays at rest, and the boats are
   var harbor = Harbor(layout), plan = layout.basin().beds, last = Point(24.0, 3.0)
   for turn in turns {
     tip = Point(F64(turn.x) / 5.0, F64(turn.y) / 30.0)
-    spade.stroke(edit plan, last, tip)
+    plan = spade.stroked(plan, last, tip)
     last = tip
     if turn.cast_off is some(vessel) { harbor.give_order(vessel, :cast_off) }
     for _ in 0..2 * steps_per_second {
