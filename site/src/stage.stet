@@ -68,7 +68,7 @@ pub view Stage() {
   ></canvas>
 }
 
-// The styles show this only in a narrow window, where the picture's tags are too small to read.
+// The styles show this in a narrow or a low window, where the picture's tags are too small to read.
 pub view PoolLevels() {
   live pools = world.current.harbor.pools
 

@@ -42,19 +42,20 @@ fn leave_room(spans: [Span]) -> Bool {
 }
 
 // These are the four boats from west to east, and each has room.
-pub spec fn are_in_order(boats: [Boat]) -> Bool {
+pub spec fn are_all_four_in_line_with_room(boats: [Boat]) -> Bool {
   boats.size == 4 and every i, boat in boats {
     boat.vessel == Vessel.all[i] and boat.span.fits_in(room_of(boats, i))
   }
 }
 
 pub proof fn order_keeps_them_apart(boats: [Boat]) {
-  require are_in_order(boats)
+  require are_all_four_in_line_with_room(boats)
   claim are_apart(boats)
 }
 
 pub spec fn are_sound(boats: [Boat], basin: Basin) -> Bool {
-  are_in_order(boats) and every boat in boats { boat.floats_or_rests_on_mud(basin) }
+  are_all_four_in_line_with_room(boats)
+    and every boat in boats { boat.floats_or_rests_on_mud(basin) }
 }
 
 // Whether play could have left the boats so. Saved ones may have been damaged.
@@ -109,7 +110,7 @@ pub spec fn are_left_alone(boats: [Boat], currents: Currents, wind: F64, hold: H
 }
 
 pub fn step(edit boats: List<Boat>, basin: Basin, currents: Currents, wind: F64, hold: Hold?) {
-  proved require are_in_order(boats)
+  proved require are_all_four_in_line_with_room(boats)
   claim are_sound(boats, basin)
   claim if are_left_alone(old boats, currents, wind, hold) { have_settled_a_step(old boats, boats) }
 
@@ -132,7 +133,7 @@ fn hand_on(boat: Boat, hold: Hold?) -> Int? {
 }
 
 fn step_each(edit boats: List<Boat>, basin: Basin, currents: Currents, wind: F64, hold: Hold?) {
-  proved require are_in_order(boats)
+  proved require are_all_four_in_line_with_room(boats)
   claim are_sound(boats, basin)
   claim if are_left_alone(old boats, currents, wind, hold) { have_settled_a_step(old boats, boats) }
 
@@ -141,7 +142,7 @@ fn step_each(edit boats: List<Boat>, basin: Basin, currents: Currents, wind: F64
   // These are all found before any boat moves, so that two boats push each other equally hard.
   bumps = List.filled_by(boats.size, i => bump_on(boats, i))
   for i, bump in bumps {
-    invariant are_in_order(boats)
+    invariant are_all_four_in_line_with_room(boats)
       and every done in 0..i { boats[done].floats_or_rests_on_mud(basin) }
 
     (room, current) = (room_of(boats, i), currents.speed_at(boats[i].place().x))

@@ -3,7 +3,7 @@ import ./basin { Basin, column_count, crossed, keeps_pools, only_overflows, only
 import ./boat { Boat, Order }
 import ./currents { Currents }
 import ./fleet { Vessel }
-import ./flotilla { Hold, are_apart, are_in_order }
+import ./flotilla { Hold, are_apart, are_all_four_in_line_with_room }
 import ./layouts { Layout }
 import ./pool_rules
 import ./pools { Pool }
@@ -30,11 +30,11 @@ pub type Harbor {
   // A boat rests on the mud whenever the water is too shallow for its hull, and otherwise floats.
   claim every boat in @boats { boat.floats_or_rests_on_mud(@basin) }
   // No two hulls overlap or pass each other, and none goes past the face of a quay.
-  claim are_in_order(@boats) and are_apart(@boats)
-  claim every pool in @pools { pool_rules.is_right(@basin, pool) }
+  claim are_all_four_in_line_with_room(@boats) and are_apart(@boats)
+  claim every pool in @pools { pool_rules.would_rest_at_its_level(@basin, pool) }
   // Every pool has a tag, and no water has two.
   claim pool_rules.are_all_tagged(@basin, @pools)
-  claim pool_rules.are_in_order(@pools)
+  claim pool_rules.are_distinct_pools_west_to_east(@pools)
   // Nothing that's done to a harbor loses water or makes any.
   claim every method { @basin.depths.sum() == old @basin.depths.sum() }
   // No water gets past a bank, and even while a surge is over one, none that's below its top climbs
@@ -169,7 +169,7 @@ pub fn Harbor.still(edit self) {
   }
 
   prove every pool in @pools {
-    if pool_rules.has_its_water(@basin, pool) { pool_rules.is_right(@basin, pool) }
+    if pool_rules.has_its_water(@basin, pool) { pool_rules.would_rest_at_its_level(@basin, pool) }
   }
 
   @currents = Currents()

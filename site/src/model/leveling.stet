@@ -14,7 +14,7 @@ pub fn resting_depths(basin: Basin) -> List<Int> {
 }
 
 // Adds the columns up to gap `east`, with `water` at rest in them. If that doesn't cover all of
-// their ground, their highest ridge parts it, and each side keeps its own as far as it has room.
+// their ground, their highest ridge parts it, and each side keeps its own as far as it can hold it.
 fn pour(edit depths: List<Int>, basin: Basin, east: Gap, water: Int) {
   proved require depths.size < east and water >= 0
   proved require keeps_its_own(basin, depths, east, water)
@@ -32,23 +32,23 @@ fn pour(edit depths: List<Int>, basin: Basin, east: Gap, water: Int) {
   beds = basin.beds[west..east]
   top = beds.max() else panic("there are no columns to fill")
   prove is_below(basin, west, east, top) and any column in west..east { basin.beds[column] == top }
-  proof room_grows(beds, top)
-  if water >= room_up_to(beds, top) {
+  proof capacity_at_grows(beds, top)
+  if water >= capacity_up_to(beds, top) {
     flat = flat_depths(beds, water)
     proof flat_is_poured(basin, depths, flat, east, water, top)
     return depths.extend(flat)
   }
 
   ridge = highest_ridge(basin, west, east)
-  west_room = room_up_to(basin.beds[west..ridge], top)
-  east_room = room_up_to(basin.beds[ridge..east], top)
+  west_capacity = capacity_up_to(basin.beds[west..ridge], top)
+  east_capacity = capacity_up_to(basin.beds[ridge..east], top)
   prove basin.sill(ridge) == top
-  proof room_splits(basin, west, ridge, east, top)
+  proof capacity_splits(basin, west, ridge, east, top)
 
   // This includes whatever has overflowed from further west.
   west_own = basin.depths[..ridge].sum() - depths.sum()
   prove 0 <= west_own <= water
-  west_share = west_own.clamp(water - east_room, west_room)
+  west_share = west_own.clamp(water - east_capacity, west_capacity)
   pour(edit depths, basin, ridge, west_share)
   spec west_side = depths
   pour(edit depths, basin, east, water - west_share)
@@ -56,7 +56,7 @@ fn pour(edit depths: List<Int>, basin: Basin, east: Gap, water: Int) {
 }
 
 // The water that it takes to fill these beds to a level that none of them is above.
-fn room_up_to(beds: [Int], level: Int) -> Int { level * beds.size - beds.sum() }
+fn capacity_up_to(beds: [Int], level: Int) -> Int { level * beds.size - beds.sum() }
 
 // Units are whole, so those that are left over raise the first columns by a millimeter.
 fn flat_depths(beds: [Int], water: Int) -> List<Int> {

@@ -23,15 +23,15 @@ spec fn only_overflows_at(basin: Basin, depths: [Int], gap: Int) -> Bool {
 spec fn fills(basin: Basin, depths: [Int], west: Int, water: Int, brim: Int) -> Bool {
   require 0 <= west < depths.size <= column_count
 
-  room = room_at(basin.beds[west..depths.size], brim)
+  capacity = capacity_at(basin.beds[west..depths.size], brim)
   every column in west..depths.size {
-    (water > room or basin.beds[column] + depths[column] <= brim)
-      and (water < room or basin.beds[column] + depths[column] >= brim)
+    (water > capacity or basin.beds[column] + depths[column] <= brim)
+      and (water < capacity or basin.beds[column] + depths[column] >= brim)
   }
 }
 
-// This is `room_up_to`, for any level, since a spec's numbers can't overflow.
-spec fn room_at(beds: [Int], level: Int) -> Int { level * beds.size - beds.sum() }
+// This is `capacity_up_to`, for any level, since a spec's numbers can't overflow.
+spec fn capacity_at(beds: [Int], level: Int) -> Int { level * beds.size - beds.sum() }
 
 spec fn is_below(basin: Basin, west: Int, east: Int, brim: Int) -> Bool {
   require 0 <= west <= east <= column_count
@@ -51,7 +51,7 @@ spec fn is_covered(basin: Basin, west: Int, east: Gap, water: Int) -> Bool {
   require 0 <= west <= east
 
   any brim: Int {
-    is_below(basin, west, east, brim) and water >= room_at(basin.beds[west..east], brim)
+    is_below(basin, west, east, brim) and water >= capacity_at(basin.beds[west..east], brim)
   }
 }
 
@@ -63,25 +63,25 @@ spec fn is_spread(beds: [Int], depths: [Int], water: Int) -> Bool {
   })
     and every brim: Int {
       every i in 0..beds.size {
-        (water > room_at(beds, brim) or beds[i] + depths[i] <= brim)
-          and (water < room_at(beds, brim) or beds[i] + depths[i] >= brim)
+        (water > capacity_at(beds, brim) or beds[i] + depths[i] <= brim)
+          and (water < capacity_at(beds, brim) or beds[i] + depths[i] >= brim)
       }
     }
 }
 
-proof fn room_grows(beds: [Int], low: Int) {
+proof fn capacity_at_grows(beds: [Int], low: Int) {
   claim every high: Int {
-    if high >= low { room_at(beds, high) >= room_at(beds, low) }
+    if high >= low { capacity_at(beds, high) >= capacity_at(beds, low) }
   }
 }
 
-proof fn room_splits(basin: Basin, west: Gap, ridge: Gap, east: Gap, top: Int) {
+proof fn capacity_splits(basin: Basin, west: Gap, ridge: Gap, east: Gap, top: Int) {
   require west < ridge < east and is_below(basin, west, east, top)
 
-  spec west_room = room_at(basin.beds[west..ridge], top)
-  spec east_room = room_at(basin.beds[ridge..east], top)
-  claim west_room >= 0 and east_room >= 0
-  claim west_room + east_room == room_at(basin.beds[west..east], top)
+  spec west_capacity = capacity_at(basin.beds[west..ridge], top)
+  spec east_capacity = capacity_at(basin.beds[ridge..east], top)
+  claim west_capacity >= 0 and east_capacity >= 0
+  claim west_capacity + east_capacity == capacity_at(basin.beds[west..east], top)
 
   prove every bed in basin.beds[west..ridge] { bed <= top }
   prove every bed in basin.beds[ridge..east] { bed <= top }
@@ -91,7 +91,7 @@ proof fn flat_is_poured(basin: Basin, before: [Int], flat: [Int], east: Gap, wat
   require before.size < east and before.size + flat.size == east
   require is_spread(basin.beds[before.size..east], flat, water)
   require is_below(basin, before.size, east, top)
-  require water >= room_at(basin.beds[before.size..east], top)
+  require water >= capacity_at(basin.beds[before.size..east], top)
   claim is_poured(basin, before + flat, before.size)
   claim every brim: Int { fills(basin, before + flat, before.size, water, brim) }
 

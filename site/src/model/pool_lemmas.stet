@@ -3,7 +3,8 @@ part of pools
 
 // `found` may take in the tops of the banks too, but that doesn't stop it from being a pool.
 spec fn stands_for(basin: Basin, found: Pool, body: Pool) -> Bool {
-  is_same_water(found, body) and if is_right(basin, body) { could_stay(basin.beds, found) }
+  is_same_water(found, body)
+    and if would_rest_at_its_level(basin, body) { could_stay(basin.beds, found) }
 }
 
 // Taking in the dry tops of a pool's banks leaves it a pool, at the same level.
@@ -15,23 +16,26 @@ proof fn tops_change_nothing(basin: Basin, pool: Pool, wider: Pool) {
   require basin.sill(wider.east) == basin.sill(pool.east)
   require every column in wider.west..pool.west { basin.beds[column] == basin.sill(pool.west) }
   require every column in pool.east..wider.east { basin.beds[column] == basin.sill(pool.east) }
-  claim if is_right(basin, pool) { wider.level == pool.level and could_stay(basin.beds, wider) }
+  claim if would_rest_at_its_level(basin, pool) {
+    wider.level == pool.level and could_stay(basin.beds, wider)
+  }
 
-  if not is_right(basin, pool) { return }
+  if not would_rest_at_its_level(basin, pool) { return }
   (inner, outer) = (basin.beds[pool.west..pool.east], basin.beds[wider.west..wider.east])
   (west_top, east_top) = (basin.beds[wider.west..pool.west], basin.beds[pool.east..wider.east])
   prove outer == west_top + inner + east_top
-  prove room_below(west_top, pool.level) == 0 and room_below(east_top, pool.level) == 0
-  prove room_below(outer, pool.level) == room_below(inner, pool.level)
-  prove room_below(outer, pool.level + 1) >= room_below(inner, pool.level + 1)
-  prove room_below(outer, pool.level + meniscus + 1) >= room_below(inner, pool.level + meniscus + 1)
-  room_grows(outer, wider.level + 1, pool.level)
-  room_grows(outer, pool.level + 1, wider.level)
-  room_grows(outer, pool.level + meniscus + 1, wider.level)
+  prove capacity_below(west_top, pool.level) == 0 and capacity_below(east_top, pool.level) == 0
+  prove capacity_below(outer, pool.level) == capacity_below(inner, pool.level)
+  prove capacity_below(outer, pool.level + 1) >= capacity_below(inner, pool.level + 1)
+  prove capacity_below(outer, pool.level + meniscus + 1)
+    >= capacity_below(inner, pool.level + meniscus + 1)
+  capacity_below_grows(outer, wider.level + 1, pool.level)
+  capacity_below_grows(outer, pool.level + 1, wider.level)
+  capacity_below_grows(outer, pool.level + meniscus + 1, wider.level)
 }
 
-proof fn room_grows(beds: [Int], low: Int, high: Int) {
-  claim if low <= high { room_below(beds, low) <= room_below(beds, high) }
+proof fn capacity_below_grows(beds: [Int], low: Int, high: Int) {
+  claim if low <= high { capacity_below(beds, low) <= capacity_below(beds, high) }
 }
 
 spec fn leaves_only_the_largest(basin: Basin, bodies: [Pool], chosen: [Pool]) -> Bool {

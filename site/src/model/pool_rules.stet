@@ -7,7 +7,7 @@ const puddle_units = 800
 const most_over_brim = 2
 
 // A tag gives the level at which the water between its banks would lie at rest.
-pub spec fn is_right(basin: Basin, pool: Pool) -> Bool {
+pub spec fn would_rest_at_its_level(basin: Basin, pool: Pool) -> Bool {
   is_true_to(basin, pool) and could_stay(basin.beds, pool)
 }
 
@@ -17,7 +17,9 @@ pub spec fn is_true_to(basin: Basin, pool: Pool) -> Bool {
   brim = min(basin.sill(pool.west), basin.sill(pool.east))
   leeway = if pool.level == brim { most_over_brim } else { 0 }
   has_its_water(basin, pool)
-    and room_below(beds, pool.level) <= pool.water < room_below(beds, pool.level + leeway + 1)
+    and capacity_below(beds, pool.level)
+      <= pool.water
+      < capacity_below(beds, pool.level + leeway + 1)
 }
 
 pub spec fn has_its_water(basin: Basin, pool: Pool) -> Bool {
@@ -26,7 +28,7 @@ pub spec fn has_its_water(basin: Basin, pool: Pool) -> Bool {
 }
 
 // The water that it takes to fill these beds to `level`.
-pub spec fn room_below(beds: [Int], level: Int) -> Int { beds.sum(bed => max(level - bed, 0)) }
+pub spec fn capacity_below(beds: [Int], level: Int) -> Int { beds.sum(bed => max(level - bed, 0)) }
 
 // Water at the pool's level wouldn't run out over either bank, and all of its shores drain into it.
 pub spec fn could_stay(beds: [Int], pool: Pool) -> Bool {
@@ -94,8 +96,9 @@ pub spec fn are_all_tagged(basin: Basin, tags: [Pool]) -> Bool {
     every other: Pool {
       if is_untagged(basin, tags, pool)
           and is_untagged(basin, tags, other)
-          and is_right(basin, pool) {
-        is_same_water(pool, other) or (other.water <= pool.water and not is_right(basin, other))
+          and would_rest_at_its_level(basin, pool) {
+        is_same_water(pool, other)
+          or (other.water <= pool.water and not would_rest_at_its_level(basin, other))
       }
     }
   }
@@ -123,7 +126,7 @@ pub spec fn is_same_water(one: Pool, other: Pool) -> Bool {
 }
 
 // Each is more than a puddle, and all of its water lies to the west of all of the next one's.
-pub spec fn are_in_order(pools: [Pool]) -> Bool {
+pub spec fn are_distinct_pools_west_to_east(pools: [Pool]) -> Bool {
   (every pool in pools { pool.water >= puddle_units }) and every later in 0..pools.size {
     every earlier in 0..later { is_west_of(pools[earlier], pools[later]) }
   }
@@ -141,7 +144,8 @@ pub proof fn no_water_is_tagged_twice(
   other: Int,
   column: Column,
 ) {
-  require are_in_order(tags) and every tag in tags { is_right(basin, tag) }
+  require are_distinct_pools_west_to_east(tags)
+    and every tag in tags { would_rest_at_its_level(basin, tag) }
   require 0 <= one < other < tags.size and basin.depths[column] > 0
   claim not (tags[one].west <= column < tags[one].east
     and tags[other].west <= column < tags[other].east)

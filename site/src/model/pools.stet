@@ -1,9 +1,9 @@
 // Finds the water that banks have cut off from the open harbor.
 import ./basin { Basin, Gap, column_count }
 import ./pool_rules {
-  are_all_tagged, are_in_order, could_stay, deserves_tag, falls_both_ways, has_its_water, is_body,
-  is_clear_of, is_cut_off, is_right, is_same_water, is_true_to, is_untagged, parts_water,
-  room_below,
+  are_all_tagged, are_distinct_pools_west_to_east, capacity_below, could_stay, deserves_tag,
+  falls_both_ways, has_its_water, is_body, is_clear_of, is_cut_off, is_same_water, is_true_to,
+  is_untagged, parts_water, would_rest_at_its_level,
 }
 import ./units { meters }
 
@@ -50,10 +50,10 @@ pub fn find(basin: Basin, tagged: [Pool] = []) -> List<Pool> {
   }
 
   claim every pool in result { has_its_water(basin, pool) }
-  claim if are_in_order(tagged) { are_in_order(result) }
+  claim if are_distinct_pools_west_to_east(tagged) { are_distinct_pools_west_to_east(result) }
   claim are_all_tagged(basin, result)
   claim every pool in result {
-    tagged.has(pool) or (deserves_tag(basin, result, pool) and is_right(basin, pool))
+    tagged.has(pool) or (deserves_tag(basin, result, pool) and would_rest_at_its_level(basin, pool))
   }
 
   kept = tagged.filter(pool => pool.is_intact(basin))
@@ -74,8 +74,8 @@ pub fn find(basin: Basin, tagged: [Pool] = []) -> List<Pool> {
 }
 
 fn pools_among(basin: Basin, bodies: [Pool]) -> List<Pool> {
-  proved require are_in_order(bodies)
-  claim are_in_order(result)
+  proved require are_distinct_pools_west_to_east(bodies)
+  claim are_distinct_pools_west_to_east(result)
   claim every pool in result { bodies.has(pool) and could_stay(basin.beds, pool) }
   claim leaves_only_the_largest(basin, bodies, result)
   claim every pool in result {
@@ -88,10 +88,10 @@ fn pools_among(basin: Basin, bodies: [Pool]) -> List<Pool> {
 
 fn merged(kept: [Pool], found: [Pool]) -> List<Pool> {
   claim every pool: Pool { result.has(pool) == (kept.has(pool) or found.has(pool)) }
-  claim if are_in_order(kept)
-      and are_in_order(found)
+  claim if are_distinct_pools_west_to_east(kept)
+      and are_distinct_pools_west_to_east(found)
       and every pool in found { is_clear_of(kept, pool) } {
-    are_in_order(result)
+    are_distinct_pools_west_to_east(result)
   }
 
   (kept + found).sorted_by(pool => pool.water_to_west)
@@ -112,7 +112,7 @@ fn share_water(one: Pool, other: Pool) -> Bool {
 // Only a dry crest parts two bodies, since water that's left on a slope or a quay will run back.
 pub fn bodies_of_water(basin: Basin) -> List<Pool> {
   claim every body in result { is_cut_off(basin, body) and is_true_to(basin, body) }
-  claim are_in_order(result)
+  claim are_distinct_pools_west_to_east(result)
   claim every body: Pool {
     if is_body(basin, body) {
       any found in result { stands_for(basin, found, body) }
@@ -130,7 +130,7 @@ pub fn bodies_of_water(basin: Basin) -> List<Pool> {
     }
 
     invariant every body in bodies { is_cut_off(basin, body) and is_true_to(basin, body) }
-    invariant are_in_order(bodies)
+    invariant are_distinct_pools_west_to_east(bodies)
     invariant every body in bodies {
       body.water_to_west + body.water <= basin.depths[..west].sum()
     }
@@ -217,7 +217,7 @@ fn crest_east_of(basin: Basin, shore: Gap) -> Gap {
 
 fn resting_level(beds: [Int], water: Int) -> Int {
   require water >= 0
-  claim room_below(beds, result) <= water < room_below(beds, result + 1)
+  claim capacity_below(beds, result) <= water < capacity_below(beds, result + 1)
 
   var low = beds.min() else panic("a pool has no columns")
   var high = low + water + 1

@@ -1,5 +1,5 @@
-// What's kept of a harbor while it isn't on show: its mud, its water, where the mud is going and
-// its boats.
+// What's kept of a harbor, whether it's saved in the browser or left for another: its mud, its
+// water, where the mud is going and its boats.
 import json { Json }
 import ./basin { Basin, column_count }
 import ./harbor { original_boats }

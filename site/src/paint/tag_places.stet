@@ -1,4 +1,4 @@
-// Finds room in the picture for each pool's tag. Lengths are in millimeters.
+// Finds a place in the picture for each pool's tag. Lengths are in millimeters.
 import ../model/basin { Basin }
 import ../model/pools { Pool }
 import ../model/units { column_mm }
@@ -38,7 +38,7 @@ pub fn find(basin: Basin, pools: [Pool]) -> List<Place> {
   places
 }
 
-// A crowded tag goes further down, or else up if there's no room in the mud.
+// A crowded tag goes further down, or else up if the mud is too thin.
 fn free_height(taken: [Place], x: Int, wanted: Int) -> Int {
   var y = wanted
   while y >= lowest {
