@@ -123,6 +123,13 @@ pub fn Boat.step(
   claim if (old @span).fits_in(room) { @span.fits_in(room) }
   claim @settling.is_stopped == (old @settling.is_stopped and wind == 0.0 and current == 0.0)
   claim if @settling.is_stopped { -5 <= @footing.x - old @footing.x <= 5 }
+  claim if @settling.is_stopped and is_out_of_time {
+    @footing.x == old @footing.x and @tilt == old @tilt
+  }
+
+  claim if @settling.is_stopped and not is_held {
+    @settling.steps_left == max(old @settling.steps_left - 1, 0) and @haul_to_go == old @haul_to_go
+  }
 
   is_stirred = wind != 0.0 or current != 0.0
   match @settling.step(is_stirred, is_held, is_out_of_time) {
