@@ -1,3 +1,8 @@
+// A basin with any bed and any depth in each column, whether or not the water could rest so.
+pub fn basin_of(bed: fn(Int) -> Int, depth: fn(Int) -> Int) -> Basin {
+  Basin { beds: List.filled_by(column_count, bed), depths: List.filled_by(column_count, depth) }
+}
+
 // A level bed with a bank in column 10.
 fn banked(bank: Int, level: Int) -> Basin {
   Basin(List.filled_by(column_count, column => if column == 10 { bank } else { 0 }), level)

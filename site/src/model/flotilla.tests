@@ -1,11 +1,8 @@
 import ./boat { Order }
 import ./harbor { Harbor }
 import ./layouts { Layout }
+import ./play { blow, places }
 import ./units { millimeters }
-
-fn blow(edit harbor: Harbor, wind: F64, seconds: Int) {
-  for _ in 0..seconds * steps_per_second { harbor.step(wind) }
-}
 
 fn drag(edit harbor: Harbor, vessel: Vessel, to: F64, seconds: Int, wind: F64 = 0.0) {
   for _ in 0..seconds * steps_per_second {
@@ -41,7 +38,7 @@ test "the boats start fast to the quays and the posts beside their berths" {
 test "loose boats stay put in still water" {
   var harbor = all_loose(:deep_dock)
   blow(edit harbor, 0.0, 60)
-  expect harbor.boats.map(boat => boat.footing.x) == [6900, 15_400, 26_900, 38_600]
+  expect places(harbor) == [6900, 15_400, 26_900, 38_600]
 }
 
 test "a gale packs loose boats against the lee quay, and they can be made fast there" {
@@ -51,7 +48,7 @@ test "a gale packs loose boats against the lee quay, and they can be made fast t
   packed = if wind > 0.0 { gaps(harbor)[1..] } else { gaps(harbor)[..4] }
   expect packed.all(gap => 0 < gap <= 600)
 
-  before = harbor.boats.map(boat => boat.footing.x)
+  before = places(harbor)
   for vessel in Vessel.all { harbor.give_order(vessel, :make_fast) }
   blow(edit harbor, wind, 1)
   for i, boat in harbor.boats { expect (boat.footing.x - before[i]).abs() < 50 }
@@ -101,10 +98,10 @@ test "a haul goes 2 m/s in a calm or against a gale, even with a boat to push" {
 test "a boat that's let go at full speed stops, and so does the one that she pushed" {
   var harbor = all_loose(:deep_dock)
   drag(edit harbor, :dinghy, 40.0, 3)
-  places = harbor.boats.map(boat => boat.footing.x)
-  expect places[1] > 16_500 and gaps(harbor)[1] <= 600
+  let_go_at = places(harbor)
+  expect let_go_at[1] > 16_500 and gaps(harbor)[1] <= 600
   blow(edit harbor, 0.0, 10)
-  expect harbor.boats.map(boat => boat.footing.x) == places
+  expect places(harbor) == let_go_at
 }
 
 test "a boat that's made fast stops at the end of her line, whether she's hauled or pushed" {
@@ -203,7 +200,7 @@ test "each order hauls a meter, and orders to several boats are carried out toge
   harbor.give_order(:launch, :haul_east)
   for order in [Order.haul_east, :haul_west] { harbor.give_order(:dinghy, order) }
   blow(edit harbor, 0.0, 5)
-  expect harbor.boats.map(boat => boat.footing.x) == [6900, 15_400, 23_900, 39_600]
+  expect places(harbor) == [6900, 15_400, 23_900, 39_600]
 }
 
 test "a haul that's stopped, or whose boat is made fast, isn't taken up again later" {

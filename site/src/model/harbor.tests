@@ -1,11 +1,8 @@
 import random
 import ./layouts { quay_columns }
+import ./play { blow }
 import ./spade
 import ./units { Point, column_at, steps_per_second }
-
-fn blow(edit harbor: Harbor, wind: F64, seconds: Int) {
-  for _ in 0..seconds * steps_per_second { harbor.step(wind) }
-}
 
 test "every harbor starts still, with dry quays" {
   layout = each(Layout.all)

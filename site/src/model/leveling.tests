@@ -1,10 +1,9 @@
 import random
+import ./basin { basin_of }
 
 // The first columns are as given, and the rest are high and dry.
 fn trough(beds: [Int], depths: [Int]) -> Basin {
-  var basin = Basin(List.filled_by(column_count, column => -(depths.get(column) else 0)), 0)
-  basin.reshape(List.filled_by(column_count, column => beds.get(column) else (1000 + column)))
-  basin
+  basin_of(column => beds.get(column) else (1000 + column), column => depths.get(column) else 0)
 }
 
 fn rested(beds: [Int], depths: [Int]) -> List<Int> {

@@ -1,10 +1,28 @@
-// A session and its logbook without the page, for tests that play for minutes.
+// Ways for the model's tests to play without the page.
 import ./feats { Feat, is_met }
 import ./gauge { readings_per_second, steps_per_reading }
+import ./harbor { Harbor }
 import ./layouts { Layout }
 import ./session { Session }
-import ./units { Point, step_seconds }
+import ./units { Point, step_seconds, steps_per_second }
 
+// This steps a bare harbor. `Play.blow` also moves the mud, reads the gauge and logs the feats.
+pub fn blow(edit harbor: Harbor, wind: F64, seconds: Int) {
+  for _ in 0..seconds * steps_per_second { harbor.step(wind) }
+}
+
+// Where each boat's middle is, in millimeters.
+pub fn places(harbor: Harbor) -> List<Int> { harbor.boats.map(boat => boat.footing.x) }
+
+// Leaves for the next harbor, and comes back after so many seconds of a gale there.
+pub fn visit_another(edit session: Session, gale_seconds: F64 = 0.0) {
+  layout = copy session.layout
+  session.choose(Layout.all[(Int(layout) + 1) % 4])
+  session.advance(gale_seconds, -1.0)
+  session.choose(layout)
+}
+
+// A session and its logbook, for tests that play for minutes.
 pub data Play { session: Session, done: Set<Feat> = Set() }
 
 pub fn Play.new(layout: Layout) -> Play { Play { session: Session(layout) } }

@@ -1,3 +1,4 @@
+import ./basin { basin_of }
 import ./play { Play }
 import ./units { Point }
 
@@ -54,11 +55,9 @@ test "of two equal halves, one is the pool" {
   expect find(Basin(dam, 500)).map(pool => pool.level) == [500]
 }
 
-// The same, with these depths on the beds, and a sea that's half a meter deep.
+// These beds and depths are at the west end, beside a sea that's half a meter deep.
 fn poured(beds: [Int], depths: [Int]) -> Basin {
-  var basin = Basin(List.filled_by(column_count, column => -(depths.get(column) else 500)), 0)
-  basin.reshape(beside_the_sea(beds, 0).beds)
-  basin
+  basin_of(column => beds.get(column) else 0, column => depths.get(column) else 500)
 }
 
 test "a pool is tagged at its brim only if what stands over that is too little to run off" {

@@ -1,3 +1,5 @@
+import ./play { visit_another }
+
 test "the harbor takes the same steps at any frame rate" {
   frames = each(4, 5, 30, 60, 144, 1000)
   var session = Session(:old_harbor), harbor = Harbor(:old_harbor)
@@ -84,13 +86,10 @@ test "each lift that moves the mud is a step for Undo, which goes back 200 of th
 }
 
 test "water that was left piled up rocks from where it lay, under boats on the same lines" {
-  layout = each(Layout.all)
-  var session = Session(layout)
+  var session = Session(each(Layout.all))
   session.advance(4.0, 1.0)
   before = copy session.harbor
-  session.choose(Layout.all[(Int(layout) + 1) % 4])
-  session.advance(2.0, -1.0)
-  session.choose(layout)
+  visit_another(edit session, gale_seconds: 2.0)
   expect session.harbor.basin == before.basin
   for i, boat in session.harbor.boats {
     expect boat.lines().map(line => line.length) == before.boats[i].lines().map(line => line.length)
@@ -106,8 +105,7 @@ test "stilled water is still at rest after a visit elsewhere, though it has a st
   session.still()
   stilled = copy session.harbor.basin
   expect stilled.surface(120) != stilled.surface(200) or stilled.surface(40) != stilled.surface(80)
-  session.choose(:deep_dock)
-  session.choose(:bar)
+  visit_another(edit session)
   session.advance(10.0, 0.0)
   expect session.harbor.basin == stilled and session.harbor.currents.are_still()
 }
@@ -153,8 +151,7 @@ test "no play leaves boats that would be refused, and a visit elsewhere changes 
   }
 
   before = copy session.harbor.boats
-  session.choose(Layout.all[(Int(layout) + 1) % 4])
-  session.choose(layout)
+  visit_another(edit session)
   for i, boat in session.harbor.boats {
     expect boat.footing == before[i].footing
     expect boat.lines().map(line => (line.ring, line.length))

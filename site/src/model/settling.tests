@@ -1,8 +1,8 @@
 // How the boats settle on stilled water, after any play.
 import ./fleet { Vessel }
-import ./flotilla { Hold }
 import ./footing { Footing }
 import ./layouts { Layout }
+import ./play { visit_another }
 import ./session { Session }
 import ./units { Point, step_seconds }
 
@@ -23,12 +23,6 @@ fn stilled_after(layout: Layout, turns: [Turn]) -> Session {
 
   session.still()
   session
-}
-
-fn visit_another(edit session: Session) {
-  layout = copy session.layout
-  session.choose(Layout.all[(Int(layout) + 1) % 4])
-  session.choose(layout)
 }
 
 test "leaving a stilled harbor at any moment doesn't change where its boats settle" (

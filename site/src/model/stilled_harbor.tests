@@ -3,15 +3,10 @@ import ./fleet { Vessel }
 import ./flotilla
 import ./harbor { Harbor }
 import ./layouts { Layout }
+import ./play { blow, places }
 import ./saved_boat { SavedBoat }
 import ./spade
 import ./units { Point, column_at, steps_per_second }
-
-fn blow(edit harbor: Harbor, wind: F64, seconds: Int) {
-  for _ in 0..seconds * steps_per_second { harbor.step(wind) }
-}
-
-fn places(harbor: Harbor) -> List<Int> { harbor.boats.map(boat => boat.footing.x) }
 
 test "a harbor that's at rest isn't changed" {
   layout = each(Layout.all)
