@@ -1,7 +1,9 @@
 import random
 import ./layouts { quay_columns }
 import ./play { blow }
+import ./session { Session }
 import ./spade
+import ./turns { DraggingTurn }
 import ./units { Point, column_at, steps_per_second }
 
 test "every harbor starts still, with dry quays" {
@@ -61,22 +63,14 @@ test "the mud gets from the deepest hole to the highest heap, or back, within tw
   }
 }
 
-// A place to dig, and then a wind to blow for a second.
-data Turn { x: u8, y: u8, wind: i8 }
-
 test "no digging or blowing makes the water run wild, or lifts a boat onto a quay" (
   layout: Layout,
-  turns: [Turn; 6],
+  turns: [DraggingTurn; 6],
 ) {
-  var harbor = Harbor(layout), plan = layout.basin().beds, last = Point(24.0, 3.0)
+  var session = Session(layout)
   for turn in turns {
-    tip = Point(F64(turn.x) / 5.0, F64(turn.y) / 30.0)
-    plan = spade.stroked(plan, last, tip)
-    last = tip
-    for _ in 0..steps_per_second {
-      harbor.shift_mud(plan)
-      harbor.step(F64(turn.wind) / 128.0)
-    }
+    turn.play(edit session, 1.0)
+    harbor = session.harbor
 
     // The picture is never less than 17 m high.
     for column in 0..240 { expect harbor.basin.surface(column) < 17_000 }

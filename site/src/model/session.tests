@@ -1,4 +1,5 @@
 import ./play { visit_another }
+import ./turns { Dig, Turn }
 
 test "the harbor takes the same steps at any frame rate" {
   frames = each(4, 5, 30, 60, 144, 1000)
@@ -25,7 +26,7 @@ test "the time that passes in a pause isn't made up afterward" {
   expect session.harbor.steps == 2
 }
 
-type Move = drag(from: u8, to: u8, height: u8) | undo | reset | still | choose(Layout) | frame
+type Move = dig(Dig) | undo | reset | still | choose(Layout) | frame
 
 test "Undo and Reset agree with a plain stack of bottoms for each harbor, and the mud gets there" (
   moves: [Move; 12],
@@ -39,14 +40,12 @@ test "Undo and Reset agree with a plain stack of bottoms for each harbor, and th
     edit earlier = stacks[Int(layout)]
     before = copy bottom
     match move {
-      :drag(from, to, height) => {
-        start = Point(F64(from) / 5.0, F64(height) / 30.0)
-        end = Point(F64(to) / 5.0, start.y)
-        session.begin_stroke(start)
-        session.continue_stroke(start, end)
-        bottom = spade.shaped(bottom, start)
-        bottom = spade.stroked(bottom, start, end)
-        if bottom != before { earlier.push(before) }
+      :dig(dig) => {
+        dig.play(edit session)
+        (start, end) = dig.ends()
+        pressed = spade.shaped(before, start)
+        bottom = spade.stroked(pressed, start, end)
+        if pressed != before or bottom != before { earlier.push(before) }
       }
       :undo => {
         session.undo()
@@ -68,6 +67,17 @@ test "Undo and Reset agree with a plain stack of bottoms for each harbor, and th
 
   session.advance(2.0, 0.0)
   expect session.harbor.basin.beds == bottoms[Int(layout)]
+}
+
+test "a drag that moves the mud is a step for Undo, even if it ends by putting all of it back" {
+  var session = Session(:old_harbor)
+  dig = Dig.drag(20, 66, 1, 0)
+  dig.play(edit session)
+  once = copy session.plan
+  dig.play(edit session)
+  expect session.plan == once
+  session.undo()
+  expect session.plan == once and session.history.can_undo()
 }
 
 test "each lift that moves the mud is a step for Undo, which goes back 200 of them" {
@@ -121,9 +131,6 @@ test "mud that's on its way goes on after a stilling, and stirs the water" {
   expect session.harbor.basin.beds == session.plan and not session.harbor.currents.are_still()
 }
 
-// Some digging, an order to each boat, and then a wind and a drag for three seconds.
-data Turn { dig: (u8, u8)?, orders: [Order?; 4], wind: i8, drag: (Vessel, u8)? }
-
 test "no play leaves boats that would be refused, and a visit elsewhere changes none of them" (
   layout: Layout,
   turns: [Turn; 4],
@@ -131,20 +138,12 @@ test "no play leaves boats that would be refused, and a visit elsewhere changes 
   set_time_limit(4m)
   var session = Session(layout), untended = Session(layout)
   for turn in turns {
-    if turn.dig is some((x, y)) {
-      tip = Point(F64(x) / 5.0, F64(y) / 30.0)
-      session.begin_stroke(tip)
-      untended.begin_stroke(tip)
-    }
-
-    for i, vessel in Vessel.all {
-      if turn.orders[i] is some(order) { session.give_order(vessel, order) }
-    }
-
-    hold = turn.drag.map(((vessel, x)) => Hold { vessel, x: 200 * Int(x) })
+    without_boats = turn.leaving_boats_alone()
+    turn.begin(edit session)
+    without_boats.begin(edit untended)
     for _ in 0..30 {
-      session.advance(0.1, F64(turn.wind) / 128.0, hold: hold)
-      untended.advance(0.1, F64(turn.wind) / 128.0)
+      turn.advance(edit session, 0.1)
+      without_boats.advance(edit untended, 0.1)
       expect flotilla.are_possible(session.harbor.saved_boats())
       expect session.harbor.basin == untended.harbor.basin
     }

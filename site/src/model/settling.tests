@@ -1,26 +1,14 @@
 // How the boats settle on stilled water, after any play.
-import ./fleet { Vessel }
 import ./footing { Footing }
 import ./layouts { Layout }
 import ./play { visit_another }
 import ./session { Session }
+import ./turns { Turn }
 import ./units { Point, step_seconds }
-
-// A drag of the mud, a boat to cast off, and then a wind to blow for three seconds.
-data Turn { drag: (u8, u8, u8)?, cast_off: Vessel?, wind: i8 }
 
 fn stilled_after(layout: Layout, turns: [Turn]) -> Session {
   var session = Session(layout)
-  for turn in turns {
-    if turn.drag is some((from, to, height)) {
-      y = F64(height) / 30.0
-      session.continue_stroke(Point(F64(from) / 5.0, y), Point(F64(to) / 5.0, y))
-    }
-
-    if turn.cast_off is some(vessel) { session.give_order(vessel, :cast_off) }
-    session.advance(3.0, F64(turn.wind) / 128.0)
-  }
-
+  for turn in turns { turn.play(edit session, 3.0) }
   session.still()
   session
 }

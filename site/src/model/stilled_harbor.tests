@@ -1,12 +1,12 @@
 // What stilling does to a harbor's water and boats.
-import ./fleet { Vessel }
 import ./flotilla
 import ./harbor { Harbor }
 import ./layouts { Layout }
 import ./play { blow, places }
 import ./saved_boat { SavedBoat }
-import ./spade
-import ./units { Point, column_at, steps_per_second }
+import ./session { Session }
+import ./turns { DraggingTurn }
+import ./units { column_at, steps_per_second }
 
 test "a harbor that's at rest isn't changed" {
   layout = each(Layout.all)
@@ -65,32 +65,26 @@ test "a button's haul is dropped, and the boat answers to the next haul and the 
   expect places(harbor)[2] > stopped + 3000
 }
 
-// A place to dig, a boat to cast off, and then a wind to blow for two seconds.
-data Turn { x: u8, y: u8, cast_off: Vessel?, wind: i8 }
-
 test "whatever was dug and blown, stilled water stays at rest, and the boats are as they were" (
   layout: Layout,
-  turns: [Turn; 3],
+  turns: [DraggingTurn; 3],
 ) {
   set_time_limit(4m)
-  var harbor = Harbor(layout), plan = layout.basin().beds, last = Point(24.0, 3.0)
+  var session = Session(layout)
   for turn in turns {
-    tip = Point(F64(turn.x) / 5.0, F64(turn.y) / 30.0)
-    plan = spade.stroked(plan, last, tip)
-    last = tip
-    if turn.cast_off is some(vessel) { harbor.give_order(vessel, :cast_off) }
-    for _ in 0..2 * steps_per_second {
-      harbor.shift_mud(plan)
-      harbor.step(F64(turn.wind) / 128.0)
-    }
+    turn.play(edit session, 2.0)
+    before = session.harbor.saved_boats()
+    session.still()
+    expect session.harbor.saved_boats() == before.map(boat => SavedBoat {
+      ..boat,
+      haul_to_go: 0,
+      is_stopped: true,
+      steps_to_settle: 3000,
+    })
 
-    before = copy harbor
-    harbor.still()
-    expect harbor.saved_boats() == before.saved_boats()
-      .map(boat => SavedBoat { ..boat, is_stopped: true, steps_to_settle: 3000 })
-    stilled = copy harbor.basin
-    blow(edit harbor, 0.0, 1)
-    expect harbor.basin == stilled and harbor.currents.are_still()
-    expect flotilla.are_possible(harbor.saved_boats())
+    stilled = copy session.harbor.basin
+    session.advance(1.0, 0.0)
+    expect session.harbor.basin == stilled and session.harbor.currents.are_still()
+    expect flotilla.are_possible(session.harbor.saved_boats())
   }
 }
