@@ -9,7 +9,7 @@ import ./mooring { Berth, Line, Mooring, most_stretch, ring_east_of, ring_west_o
 import ./room { Span, between_quays, span_of }
 import ./saved_boat { SavedBoat }
 import ./settling { Settling }
-import ./units { Point, meters, millimeters, step_seconds }
+import ./units { Point, meters, millimeters, step_seconds, steps_per_second }
 
 part hauling, orders
 

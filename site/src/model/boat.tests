@@ -1,7 +1,7 @@
 import ./basin { column_count }
 import ./fleet { outline }
 import ./hull { cleats }
-import ./units { mix, steps_per_second }
+import ./units { mix }
 
 // A level bed, four meters up.
 fn filled_to(level: Int) -> Basin { Basin(List.filled(column_count, 4000), level) }

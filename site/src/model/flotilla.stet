@@ -1,19 +1,16 @@
 // The boats together, from west to east. Each has only the room that its neighbors leave it.
 import ./basin { Basin }
-import ./boat { Boat }
+import ./boat { Boat, haul_step }
 import ./currents { Currents }
 import ./fleet { Vessel }
 import ./hull { span_at }
 import ./room { Span, between_quays, fender }
 import ./saved_boat { SavedBoat }
 import ./settling
-import ./units { meters, steps_per_second }
+import ./units { meters }
 
 const fender_stiffness = 300.0
 const fender_damping = 25.0
-
-// A haul goes about 2 m/s, which is this many millimeters in a step.
-const haul_step = 2000.ceil_div(steps_per_second)
 
 // A hand that's hauling a boat, and where it wants her middle to be.
 pub data Hold { vessel: Vessel, x: Int }

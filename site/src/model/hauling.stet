@@ -2,6 +2,9 @@
 // others.
 part of boat
 
+// A haul goes about 2 m/s, which is this many millimeters in a step.
+pub const haul_step = 2000.ceil_div(steps_per_second)
+
 // A haul stretches a line by this many meters, which is just enough to keep it taut.
 const hauled_stretch = 0.01
 

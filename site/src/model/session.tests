@@ -109,28 +109,6 @@ test "water that was left piled up rocks from where it lay, under boats on the s
   expect session.harbor.basin.surface(200) < before.basin.surface(200) - 300
 }
 
-test "stilled water is still at rest after a visit elsewhere, though it has a step in it" {
-  var session = Session(:bar)
-  session.advance(3.0, 1.0)
-  session.still()
-  stilled = copy session.harbor.basin
-  expect stilled.surface(120) != stilled.surface(200) or stilled.surface(40) != stilled.surface(80)
-  visit_another(edit session)
-  session.advance(10.0, 0.0)
-  expect session.harbor.basin == stilled and session.harbor.currents.are_still()
-}
-
-test "mud that's on its way goes on after a stilling, and stirs the water" {
-  var session = Session(:deep_dock)
-  session.begin_stroke(Point(20.0, 5.0))
-  session.advance(0.2, 0.0)
-  beds = copy session.harbor.basin.beds
-  session.still()
-  expect session.harbor.basin.beds == beds and beds != session.plan
-  session.advance(2.0, 0.0)
-  expect session.harbor.basin.beds == session.plan and not session.harbor.currents.are_still()
-}
-
 test "no play leaves boats that would be refused, and a visit elsewhere changes none of them" (
   layout: Layout,
   turns: [Turn; 4],

@@ -1,10 +1,42 @@
-// How the boats settle on stilled water, after any play.
+// How the boats settle on stilled water.
 import ./footing { Footing }
+import ./harbor { Harbor }
 import ./layouts { Layout }
-import ./play { visit_another }
+import ./play { blow, places, visit_another }
 import ./session { Session }
 import ./turns { Turn }
 import ./units { Point, step_seconds }
+
+test "a line that's left stretched draws its boat in, and doesn't fling her" {
+  var harbor = Harbor(:deep_dock)
+  blow(edit harbor, -1.0, 3)
+  harbor.still()
+
+  // The water has fallen by over a meter under Pip, whose line then reaches only to 6.21 m.
+  expect places(harbor)[0] < 5800
+  for _ in 0..10 * steps_per_second {
+    harbor.step(0.0)
+    expect places(harbor)[0] < 6250 and harbor.boats[0].angle().abs() < 0.1
+  }
+
+  expect places(harbor)[0] > 6200 and not harbor.boats.any(boat => boat.is_tugging())
+}
+
+test "a button's haul is dropped, and the boat answers to the next haul and the next wind" {
+  var harbor = Harbor(:deep_dock)
+  harbor.give_order(:trawler, :cast_off)
+  for _ in 0..4 { harbor.give_order(:trawler, :haul_west) }
+  blow(edit harbor, 0.0, 1)
+  harbor.still()
+  stopped = places(harbor)[2]
+  blow(edit harbor, 0.0, 5)
+  expect 24_800 < stopped < 25_000 and places(harbor)[2] == stopped
+  harbor.give_order(:trawler, :haul_east)
+  blow(edit harbor, 0.0, 2)
+  expect places(harbor)[2] == stopped + 1000
+  blow(edit harbor, 1.0, 3)
+  expect places(harbor)[2] > stopped + 3000
+}
 
 fn stilled_after(layout: Layout, turns: [Turn]) -> Session {
   var session = Session(layout)

@@ -1,12 +1,12 @@
-// What stilling does to a harbor's water and boats.
+// What stilling does to a harbor's water. The boats' part is in settling.tests.
 import ./flotilla
 import ./harbor { Harbor }
 import ./layouts { Layout }
-import ./play { blow, places }
+import ./play { blow, visit_another }
 import ./saved_boat { SavedBoat }
 import ./session { Session }
 import ./turns { DraggingTurn }
-import ./units { column_at, steps_per_second }
+import ./units { Point, column_at }
 
 test "a harbor that's at rest isn't changed" {
   layout = each(Layout.all)
@@ -34,35 +34,26 @@ test "a hump that a gale has only bared is covered again, and the pool behind it
   expect harbor.basin == Layout.saltings.basin() and harbor.pools.is_empty()
 }
 
-test "a line that's left stretched draws its boat in, and doesn't fling her" {
-  var harbor = Harbor(:deep_dock)
-  blow(edit harbor, -1.0, 3)
-  harbor.still()
-
-  // The water has fallen by over a meter under Pip, whose line then reaches only to 6.21 m.
-  expect places(harbor)[0] < 5800
-  for _ in 0..10 * steps_per_second {
-    harbor.step(0.0)
-    expect places(harbor)[0] < 6250 and harbor.boats[0].angle().abs() < 0.1
-  }
-
-  expect places(harbor)[0] > 6200 and not harbor.boats.any(boat => boat.is_tugging())
+test "stilled water is still at rest after a visit elsewhere, though it has a step in it" {
+  var session = Session(:bar)
+  session.advance(3.0, 1.0)
+  session.still()
+  stilled = copy session.harbor.basin
+  expect stilled.surface(120) != stilled.surface(200) or stilled.surface(40) != stilled.surface(80)
+  visit_another(edit session)
+  session.advance(10.0, 0.0)
+  expect session.harbor.basin == stilled and session.harbor.currents.are_still()
 }
 
-test "a button's haul is dropped, and the boat answers to the next haul and the next wind" {
-  var harbor = Harbor(:deep_dock)
-  harbor.give_order(:trawler, :cast_off)
-  for _ in 0..4 { harbor.give_order(:trawler, :haul_west) }
-  blow(edit harbor, 0.0, 1)
-  harbor.still()
-  stopped = places(harbor)[2]
-  blow(edit harbor, 0.0, 5)
-  expect 24_800 < stopped < 25_000 and places(harbor)[2] == stopped
-  harbor.give_order(:trawler, :haul_east)
-  blow(edit harbor, 0.0, 2)
-  expect places(harbor)[2] == stopped + 1000
-  blow(edit harbor, 1.0, 3)
-  expect places(harbor)[2] > stopped + 3000
+test "mud that's on its way goes on after a stilling, and stirs the water" {
+  var session = Session(:deep_dock)
+  session.begin_stroke(Point(20.0, 5.0))
+  session.advance(0.2, 0.0)
+  beds = copy session.harbor.basin.beds
+  session.still()
+  expect session.harbor.basin.beds == beds and beds != session.plan
+  session.advance(2.0, 0.0)
+  expect session.harbor.basin.beds == session.plan and not session.harbor.currents.are_still()
 }
 
 test "whatever was dug and blown, stilled water stays at rest, and the boats are as they were" (
