@@ -115,10 +115,15 @@ pub fn shift_marigold(tab: BrowserTab) {
   tab.click("Make fast Marigold")
 }
 
-// Where a line of the chart ends, in centimeters.
-pub fn latest(tab: BrowserTab, line: Str) -> Int {
+// The levels on a line of the chart, in centimeters. Its path is of the form "M0 -600L1 -550".
+pub fn charted(tab: BrowserTab, line: Str) -> List<Int> {
   path = tab.attribute(css("path.{line}"), "d") else panic("the line has no path")
-  path.cut_last('-').1?.to_int() else panic("the path has another form")
+  points = path.replace("M", "L").split('L').list()[1..]
+  points.map(point => point.cut('-').1?.to_int() else panic("the path has another form"))
+}
+
+pub fn latest(tab: BrowserTab, line: Str) -> Int {
+  charted(tab, line).last() else panic("the line is empty")
 }
 
 pub fn is_ticked(tab: BrowserTab, feat: Str) -> Bool {

@@ -1,19 +1,13 @@
 import test_tabs { BrowserTab, css, wait }
 import ./helpers {
-  drag, drag_sky, haul, is_ticked, latest, open_dock, open_harbor, places, point_at, pools_shown,
-  reload, saved, shows_mud, shows_water, states, wind_shown,
+  charted, drag, drag_sky, haul, is_ticked, latest, open_dock, open_harbor, places, point_at,
+  pools_shown, reload, saved, shows_mud, shows_water, states, wind_shown,
 }
 import ./model/harbor { original_boats }
 
 with test_tabs
 
 fn staffs(tab: BrowserTab) -> (Int, Int) { (latest(tab, "west"), latest(tab, "east")) }
-
-// A whole line of the chart, in centimeters.
-fn charted(tab: BrowserTab, line: Str) -> List<Int> {
-  path = tab.attribute(css("path.{line}"), "d") else panic("the line has no path")
-  path.split('L').list().filter_map(point => point.cut_last('-').1?.to_int())
-}
 
 fn blow_gale(tab: BrowserTab, key: Str) {
   tab.key_down(key)

@@ -1,6 +1,7 @@
 import test_tabs { BrowserTab, css, wait }
 import ./helpers {
-  build_dam, drag, has_dam, open_harbor, pools_shown, reload, shows_mud, shows_water, wind_shown,
+  build_dam, drag, has_dam, latest, open_harbor, pools_shown, reload, shows_mud, shows_water,
+  wind_shown,
 }
 
 with test_tabs
@@ -16,8 +17,7 @@ fn dredge(tab: BrowserTab) {
 fn expect_dock(tab: BrowserTab, bottom: F64, water: Int) {
   expect chosen(tab) == "Deep Dock"
   expect shows_mud(tab, 22.0, bottom - 0.2) and shows_water(tab, 22.0, bottom + 0.25)
-  path = tab.attribute(css("path.west"), "d") else panic("the line has no path")
-  expect path.cut_last('-').1 == "{water}"
+  expect latest(tab, "west") == water
 }
 
 test "a dredged dock opens as it was left, with nothing to undo" {
