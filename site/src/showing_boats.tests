@@ -1,3 +1,4 @@
+// How the picture and the list show what the water does to the boats.
 import test_tabs { css, wait }
 import ./helpers { color_at, open_harbor }
 import ./model/harbor { Harbor }
@@ -43,15 +44,4 @@ test "the grounded sloop is drawn bow down, at the angle that the list gives" {
   lean = degrees.to_radians()
   sail = color_at(tab, middle.x + 4.4 * lean.sin(), middle.y + 4.4 * lean.cos())
   expect degrees > 10.0 and sail.r > sail.b + 80
-}
-
-test "a boat's button casts her off and makes her fast, and ends a pause" {
-  tab = open_harbor()
-  tab.click("Pause")
-  tab.click("Cast off Curlew")
-  expect tab.texts(css(".fleet .state")) == ["afloat", "adrift", "afloat", "afloat"]
-  expect tab.texts(css(".fleet .moor")) == ["Cast off", "Make fast", "Cast off", "Cast off"]
-  expect tab.attribute("Pause", "aria-pressed") == "false" and tab.is_focused("Make fast Curlew")
-  tab.click("Make fast Curlew")
-  expect tab.texts(css(".fleet .sloop .state")) == ["afloat"] and tab.is_disabled("Undo")
 }

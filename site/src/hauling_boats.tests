@@ -1,5 +1,9 @@
+// Hauling a boat by her hull or by her buttons.
 import test_tabs { css, wait }
-import ./helpers { haul, open_dock, point_at, shows_marigold, states, wind_shown }
+import ./helpers {
+  drag, haul, is_ticked, open_dock, open_harbor, places, point_at, pools_shown, saved,
+  shows_marigold, states, wind_shown,
+}
 
 with test_tabs
 
@@ -63,4 +67,38 @@ test "the buttons haul a boat from the keyboard, a meter for each press" {
   tab.press_in("Haul Marigold east", "enter")
   wait(1s)
   expect shows_marigold(tab, 21.7) and not shows_marigold(tab, 21.3)
+}
+
+test "a boat that's made fast is hauled only to the end of her line" {
+  tab = open_dock()
+  haul(tab, 15.4, 30.0)
+  wait(5s)
+  expect 15_700 < places(tab)[1] < 16_500 and states(tab)[1] == "tugging at her line"
+  expect wind_shown(tab) == "Calm" and tab.is_disabled("Undo")
+  expect saved(tab).basin.depths[20..220].all(depth => depth == 4500)
+}
+
+test "Pip stops at her bank until it's dug away, and then pushes Curlew ahead of her" {
+  set_time_limit(4m)
+  tab = open_harbor()
+  tab.click("Cast off Pip")
+  haul(tab, 6.9, 15.0)
+  wait(10s)
+  tab.pointer_up()
+  stopped = places(tab, harbor: "old_harbor")[0]
+  expect 7500 < stopped < 8100 and pools_shown(tab) == "A pool stands at 6.00 m."
+  haul(tab, F64(stopped) / 1000.0, 6.9)
+  wait(1s)
+  tab.pointer_up()
+  expect states(tab)[0] == "adrift"
+
+  drag(tab, (8.0, 5.1), (12.0, 5.1))
+  wait(1m)
+  expect not is_ticked(tab, "Bring Pip out of her pool")
+  tab.click("Cast off Curlew")
+  haul(tab, F64(places(tab, harbor: "old_harbor")[0]) / 1000.0, 12.5)
+  wait(10s)
+  [pip, curlew, ..] = places(tab, harbor: "old_harbor") else panic("there should be four boats")
+  expect (pip - 12_500).abs() < 50 and curlew > 16_600
+  expect is_ticked(tab, "Bring Pip out of her pool")
 }

@@ -1,21 +1,20 @@
-// Whole jobs with the boats, as someone would do them on the page.
-import test_tabs { wait }
-import ./helpers {
-  drag, haul, is_ticked, open_dock, open_harbor, places, pools_shown, saved, shift_marigold,
-  shows_ring, states, wind_shown,
-}
+// Casting boats off and making them fast.
+import test_tabs { css, wait }
+import ./helpers { is_ticked, open_dock, open_harbor, places, shift_marigold, shows_ring, states }
 
 with test_tabs
 
 const names = ["Pip", "Curlew", "Marigold", "Dunlin"]
 
-test "a boat that's made fast is hauled only to the end of her line" {
-  tab = open_dock()
-  haul(tab, 15.4, 30.0)
-  wait(5s)
-  expect 15_700 < places(tab)[1] < 16_500 and states(tab)[1] == "tugging at her line"
-  expect wind_shown(tab) == "Calm" and tab.is_disabled("Undo")
-  expect saved(tab).basin.depths[20..220].all(depth => depth == 4500)
+test "a boat's button casts her off and makes her fast, and ends a pause" {
+  tab = open_harbor()
+  tab.click("Pause")
+  tab.click("Cast off Curlew")
+  expect tab.texts(css(".fleet .state")) == ["afloat", "adrift", "afloat", "afloat"]
+  expect tab.texts(css(".fleet .moor")) == ["Cast off", "Make fast", "Cast off", "Cast off"]
+  expect tab.attribute("Pause", "aria-pressed") == "false" and tab.is_focused("Make fast Curlew")
+  tab.click("Make fast Curlew")
+  expect tab.texts(css(".fleet .sloop .state")) == ["afloat"] and tab.is_disabled("Undo")
 }
 
 test "a loose boat has no lines and stays put, until her button hauls her a meter" {
@@ -68,29 +67,4 @@ test "a gale packs the loose boats against the east quay, where they're rafted u
 
   expect is_ticked(tab, "Raft up all four boats")
   expect 23_000 < places(tab)[0] < 25_700 and places(tab) == places(tab).sorted()
-}
-
-test "Pip stops at her bank until it's dug away, and then pushes Curlew ahead of her" {
-  set_time_limit(4m)
-  tab = open_harbor()
-  tab.click("Cast off Pip")
-  haul(tab, 6.9, 15.0)
-  wait(10s)
-  tab.pointer_up()
-  stopped = places(tab, harbor: "old_harbor")[0]
-  expect 7500 < stopped < 8100 and pools_shown(tab) == "A pool stands at 6.00 m."
-  haul(tab, F64(stopped) / 1000.0, 6.9)
-  wait(1s)
-  tab.pointer_up()
-  expect states(tab)[0] == "adrift"
-
-  drag(tab, (8.0, 5.1), (12.0, 5.1))
-  wait(1m)
-  expect not is_ticked(tab, "Bring Pip out of her pool")
-  tab.click("Cast off Curlew")
-  haul(tab, F64(places(tab, harbor: "old_harbor")[0]) / 1000.0, 12.5)
-  wait(10s)
-  [pip, curlew, ..] = places(tab, harbor: "old_harbor") else panic("there should be four boats")
-  expect (pip - 12_500).abs() < 50 and curlew > 16_600
-  expect is_ticked(tab, "Bring Pip out of her pool")
 }
