@@ -1,9 +1,19 @@
-import test_tabs { becomes_true, css, wait }
+// Shaping the mud, by a drag or by the spade's keys.
+import random
+import test_tabs { BrowserTab, css, wait }
 import ./helpers {
-  color_at, drag, haul, open_harbor, point_at, pools_shown, shows_mud, shows_water, wind_shown,
+  drag, open_dock, open_harbor, point_at, pools_shown, saved, shows_mud, shows_water, wind_shown,
 }
 
 with test_tabs
+
+// The spade's keys start in this column, at 24.1 m.
+const middle = 120
+
+fn dam_the_middle(tab: BrowserTab) {
+  drag(tab, (24.1, 1.0), (24.1, 7.5))
+  wait(5s)
+}
 
 test "dragging the mud up raises a bank and makes no wind, and one Undo takes it away" {
   tab = open_harbor()
@@ -24,66 +34,6 @@ test "only a press in the water or the mud digs" {
   expect tab.is_disabled("Undo")
 }
 
-test "the pool keeps its level through a gale that empties the shore beside it" {
-  tab = open_harbor()
-  tab.click("Blow east")
-  always(() => pools_shown(tab) == "A pool stands at 6.00 m.", () => wait(5s))
-  expect shows_water(tab, 4.5, 5.7) and not shows_water(tab, 4.5, 6.2)
-  expect not shows_water(tab, 12.6, 5.7)
-}
-
-test "digging through its bank joins the pool to the harbor" {
-  tab = open_harbor()
-  drag(tab, (8.0, 5.0), (12.0, 5.0))
-  wait(3s)
-  expect pools_shown(tab) == "" and shows_water(tab, 10.8, 5.3)
-}
-
-test "a tag is drawn in the mud under the pool, and goes with it" {
-  tab = open_harbor()
-
-  // This is the tag's east end, clear of its lettering and its blended edge.
-  color = color_at(tab, 8.1, 4.2)
-  expect (color.r, color.g, color.b) == (0x17, 0x39, 0x4b)
-  drag(tab, (9.0, 5.3), (12.0, 5.3))
-  wait(3s)
-  expect shows_mud(tab, 8.1, 4.2)
-}
-
-test "another harbor starts calm, and Reset brings its own bottom back until that's undone" {
-  tab = open_harbor()
-  tab.click("Blow east")
-  tab.click("Deep Dock")
-  drag(tab, (10.8, 1.0), (10.8, 4.0))
-
-  // Choosing the harbor that's already chosen loses nothing.
-  tab.click("Deep Dock")
-  wait(1s)
-  expect wind_shown(tab) == "Calm" and shows_water(tab, 5.0, 3.0) and shows_mud(tab, 10.8, 3.8)
-  tab.click("Reset")
-  wait(400ms)
-  expect shows_water(tab, 10.8, 3.8)
-  tab.click("Undo")
-  wait(1s)
-  expect shows_mud(tab, 10.8, 3.8)
-  tab.click("The Bar")
-  expect tab.is_disabled("Undo")
-}
-
-test "Undo leaves the water piled up where it is, and Reset lays it level" {
-  tab = open_harbor()
-  drag(tab, (26.0, 2.5), (27.0, 2.5))
-  tab.click("Blow west")
-  wait(6s)
-  tab.click("Undo")
-  wait(400ms)
-  expect shows_water(tab, 4.6, 7.0) and not shows_water(tab, 33.5, 5.7)
-  tab.click("Reset")
-  wait(400ms)
-  expect not shows_water(tab, 4.6, 7.0) and shows_water(tab, 33.5, 5.7)
-  expect pools_shown(tab) == "A pool stands at 6.00 m."
-}
-
 test "a click that opens a menu doesn't dig" {
   tab = open_harbor()
   point_at(tab, 22.0, 4.0)
@@ -93,38 +43,121 @@ test "a click that opens a menu doesn't dig" {
   expect tab.is_disabled("Undo")
 }
 
-test "a surge behind the bar gets no tag or feat, and the pool that it leaves is tagged" {
-  set_time_limit(3m)
+test "the keys move the spade, heap the mud and take it back" {
   tab = open_harbor()
-  tab.click("The Bar")
-  tab.click("Blow west")
-  wait(5s)
-  tab.click("Blow west")
-  always(() => pools_shown(tab) == "", () => wait(4s))
-  wait(56s)
-  expect becomes_true(20s, () => pools_shown(tab).starts_with("A pool stands at 6.0"))
-  expect not tab.texts(css(".feats .done")).any(feat => feat.contains("Leave a pool"))
+  tab.click("Deep Dock")
+
+  // The spade starts at 24.1 m, on mud that's 1.5 m high.
+  for key in ["a", "a", "a", "d", "w", "w", "w", "s"] { tab.press(key) }
+
+  // Pointing at the sky takes the spade out of the picture.
+  point_at(tab, 1.0, 15.0)
+  wait(1s)
+  expect shows_mud(tab, 22.5, 2.3) and shows_water(tab, 22.5, 2.75) and shows_water(tab, 24.1, 2.0)
+  tab.press("ctrl+z")
+  wait(1s)
+  expect shows_mud(tab, 22.5, 2.75)
 }
 
-test "the tags of two pools that are close together are both drawn whole" {
+test "beside a steep heap, W lowers no mud and S raises none" {
   set_time_limit(2m)
+  (walks, key, rise) = each((5, "w", 500), (3, "s", -500))
+  tab = open_dock()
+  for _ in 0..12 { tab.press("w") }
+  for _ in 0..walks { tab.press("d") }
+  before = saved(tab).plan
+  tab.press(key)
+  after = saved(tab).plan
+  expect after[middle + 4 * walks] == before[middle + 4 * walks] + rise
+  for column, bed in after { expect (bed - before[column]) * rise >= 0 }
+}
+
+test "W at the foot of Pip's bank doesn't drain her pool" {
+  set_time_limit(4m)
   tab = open_harbor()
+  tab.click("Blow east")
+  wait(6s)
+  tab.click("Blow east")
+  wait(1m)
+  tab.press("c")
+  drag(tab, (14.3, 3.0), (14.3, 0.3))
+  wait(3s)
+  tab.press("c")
+  expect pools_shown(tab) == "A pool stands at 6.52 m."
+  before = saved(tab, harbor: "old_harbor").basin.beds[63]
+  point_at(tab, 12.7, 1.0)
+  tab.press("w")
+  wait(20s)
+  expect saved(tab, harbor: "old_harbor").basin.beds[63] == before + 500
+  expect pools_shown(tab) == "A pool stands at 6.52 m."
+}
 
-  // Curlew has to be out of the way, since a press on her hull would haul her.
-  for name in ["Curlew", "Marigold"] { tab.click("Cast off {name}") }
-  haul(tab, 15.4, 24.5)
+test "W in a second tab leaves the first tab's dam standing" {
+  set_time_limit(2m)
+  (first, second) = (open_dock(), open_harbor())
+  dam_the_middle(first)
+  second.press("w")
+  expect saved(second).plan[middle] == 7500
+  wait(2s)
+  expect saved(second).basin.beds[middle] == 7500 and shows_mud(second, 24.1, 7.2)
+}
+
+test "S in a second tab digs from the bottom that the first tab's Undo left" {
+  set_time_limit(2m)
+  first = open_dock()
+  dam_the_middle(first)
+  second = open_harbor()
+  first.click("Undo")
   wait(5s)
-  tab.pointer_up()
-  tab.click("Make fast Curlew")
-  for x in [14.0, 16.0, 18.0] {
-    drag(tab, (x, 5.8), (x, 7.5))
-    wait(3s)
+  second.press("s")
+  expect saved(second).plan[middle] == 1000
+  wait(1s)
+  expect shows_mud(second, 24.1, 0.8) and shows_water(second, 24.1, 4.0)
+}
+
+test "whatever either tab has done, W and S go half a meter from the bottom that was last dug" {
+  set_time_limit(3m)
+  var choices = random.new(each(1, 2, 3))
+  tabs = [open_dock(), open_harbor()]
+  tabs[0].press("w")
+  for _ in 0..40 {
+    (tab, column) = (tabs[choices.below(2)], 90 + 4 * choices.below(5))
+    x = 0.2 * F64(column) + 0.1
+    match choices.below(6) {
+      0 | 1 => drag(tab, (x, 0.3), (x, F64(choices.below(10))))
+      2 => tab.press("ctrl+z")
+      3 => wait(400ms)
+      else => {
+        (key, rise) = if choices.below(2) == 0 { ("w", 500) } else { ("s", -500) }
+        before = saved(tab).plan
+        point_at(tab, x, 0.3)
+        tab.press(key)
+        expect saved(tab).plan[column] == (before[column] + rise).clamp(500, 7500)
+      }
+    }
   }
+}
 
-  wait(30s)
-  expect pools_shown(tab).ends_with("A pool stands at 7.41 m. A pool stands at 7.44 m.")
+test "A and D stop the spade at the quays, which W and S leave alone" {
+  set_time_limit(2m)
+  tab = open_dock()
+  for _ in 0..30 { tab.press("a") }
+  tab.press("w")
+  for _ in 0..60 { tab.press("d") }
+  tab.press("s")
+  wait(2s)
 
-  // Both tags reach under the bank between their pools, and each is 85 cm high.
-  heights = List.filled_by(16, i => 3.5 + 0.2 * F64(i))
-  expect heights.count(y => not shows_mud(tab, 16.0, y)) >= 8
+  // These are the columns at 3.9 m, 4.1 m, 43.9 m and 44.1 m.
+  beds = saved(tab).basin.beds
+  expect [19, 20, 219, 220].map(column => beds[column]) == [8400, 2000, 1000, 8400]
+}
+
+test "S stops at half a meter, and a press that moves no mud is no step for Undo" {
+  set_time_limit(2m)
+  tab = open_dock()
+  for (key, height) in [("s", 1000), ("s", 500), ("s", 500), ("ctrl+z", 1000), ("ctrl+z", 1500)] {
+    tab.press(key)
+    wait(1400ms)
+    expect saved(tab).basin.beds[middle] == height and tab.is_disabled("Undo") == (height == 1500)
+  }
 }

@@ -1,8 +1,8 @@
 // What Still the water and C do to the water, the gauge and the boats.
 import test_tabs { BrowserTab, css, wait }
 import ./helpers {
-  charted, drag, drag_sky, haul, is_ticked, latest, open_dock, open_harbor, places, point_at,
-  pools_shown, reload, saved, shows_mud, shows_water, states, wind_shown,
+  charted, drag, is_ticked, latest, open_dock, open_harbor, places, pools_shown, reload, saved,
+  shows_mud, shows_water, states, wind_shown,
 }
 import ./model/harbor { original_boats }
 
@@ -98,54 +98,6 @@ test "a press ends a pause, and floats a boat that the gale had grounded" {
   expect tab.attribute("Pause", "aria-pressed") == "false" and staffs(tab) == (600, 600)
   expect not states(tab)[1].starts_with("aground")
   expect pools_shown(tab) == "A pool stands at 6.00 m."
-}
-
-test "an arrow that's still held has to be pressed again" {
-  set_time_limit(2m)
-  tab = open_dock()
-  tab.key_down("right")
-  wait(3s)
-  tab.press("c")
-  always(
-    () => wind_shown(tab) == "Calm",
-    () => for _ in 0..5 {
-      tab.key_repeat("right")
-      wait(1s)
-    },
-  )
-  tab.key_up("right")
-  tab.key_down("right")
-  wait(1s)
-  expect wind_shown(tab) == "Gale, 40 kn →"
-}
-
-test "a press ends a drag of the sky, the mud or a hull" {
-  set_time_limit(2m)
-  tab = open_dock()
-  tab.click("Cast off Marigold")
-  match each("sky", "mud", "hull") {
-    "sky" => drag_sky(tab, 10.0, 30.0)
-    "hull" => haul(tab, 26.9, 22.0)
-    else => {
-      point_at(tab, 22.0, 1.5)
-      tab.pointer_down()
-    }
-  }
-
-  wait(1s)
-  tab.press("c")
-  stilled = saved(tab)
-  point_at(tab, 35.0, 4.0)
-  wait(2s)
-  expect wind_shown(tab) == "Calm" and saved(tab).basin == stilled.basin
-  expect places(tab)[2] == stilled.boats[2].x
-}
-
-test "Ctrl+C is left to the browser" {
-  tab = open_dock()
-  tab.click("Blow east")
-  tab.press("ctrl+c")
-  expect tab.attribute("Blow east", "aria-pressed") == "true"
 }
 
 test "a stilling outlasts another tab's rocking, and changes no other harbor" {

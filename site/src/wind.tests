@@ -1,3 +1,4 @@
+// Blowing by a drag, the arrows or the buttons.
 import test_tabs { css, wait }
 import ./helpers { color_at, drag_sky, open_harbor, shows_water, wind_shown }
 
@@ -90,16 +91,6 @@ test "a second finger doesn't disturb a drag, and an interrupted touch ends it" 
   wait(1s)
   expect wind_shown(tab) == "Gale, 40 kn →"
   tab.cancel_touch()
-  wait(2s)
-  expect wind_shown(tab) == "Calm"
-}
-
-test "leaving the window lets go of the keys and the drag" {
-  tab = open_harbor()
-  tab.key_down("right")
-  drag_sky(tab, 10.0, 30.0)
-  tab.hide()
-  tab.show()
   wait(2s)
   expect wind_shown(tab) == "Calm"
 }

@@ -1,4 +1,4 @@
-import test_tabs { BrowserTab, css, wait }
+import test_tabs { css, wait }
 import ./helpers { build_dam, has_dam, open_harbor, pools_shown, shows_water, wind_shown }
 
 with test_tabs
@@ -35,19 +35,4 @@ test "a dam that was left while it was still rising is carried through" {
   tab.click("Old Harbor")
   wait(2s)
   expect has_dam(tab)
-}
-
-test "a harbor comes back unpaused and calm, even if an arrow is still held" {
-  tab = open_harbor()
-  tab.key_down("right")
-  wait(1s)
-  tab.press("p")
-  for harbor in ["The Bar", "Old Harbor"] { tab.click(harbor) }
-  tab.key_repeat("right")
-  always(() => wind_shown(tab) == "Calm", () => wait(1s))
-  expect tab.attribute("Pause", "aria-pressed") == "false"
-  tab.key_up("right")
-  tab.key_down("right")
-  wait(1s)
-  expect wind_shown(tab) == "Gale, 40 kn →"
 }

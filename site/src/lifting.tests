@@ -1,119 +1,0 @@
-// W and S, which heap the mud up and dig it out.
-import random
-import test_tabs { BrowserTab, wait }
-import ./helpers {
-  drag, open_dock, open_harbor, point_at, pools_shown, saved, shows_mud, shows_water,
-}
-
-with test_tabs
-
-// The spade's keys start in this column, at 24.1 m.
-const middle = 120
-
-fn dam_the_middle(tab: BrowserTab) {
-  drag(tab, (24.1, 1.0), (24.1, 7.5))
-  wait(5s)
-}
-
-test "beside a steep heap, W lowers no mud and S raises none" {
-  set_time_limit(2m)
-  (walks, key, rise) = each((5, "w", 500), (3, "s", -500))
-  tab = open_dock()
-  for _ in 0..12 { tab.press("w") }
-  for _ in 0..walks { tab.press("d") }
-  before = saved(tab).plan
-  tab.press(key)
-  after = saved(tab).plan
-  expect after[middle + 4 * walks] == before[middle + 4 * walks] + rise
-  for column, bed in after { expect (bed - before[column]) * rise >= 0 }
-}
-
-test "W at the foot of Pip's bank doesn't drain her pool" {
-  set_time_limit(4m)
-  tab = open_harbor()
-  tab.click("Blow east")
-  wait(6s)
-  tab.click("Blow east")
-  wait(1m)
-  tab.press("c")
-  drag(tab, (14.3, 3.0), (14.3, 0.3))
-  wait(3s)
-  tab.press("c")
-  expect pools_shown(tab) == "A pool stands at 6.52 m."
-  before = saved(tab, harbor: "old_harbor").basin.beds[63]
-  point_at(tab, 12.7, 1.0)
-  tab.press("w")
-  wait(20s)
-  expect saved(tab, harbor: "old_harbor").basin.beds[63] == before + 500
-  expect pools_shown(tab) == "A pool stands at 6.52 m."
-}
-
-test "W in a second tab leaves the first tab's dam standing" {
-  set_time_limit(2m)
-  (first, second) = (open_dock(), open_harbor())
-  dam_the_middle(first)
-  second.press("w")
-  expect saved(second).plan[middle] == 7500
-  wait(2s)
-  expect saved(second).basin.beds[middle] == 7500 and shows_mud(second, 24.1, 7.2)
-}
-
-test "S in a second tab digs from the bottom that the first tab's Undo left" {
-  set_time_limit(2m)
-  first = open_dock()
-  dam_the_middle(first)
-  second = open_harbor()
-  first.click("Undo")
-  wait(5s)
-  second.press("s")
-  expect saved(second).plan[middle] == 1000
-  wait(1s)
-  expect shows_mud(second, 24.1, 0.8) and shows_water(second, 24.1, 4.0)
-}
-
-test "whatever either tab has done, W and S go half a meter from the bottom that was last dug" {
-  set_time_limit(3m)
-  var choices = random.new(each(1, 2, 3))
-  tabs = [open_dock(), open_harbor()]
-  tabs[0].press("w")
-  for _ in 0..40 {
-    (tab, column) = (tabs[choices.below(2)], 90 + 4 * choices.below(5))
-    x = 0.2 * F64(column) + 0.1
-    match choices.below(6) {
-      0 | 1 => drag(tab, (x, 0.3), (x, F64(choices.below(10))))
-      2 => tab.press("ctrl+z")
-      3 => wait(400ms)
-      else => {
-        (key, rise) = if choices.below(2) == 0 { ("w", 500) } else { ("s", -500) }
-        before = saved(tab).plan
-        point_at(tab, x, 0.3)
-        tab.press(key)
-        expect saved(tab).plan[column] == (before[column] + rise).clamp(500, 7500)
-      }
-    }
-  }
-}
-
-test "A and D stop the spade at the quays, which W and S leave alone" {
-  set_time_limit(2m)
-  tab = open_dock()
-  for _ in 0..30 { tab.press("a") }
-  tab.press("w")
-  for _ in 0..60 { tab.press("d") }
-  tab.press("s")
-  wait(2s)
-
-  // These are the columns at 3.9 m, 4.1 m, 43.9 m and 44.1 m.
-  beds = saved(tab).basin.beds
-  expect [19, 20, 219, 220].map(column => beds[column]) == [8400, 2000, 1000, 8400]
-}
-
-test "S stops at half a meter, and a press that moves no mud is no step for Undo" {
-  set_time_limit(2m)
-  tab = open_dock()
-  for (key, height) in [("s", 1000), ("s", 500), ("s", 500), ("ctrl+z", 1000), ("ctrl+z", 1500)] {
-    tab.press(key)
-    wait(1400ms)
-    expect saved(tab).basin.beds[middle] == height and tab.is_disabled("Undo") == (height == 1500)
-  }
-}
