@@ -1,5 +1,5 @@
 // Steps and questions for the page's tests. Places are in the harbor's meters.
-import test_tabs { BrowserTab, TestColor, css, open_tab, wait }
+import test_tabs { BrowserTab, TestColor, css, open_blank_tab, open_tab, wait }
 import ./model/snapshot { Snapshot }
 
 // A small window and few frames keep the tests quick. The harbor takes the same steps at any rate.
@@ -15,6 +15,25 @@ pub fn open_dock() -> BrowserTab {
   tab = open_harbor()
   tab.click("Deep Dock")
   tab
+}
+
+pub fn open_phone(width: Int, height: Int) -> BrowserTab {
+  tab = open_blank_tab()
+  tab.add_touch_screen()
+  tab.resize(width, height)
+  tab.visit("/")
+  tab.set_frame_rate(5)
+  wait(400ms)
+  tab
+}
+
+// Slides a finger up the middle of an element, between two distances from the window's top.
+pub fn swipe(tab: BrowserTab, target: Str, from: F64, to: F64) {
+  box = tab.bounding_box(target)
+  tab.finger_down(target, box.width / 2.0, from - box.y)
+  tab.finger_move(target, box.width / 2.0, to - box.y)
+  tab.finger_up()
+  wait(400ms)
 }
 
 pub fn reload(tab: BrowserTab) {

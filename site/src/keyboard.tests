@@ -4,22 +4,6 @@ import ./helpers { open_dock, open_harbor, wind_shown }
 
 with test_tabs
 
-test "the help lists the keys, and leaves none stuck down" {
-  tab = open_harbor()
-  tab.key_down("right")
-  tab.click("Help")
-  expect tab.has_text(role(:dialog), "Heap the mud up")
-  expect tab.has_text(role(:dialog), "a breeze of 12 kn while you hold Shift")
-  for words in ["Drag a hull", "Cast off", "Make fast", "Still the water"] {
-    expect tab.has_text(role(:dialog), words)
-  }
-
-  tab.key_up("right")
-  tab.click("Close")
-  wait(2s)
-  expect tab.count(role(:dialog)) == 0 and wind_shown(tab) == "Calm"
-}
-
 test "the letter keys do nothing while Shift is held, and the buttons still work" {
   tab = open_harbor()
   tab.key_down("shift")

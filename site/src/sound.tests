@@ -1,3 +1,5 @@
+import test_tabs { wait }
+import ./helpers { open_harbor, wind_shown }
 import ./model/session { Session }
 
 // The lines that twang in the first two seconds of a gale, with these frame rates in turn.
@@ -23,4 +25,18 @@ test "however the frames fall, the same lines twang" (rates: [Rate; 5]) {
   set_time_limit(2m)
   (heard, expected) = (twangs(rates), twangs([120]))
   expect heard.size == expected.size and expected.all(length => heard.has(length))
+}
+
+test "the sound is off until it's asked for, and the harbor keeps going while it plays"
+    with test_tabs {
+  tab = open_harbor()
+  expect tab.attribute("Sound", "aria-pressed") == "false"
+  tab.click("Sound")
+  tab.click("Blow east")
+  wait(3s)
+  tab.click("Blow east")
+  wait(2s)
+  expect tab.attribute("Sound", "aria-pressed") == "true" and wind_shown(tab) == "Calm"
+  tab.click("Sound")
+  expect tab.attribute("Sound", "aria-pressed") == "false"
 }

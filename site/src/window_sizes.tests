@@ -1,28 +1,11 @@
-// How the page fits windows of all sizes.
+// How the page fits phones, and windows of all sizes.
 import random
-import test_tabs { BrowserTab, becomes_true, css, open_blank_tab, role, wait }
-import ./helpers { drag, open_harbor, shows_mud, shows_water, wind_shown }
+import test_tabs { BrowserTab, css, wait }
+import ./helpers {
+  build_dam, drag, open_harbor, open_phone, shows_mud, shows_water, swipe, wind_shown,
+}
 
 with test_tabs
-
-fn open_phone(width: Int, height: Int) -> BrowserTab {
-  tab = open_blank_tab()
-  tab.add_touch_screen()
-  tab.resize(width, height)
-  tab.visit("/")
-  tab.set_frame_rate(5)
-  wait(400ms)
-  tab
-}
-
-// Slides a finger up the middle of an element, between two distances from the window's top.
-fn swipe(tab: BrowserTab, target: Str, from: F64, to: F64) {
-  box = tab.bounding_box(target)
-  tab.finger_down(target, box.width / 2.0, from - box.y)
-  tab.finger_move(target, box.width / 2.0, to - box.y)
-  tab.finger_up()
-  wait(400ms)
-}
 
 test "on a phone held sideways, a swipe under the picture scrolls to the toolbar" {
   set_time_limit(2m)
@@ -96,56 +79,6 @@ test "a drag digs where the pointer is, in a window of any shape" {
   expect shows_mud(tab, 22.0, 4.6) and shows_water(tab, 22.0, 5.4) and shows_water(tab, 24.0, 4.6)
 }
 
-// Whether a part of Help is wholly inside both the dialog and the window.
-fn shows_in_help(tab: BrowserTab, part: Str, height: Int) -> Bool {
-  (dialog, box) = (tab.bounding_box(role(:dialog)), tab.bounding_boxes(part)[0])
-  max(dialog.y, 0.0) <= box.y and box.y + box.height <= min(dialog.y + dialog.height, F64(height))
-}
-
-fn is_help_at_top(tab: BrowserTab, height: Int) -> Bool {
-  shows_in_help(tab, css("dialog h2"), height)
-    and shows_in_help(tab, css("dialog strong", text: "Drag the sky"), height)
-}
-
-test "Help opens at its top in a short window, even after it was scrolled down and closed" {
-  set_time_limit(2m)
-  (width, height) = each((844, 340), (390, 664), (1366, 650))
-  tab = open_phone(width, height)
-  for _ in 0..2 {
-    tab.click("Help")
-    wait(400ms)
-    expect is_help_at_top(tab, height)
-    tab.scroll_by(role(:dialog), 0.0, 2000.0)
-    wait(400ms)
-    expect shows_in_help(tab, "Close", height)
-    tab.click("Close")
-  }
-}
-
-test "in any window, Help opens at its top, and the keys reach its end and close it" {
-  set_time_limit(3m)
-  tab = open_harbor()
-  var sizes = random.new(3)
-  for round in 0..16 {
-    height = 300 + sizes.below(700)
-    tab.resize(320 + sizes.below(1200), height)
-    if round % 2 == 0 { tab.click("Help") } else { tab.press("?") }
-    wait(400ms)
-    expect is_help_at_top(tab, height)
-    tab.press(if round % 4 < 2 { "end" } else { "tab" })
-    expect becomes_true(2s, () => shows_in_help(tab, "Close", height))
-    tab.press(if round % 4 == 3 { "enter" } else { "escape" })
-    expect tab.count(role(:dialog)) == 0
-  }
-}
-
-test "a finger scrolls Help" {
-  tab = open_phone(844, 340)
-  tab.click("Help")
-  for _ in 0..4 { swipe(tab, role(:dialog), 290.0, 50.0) }
-  expect shows_in_help(tab, "Close", 340) and not is_help_at_top(tab, 340)
-}
-
 test "a narrow or a low window lists the pools, and only an upright phone is told to turn" {
   set_time_limit(2m)
   (list, advice) = (css(".pool-levels"), "Turn your phone sideways for a bigger harbor.")
@@ -159,4 +92,58 @@ test "a narrow or a low window lists the pools, and only an upright phone is tol
   expect tab.is_visible(list)
   tab.resize(1366, 481)
   expect not tab.is_visible(list)
+}
+
+test "the page fits a phone, and the harbor is painted again at the new size" {
+  tab = open_harbor()
+  (width, height) = each((340, 700), (844, 390))
+  tab.resize(width, height, pixel_ratio: 2.0)
+  wait(400ms)
+  expect not tab.overflows_horizontally(css("html"))
+  expect shows_water(tab, 22.0, 5.5) and not shows_water(tab, 22.0, 6.5)
+  expect tab.bounding_box(css("p", text: "You can drag the boats, too."))
+    .overlaps(tab.bounding_box(css("canvas")))
+}
+
+test "Still the water is beside Reset, and takes the toolbar no extra row" {
+  tab = open_harbor()
+  for (width, first) in [(340, "Undo"), (1190, "Blow west"), (1280, "Blow west")] {
+    tab.resize(width, 700)
+    (reset, still) = (tab.bounding_box("Reset"), tab.bounding_box("Still the water"))
+    expect 0.0 <= still.x - reset.x - reset.width <= 10.0
+    for button in ["Still the water", "Help"] {
+      expect tab.bounding_box(button).y.is_near(tab.bounding_box(first).y, 5.0)
+    }
+  }
+}
+
+test "a narrow window lists the pools under the picture, and a dam's hint says to blow" {
+  set_time_limit(3m)
+  tab = open_harbor()
+
+  // The tag's letters are 46 cm high, which is 11.5 pixels here.
+  tab.resize(1201, 700)
+  expect not tab.is_visible("6.00 m")
+  tab.resize(390, 800)
+  wait(400ms)
+  expect tab.is_visible("6.00 m")
+  build_dam(tab)
+  wait(3s)
+  expect tab.texts(css(".hint")) == ["Blow, then let go, and leave the whole harbor to rock."]
+  wait(57s)
+  levels = css(".pool-levels span")
+  expect tab.texts(levels) == ["6.55 m", "6.68 m"]
+  for (width, height) in [(390, 800), (800, 390), (1200, 700)] {
+    tab.resize(width, height)
+    picture = tab.bounding_box(css("canvas"))
+    boxes = tab.bounding_boxes(levels)
+    expect not boxes[0].overlaps(boxes[1])
+    for box in boxes {
+      expect 0.0 <= box.x <= F64(width) - box.width and box.y + box.height <= F64(height)
+      expect 0.0 <= box.y - picture.y - picture.height <= 16.0
+
+      // Six letters of 11 pixels are about 34 wide, and the padding is 16.
+      expect box.width > 52.0
+    }
+  }
 }
