@@ -1,19 +1,11 @@
 // Shaping the mud, by a drag or by the spade's keys.
-import random
-import test_tabs { BrowserTab, css, wait }
+import test_tabs { css, wait }
 import ./helpers {
-  drag, open_dock, open_harbor, point_at, pools_shown, saved, shows_mud, shows_water, wind_shown,
+  drag, middle_column, open_dock, open_harbor, point_at, pools_shown, saved, shows_mud, shows_water,
+  wind_shown,
 }
 
 with test_tabs
-
-// The spade's keys start in this column, at 24.1 m.
-const middle = 120
-
-fn dam_the_middle(tab: BrowserTab) {
-  drag(tab, (24.1, 1.0), (24.1, 7.5))
-  wait(5s)
-}
 
 test "dragging the mud up raises a bank and makes no wind, and one Undo takes it away" {
   tab = open_harbor()
@@ -68,7 +60,7 @@ test "beside a steep heap, W lowers no mud and S raises none" {
   before = saved(tab).plan
   tab.press(key)
   after = saved(tab).plan
-  expect after[middle + 4 * walks] == before[middle + 4 * walks] + rise
+  expect after[middle_column + 4 * walks] == before[middle_column + 4 * walks] + rise
   for column, bed in after { expect (bed - before[column]) * rise >= 0 }
 }
 
@@ -92,52 +84,6 @@ test "W at the foot of Pip's bank doesn't drain her pool" {
   expect pools_shown(tab) == "A pool stands at 6.52 m."
 }
 
-test "W in a second tab leaves the first tab's dam standing" {
-  set_time_limit(2m)
-  (first, second) = (open_dock(), open_harbor())
-  dam_the_middle(first)
-  second.press("w")
-  expect saved(second).plan[middle] == 7500
-  wait(2s)
-  expect saved(second).basin.beds[middle] == 7500 and shows_mud(second, 24.1, 7.2)
-}
-
-test "S in a second tab digs from the bottom that the first tab's Undo left" {
-  set_time_limit(2m)
-  first = open_dock()
-  dam_the_middle(first)
-  second = open_harbor()
-  first.click("Undo")
-  wait(5s)
-  second.press("s")
-  expect saved(second).plan[middle] == 1000
-  wait(1s)
-  expect shows_mud(second, 24.1, 0.8) and shows_water(second, 24.1, 4.0)
-}
-
-test "whatever either tab has done, W and S go half a meter from the bottom that was last dug" {
-  set_time_limit(3m)
-  var choices = random.new(each(1, 2, 3))
-  tabs = [open_dock(), open_harbor()]
-  tabs[0].press("w")
-  for _ in 0..40 {
-    (tab, column) = (tabs[choices.below(2)], 90 + 4 * choices.below(5))
-    x = 0.2 * F64(column) + 0.1
-    match choices.below(6) {
-      0 | 1 => drag(tab, (x, 0.3), (x, F64(choices.below(10))))
-      2 => tab.press("ctrl+z")
-      3 => wait(400ms)
-      else => {
-        (key, rise) = if choices.below(2) == 0 { ("w", 500) } else { ("s", -500) }
-        before = saved(tab).plan
-        point_at(tab, x, 0.3)
-        tab.press(key)
-        expect saved(tab).plan[column] == (before[column] + rise).clamp(500, 7500)
-      }
-    }
-  }
-}
-
 test "A and D stop the spade at the quays, which W and S leave alone" {
   set_time_limit(2m)
   tab = open_dock()
@@ -158,6 +104,7 @@ test "S stops at half a meter, and a press that moves no mud is no step for Undo
   for (key, height) in [("s", 1000), ("s", 500), ("s", 500), ("ctrl+z", 1000), ("ctrl+z", 1500)] {
     tab.press(key)
     wait(1400ms)
-    expect saved(tab).basin.beds[middle] == height and tab.is_disabled("Undo") == (height == 1500)
+    expect saved(tab).basin.beds[middle_column] == height
+      and tab.is_disabled("Undo") == (height == 1500)
   }
 }

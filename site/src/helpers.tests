@@ -2,6 +2,9 @@
 import test_tabs { BrowserTab, TestColor, css, open_blank_tab, open_tab, wait }
 import ./model/snapshot { Snapshot }
 
+// The spade's keys start in this column, at 24.1 m.
+pub const middle_column = 120
+
 // A small window and few frames keep the tests quick. The harbor takes the same steps at any rate.
 pub fn open_harbor() -> BrowserTab {
   tab = open_tab("/")
@@ -74,6 +77,13 @@ pub fn drag_sky(tab: BrowserTab, from: F64, to: F64) {
   point_at(tab, to, 14.0)
 }
 
+// Holds an arrow for three seconds.
+pub fn blow_gale(tab: BrowserTab, key: Str) {
+  tab.key_down(key)
+  wait(3s)
+  tab.key_up(key)
+}
+
 pub fn wind_shown(tab: BrowserTab) -> Text { tab.texts(css(".wind")).join("") }
 
 pub fn drag(tab: BrowserTab, from: (F64, F64), to: (F64, F64)) {
@@ -92,6 +102,11 @@ pub fn pools_shown(tab: BrowserTab) -> Text {
 
 pub fn build_dam(tab: BrowserTab) { drag(tab, (27.0, 2.0), (27.0, 7.5)) }
 
+pub fn dredge(tab: BrowserTab) {
+  tab.click("Deep Dock")
+  drag(tab, (4.1, 0.3), (43.9, 0.3))
+}
+
 pub fn has_dam(tab: BrowserTab) -> Bool { shows_mud(tab, 27.0, 7.4) and shows_mud(tab, 27.0, 4.0) }
 
 // Presses a hull amidships, moves the pointer, and keeps holding.
@@ -107,6 +122,11 @@ pub fn states(tab: BrowserTab) -> List<Text> { tab.texts(css(".fleet .state")) }
 pub fn shows_marigold(tab: BrowserTab, x: F64) -> Bool {
   color = color_at(tab, x, 6.4)
   color.r > 180 and color.b < 70
+}
+
+// Her stern is 3.4 m west of her middle at this height.
+pub fn shows_marigold_at(tab: BrowserTab, x: F64) -> Bool {
+  shows_marigold(tab, x - 3.3) and not shows_marigold(tab, x - 3.5)
 }
 
 pub fn saved(tab: BrowserTab, harbor: Str = "deep_dock") -> Snapshot {

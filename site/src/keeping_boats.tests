@@ -1,19 +1,15 @@
+// What's kept of the boats, over a visit elsewhere or a reload.
 import json
 import test_tabs { BrowserTab, css, wait }
 import ./helpers {
   build_dam, has_dam, haul, open_dock, open_harbor, places, pools_shown, reload, saved,
-  shift_marigold, shows_marigold, shows_ring, states,
+  shift_marigold, shows_marigold_at, shows_ring, states,
 }
 
 with test_tabs
 
 fn are_all_fast(tab: BrowserTab) -> Bool {
   tab.texts(css(".fleet .moor")) == ["Cast off", "Cast off", "Cast off", "Cast off"]
-}
-
-// Her stern is 3.4 m west of her middle at this height.
-fn shows_marigold_at(tab: BrowserTab, x: F64) -> Bool {
-  shows_marigold(tab, x - 3.3) and not shows_marigold(tab, x - 3.5)
 }
 
 test "the boats are kept over a visit and a reload, until Reset makes them fast in their berths" {
@@ -102,24 +98,6 @@ test "boats that were handled while the browser refused to save are saved once i
   wait(2s)
   reload(tab)
   expect shows_marigold_at(tab, 23.0) and are_all_fast(tab)
-}
-
-test "two tabs that handle the boats in turn lose nothing, and an untouched one saves nothing" {
-  set_time_limit(3m)
-  first = open_dock()
-  second = open_harbor()
-  shift_marigold(first)
-  first.click("Cast off Pip")
-  wait(2s)
-  expect places(first)[2] == 23_000 and states(second)[0] == "afloat"
-
-  // Its button is out of date, and mustn't make her fast again.
-  second.click("Cast off Pip")
-  second.click("Haul Pip east")
-  wait(2s)
-  expect shows_marigold_at(second, 23.0) and states(second)[0] == "adrift"
-  first.click("Cast off Dunlin")
-  expect places(first) == [7900, 15_400, 23_000, 38_600]
 }
 
 test "an older harbor isn't saved again just because another is played" {

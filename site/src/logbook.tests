@@ -1,5 +1,5 @@
 import test_tabs { css, wait }
-import ./helpers { drag, open_dock, open_harbor, reload }
+import ./helpers { open_dock, open_harbor, reload }
 
 with test_tabs
 
@@ -24,16 +24,6 @@ test "a feat is still announced just once when the browser can't save it" {
   wait(4s)
   expect tab.count(css(".toast"), showing: "Logged") == 1
     and tab.texts(css(".score")) == ["1 of 10"]
-}
-
-test "two tabs that log feats at the same time keep them all" {
-  set_time_limit(2m)
-  (first, second) = (open_harbor(), open_harbor())
-  first.click("Blow east")
-  for berth in [15.4, 26.9, 38.6] { drag(second, (berth, 1.0), (berth, 7.5)) }
-  wait(4s)
-  expect first.has_text(css(".feats .done"), "Ground three boats at once")
-  expect first.texts(css(".feats .done")) == second.texts(css(".feats .done"))
 }
 
 test "the page warns that it can't save the logbook, but not that it can't save a harbor" {

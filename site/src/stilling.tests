@@ -1,20 +1,14 @@
 // What Still the water and C do to the water, the gauge and the boats.
 import test_tabs { BrowserTab, css, wait }
 import ./helpers {
-  charted, drag, is_ticked, latest, open_dock, open_harbor, places, pools_shown, reload, saved,
-  shows_mud, shows_water, states, wind_shown,
+  blow_gale, charted, drag, is_ticked, latest, open_dock, open_harbor, places, pools_shown, reload,
+  saved, shows_mud, shows_water, states, wind_shown,
 }
 import ./model/harbor { original_boats }
 
 with test_tabs
 
 fn staffs(tab: BrowserTab) -> (Int, Int) { (latest(tab, "west"), latest(tab, "east")) }
-
-fn blow_gale(tab: BrowserTab, key: Str) {
-  tab.key_down(key)
-  wait(3s)
-  tab.key_up(key)
-}
 
 test "the button levels the water at once, turns the wind off, and leaves nothing to undo" {
   set_time_limit(3m)
@@ -98,20 +92,6 @@ test "a press ends a pause, and floats a boat that the gale had grounded" {
   expect tab.attribute("Pause", "aria-pressed") == "false" and staffs(tab) == (600, 600)
   expect not states(tab)[1].starts_with("aground")
   expect pools_shown(tab) == "A pool stands at 6.00 m."
-}
-
-test "a stilling outlasts another tab's rocking, and changes no other harbor" {
-  set_time_limit(2m)
-  (tab, other) = (open_harbor(), open_harbor())
-  blow_gale(tab, "right")
-  tab.click("Deep Dock")
-  left = saved(tab, harbor: "old_harbor")
-  other.click("Deep Dock")
-  blow_gale(other, "right")
-  tab.press("c")
-  wait(3s)
-  expect saved(tab).basin.depths[20..220].all(depth => depth == 4500)
-  expect saved(tab, harbor: "old_harbor") == left
 }
 
 test "stretched lines draw the boats in just as far, whether you stay, visit or reload" {

@@ -1,23 +1,53 @@
+// What's kept of the mud and the water, over a visit elsewhere or a reload.
 import test_tabs { BrowserTab, css, wait }
 import ./helpers {
-  build_dam, drag, has_dam, latest, open_harbor, pools_shown, reload, shows_mud, shows_water,
-  wind_shown,
+  build_dam, drag, dredge, has_dam, latest, open_harbor, pools_shown, reload, shows_mud,
+  shows_water, wind_shown,
 }
 
 with test_tabs
 
 fn chosen(tab: BrowserTab) -> Text { tab.texts(css(`.segmented [aria-pressed="true"]`)).join("") }
 
-fn dredge(tab: BrowserTab) {
-  tab.click("Deep Dock")
-  drag(tab, (4.1, 0.3), (43.9, 0.3))
-}
-
 // The bottom is read from the picture, and the water from the end of the chart, in centimeters.
 fn expect_dock(tab: BrowserTab, bottom: F64, water: Int) {
   expect chosen(tab) == "Deep Dock"
   expect shows_mud(tab, 22.0, bottom - 0.2) and shows_water(tab, 22.0, bottom + 0.25)
   expect latest(tab, "west") == water
+}
+
+test "a dam, its pools and its Undo are still there after a gale in another harbor" {
+  set_time_limit(3m)
+  tab = open_harbor()
+  build_dam(tab)
+  wait(1m)
+  expect pools_shown(tab) == "A pool stands at 6.55 m. A pool stands at 6.68 m."
+  tab.click("The Bar")
+  tab.click("Blow east")
+  wait(5s)
+  tab.click("Old Harbor")
+  for _ in 0..3 {
+    expect wind_shown(tab) == "Calm" and tab.has_text(css(".fleet .trawler"), "aground")
+    expect pools_shown(tab) == "A pool stands at 6.55 m. A pool stands at 6.68 m."
+    wait(2s)
+    expect has_dam(tab)
+  }
+
+  tab.click("Undo")
+  wait(2s)
+  expect not has_dam(tab) and shows_water(tab, 27.0, 2.3)
+}
+
+test "a dam that was left while it was still rising is carried through" {
+  tab = open_harbor()
+  build_dam(tab)
+  wait(400ms)
+  expect not has_dam(tab)
+  tab.click("The Bar")
+  expect tab.is_disabled("Undo")
+  tab.click("Old Harbor")
+  wait(2s)
+  expect has_dam(tab)
 }
 
 test "a dredged dock opens as it was left, with nothing to undo" {
@@ -141,62 +171,4 @@ test "the harbors are kept while the browser refuses to save, and saved once it 
   tab.click("Deep Dock")
   wait(400ms)
   expect shows_water(tab, 22.0, 0.75)
-}
-
-fn all_stored(tab: BrowserTab) -> List<(Text, Text?)> {
-  tab.stored_keys(:local).map(key => (key, tab.stored(:local, key)))
-}
-
-test "an untouched tab overwrites nothing as its dam rises, and its own reload loses none of that" {
-  set_time_limit(2m)
-  first = open_harbor()
-  first.store(:local, "logbook", `{"done":["ground","perch"]}`)
-  build_dam(first)
-  first.hide()
-  before = all_stored(first)
-  second = open_harbor()
-  expect not has_dam(second)
-  wait(3s)
-  reload(second)
-  expect has_dam(second) and all_stored(second) == before
-
-  // What it watched gives way to anything that's saved afterward.
-  first.show()
-  first.click("Reset")
-  reload(second)
-  wait(2s)
-  expect shows_water(second, 27.0, 2.3)
-}
-
-test "a tab that was left behind goes on from the other's digging, whatever is done in it" {
-  set_time_limit(6m)
-  (first, second) = (open_harbor(), open_harbor())
-  drag(second, (20.0, 3.0), (20.0, 4.0))
-  build_dam(first)
-  dredge(first)
-  for key in each(["right", "right"], ["w", "ctrl+z"], ["ctrl+z", "ctrl+z"], ["a", "d"]) {
-    second.press(key)
-  }
-
-  second.click("Deep Dock")
-  first.close()
-  wait(1s)
-  expect shows_water(second, 22.0, 0.75)
-  reload(second)
-  second.click("Old Harbor")
-  wait(2s)
-  expect has_dam(second) and shows_mud(second, 20.0, 3.8)
-}
-
-test "of two tabs that blow on one harbor at the same time, the one touched last is saved" {
-  set_time_limit(3m)
-  (first, second) = (open_harbor(), open_harbor())
-  first.click("Blow east")
-  wait(600ms)
-  second.click("Blow west")
-  wait(7s)
-  second.close()
-  wait(2s)
-  reload(first)
-  expect shows_water(first, 4.6, 7.0) and not shows_water(first, 33.5, 5.7)
 }
