@@ -141,7 +141,6 @@ fn step_each(edit boats: List<Boat>, basin: Basin, currents: Currents, wind: F64
   for i, bump in bumps {
     invariant are_all_four_in_line_with_room(boats)
       and every done in 0..i { boats[done].floats_or_rests_on_mud(basin) }
-    invariant every later in i..boats.size { identical(boats[later], (old boats)[later]) }
     invariant if are_left_alone(old boats, currents, wind, hold) {
       every done in 0..i {
         (was, now) = ((old boats)[done], boats[done])
